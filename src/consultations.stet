@@ -1,0 +1,37 @@
+// The routes for consultations. Each is about one change to a bus route.
+import json { Json }
+import server/http { Anyone, Created, Reply, Request, Response, Staff }
+import server/verbs { Verbs }
+import ./paging { WantedPage }
+import ./state { Consultation, database, Title }
+
+pub fn add_routes(edit router: http.Router<Text>) {
+  router.read("GET /consultations", list)
+  router.write("POST /consultations", create)
+}
+
+data ConsultationView is Json { id: Text, title: Text }
+data ConsultationPage is Json { consultations: List<ConsultationView>, next: Text? }
+
+fn describe(id: Str, consultation: Consultation) -> ConsultationView {
+  ConsultationView { id, title: consultation.title }
+}
+
+fn list(_: Anyone, request: Request, wanted: WantedPage) -> ConsultationPage {
+  database.read(request, state => {
+    newest_first = state.consultations.all().reversed()
+    page = newest_first.page(wanted.from, wanted.limit, (id, row) => describe(id, row))
+    ConsultationPage { consultations: page.items, next: page.next }
+  })
+}
+
+data NewConsultation is Json { title: Title }
+
+fn create(planner: Staff<Text>, request: Request, new: NewConsultation) -> Response {
+  database.write(request, planner, (state, tx) => {
+    id = tx.new_id()
+    consultation = Consultation { title: new.title }
+    state.consultations.insert(id, consultation)
+    Created(describe(id, consultation)).respond()
+  })
+}
