@@ -1,4 +1,5 @@
 // Who may do what. Anyone who signs up is a rider, and planners run the consultations.
+import error
 
 // The library stores a role as a number, and a higher one includes those below it.
 pub const rider_role = 0
@@ -6,3 +7,9 @@ pub const planner_role = 1
 pub const lead_planner_role = 2
 
 pub fn is_planner(role: Int) -> Bool { role >= planner_role }
+
+pub fn require_lead_planner(role: Int) {
+  if role < lead_planner_role {
+    fail error.forbidden("only the lead planner can do that", code: "not_lead_planner")
+  }
+}

@@ -1,11 +1,15 @@
-// Signing up, and logging in and out.
-import server/http { Anyone, NoLimit, Request, Response, SignedIn }
+// Signing up, logging in and out, and appointing planners.
+import error
+import server/http { Anyone, NoLimit, Request, Response, SignedIn, Staff }
 import server/members
 import server/verbs { Verbs }
+import ./access
 import ./state { database }
 
 pub fn add_routes(edit router: http.Router<Text>) {
   router.write("POST /logout", log_out)
+  router.write("PUT /planners/:name", appoint)
+  router.write("DELETE /planners/:name", dismiss)
 
   // These hash a password, so they get a longer time limit.
   router.with(members.slow, group => {
@@ -25,4 +29,21 @@ fn log_in(_: Anyone<NoLimit>, request: Request) -> Response {
 
 fn log_out(caller: SignedIn<Text>, request: Request) -> Response {
   members.log_out(request, caller, database)
+}
+
+fn appoint(planner: Staff<Text>, request: Request, name: Str) -> Response {
+  set_role(planner, request, name, access.planner_role)
+}
+
+fn dismiss(planner: Staff<Text>, request: Request, name: Str) -> Response {
+  set_role(planner, request, name, access.rider_role)
+}
+
+fn set_role(planner: Staff<Text>, request: Request, name: Str, role: Int) -> Response {
+  database.write(request, planner, (_, tx) => {
+    access.require_lead_planner(tx.role)
+    member = error.found(tx.members.by_name(name))
+    members.set_role(edit tx, member.id, role, members.as_staff(planner), database)
+    http.empty(204)
+  })
 }
