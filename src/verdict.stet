@@ -1,0 +1,95 @@
+// What the camps' votes say about one statement.
+import ./tally { Tally }
+
+// One camp's votes on the statement.
+pub data Opinion { camp_size: Size, tally: Tally }
+
+// A share of a camp's votes, in hundredths of a percent.
+pub type Share = Int where 0 <= it <= 10_000
+
+// How many of a camp have to vote on a statement: a tenth of them, but at least 5 and at most 30.
+pub fn quorum(camp_size: Size) -> Int { camp_size.ceil_div(10).clamp(5, 30) }
+
+pub fn Opinion.has_quorum(self) -> Bool { @tally.total() >= quorum(@camp_size) }
+
+fn Opinion.is_for(self) -> Bool { @has_quorum() and 2 * @tally.agree > @tally.total() }
+
+fn Opinion.is_against(self) -> Bool { @has_quorum() and 2 * @tally.disagree > @tally.total() }
+
+// The share of the camp's votes that agree. Without a quorum it's none, and not 0, so that silence
+// can't be taken for disagreement.
+pub fn Opinion.support(self) -> Share? {
+  claim (result is not none) == enough_voted(self)
+  claim if result is some(share) { share == agreeing_share(self) }
+
+  if @has_quorum() { Share(Int(i128(@tally.agree) * 10_000 / @tally.total())) } else { none }
+}
+
+pub fn is_common_ground(opinions: [Opinion]) -> Bool {
+  claim result == all_camps_agree(opinions)
+
+  not opinions.is_empty() and opinions.all(opinion => opinion.is_for())
+}
+
+// The statement's support in the camp that likes it least, or none until every camp has a quorum.
+pub fn lowest_support(opinions: [Opinion]) -> Share? {
+  claim (result is not none)
+    == (opinions.size > 0 and every each in opinions { enough_voted(each) })
+  claim if result is some(lowest) { is_lowest_share(lowest, opinions) }
+
+  var lowest = try (try opinions.first()).support()
+  for opinion in opinions { lowest = min(lowest, try opinion.support()) }
+  lowest
+}
+
+// If most of one camp agree and most of another disagree, returns the widest gap in support
+// between two such camps.
+pub fn division(opinions: [Opinion]) -> Share? {
+  highest = try opinions.filter(each => each.is_for()).filter_map(each => each.support()).max()
+  lowest = try opinions.filter(each => each.is_against()).filter_map(each => each.support()).min()
+  highest - lowest
+}
+
+// The terms of the claims, which share no helper with the code.
+
+spec fn votes_cast(opinion: Opinion) -> Int {
+  opinion.tally.agree + opinion.tally.disagree + opinion.tally.pass
+}
+
+pub spec fn enough_voted(opinion: Opinion) -> Bool {
+  votes = votes_cast(opinion)
+  votes >= 5 and (votes >= 30 or 10 * votes >= opinion.camp_size)
+}
+
+spec fn agreeing_share(opinion: Opinion) -> Int {
+  if votes_cast(opinion) == 0 { 0 } else { opinion.tally.agree * 10_000 / votes_cast(opinion) }
+}
+
+pub spec fn all_camps_agree(opinions: [Opinion]) -> Bool {
+  opinions.size > 0 and every each in opinions {
+    enough_voted(each) and each.tally.agree > each.tally.disagree + each.tally.pass
+  }
+}
+
+pub spec fn is_lowest_share(share: Int, opinions: [Opinion]) -> Bool {
+  (every each in opinions { share <= agreeing_share(each) })
+    and any each in opinions { share == agreeing_share(each) }
+}
+
+// However large and keen the other camps are, they can't speak for one that's silent or
+// unconvinced.
+pub proof fn no_camp_is_outvoted(opinions: [Opinion], camp: Opinion) {
+  require opinions.has(camp)
+  require camp.tally.agree < 3 or camp.tally.agree <= camp.tally.disagree
+
+  claim not is_common_ground(opinions)
+}
+
+// A camp's support depends on its votes alone, and not on how many of it haven't seen the
+// statement.
+pub proof fn silence_costs_no_support(tally: Tally, camp_size: Size, other_size: Size) {
+  claim if Opinion { camp_size, tally }.support() is some(share)
+      and Opinion { camp_size: other_size, tally }.support() is some(other) {
+    share == other
+  }
+}

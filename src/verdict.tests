@@ -1,0 +1,38 @@
+fn camp(size: Size, agree: Size = 0, disagree: Size = 0, pass: Size = 0) -> Opinion {
+  Opinion { camp_size: size, tally: Tally { agree, disagree, pass } }
+}
+
+test "a quorum is a tenth of the camp, from 5 to 30" {
+  expect [10, 50, 51, 100, 290, 291, 9_000].map(size => quorum(size)) == [5, 5, 6, 10, 29, 30, 30]
+}
+
+test "common ground needs a quorum and a majority in every camp" {
+  keen = camp(900, agree: 900)
+  expect is_common_ground([keen, camp(10, agree: 3, disagree: 2)])
+  expect not is_common_ground([keen, camp(10, agree: 4)])
+  expect not is_common_ground([keen, camp(10, agree: 3, disagree: 3)])
+  expect not is_common_ground([keen, camp(10, agree: 2, pass: 3)])
+  expect not is_common_ground([])
+}
+
+test "support is that of the least keen camp, among those who voted" {
+  expect lowest_support([camp(900, agree: 900), camp(50, agree: 4, pass: 2)]) == 6_666
+  expect lowest_support([camp(50, agree: 5), camp(10, agree: 10)]) == 10_000
+  expect lowest_support([camp(10, agree: 10), camp(10, disagree: 5)]) == 0
+  expect lowest_support([camp(10, agree: 10), camp(10)]) is none
+  expect lowest_support([]) is none
+}
+
+test "a division sets a camp that's for against one that's against" {
+  (keen, opposed) = (camp(10, agree: 9, disagree: 1), camp(10, agree: 2, disagree: 8))
+  expect division([keen, opposed]) == 7_000
+  expect division([camp(10, 6, 4), opposed, camp(10), camp(10, 4, 6), keen]) == 7_000
+  expect division([keen, camp(10, agree: 5, disagree: 5)]) is none
+  expect division([opposed, camp(10, disagree: 10)]) is none
+}
+
+test "silence and passes divide nobody" {
+  for other in [camp(10), camp(10, disagree: 4), camp(10, pass: 10)] {
+    expect division([camp(10, agree: 10), other]) is none
+  }
+}
