@@ -32,37 +32,61 @@ pub fn Camp.opinion(self, statement: Size) -> Opinion {
   Opinion { camp_size: @size, tally: @tallies[statement] }
 }
 
-// Logarithms of counts. A search asks for the same ones millions of times, so it has them worked
-// out in advance.
-pub type Logs { known: List<F64> }
+// Counts are scaled by this, so that a prior can be a fraction of a vote.
+const parts_per_vote = 8
 
-pub fn Logs.new(largest_count: Size = 0) -> Logs {
-  Logs { known: List.filled_by(largest_count + 2, count => smoothed_log(count)) }
+// Works out surprises. A camp starts out expecting to vote as everyone does, or a small one would
+// be surprised even by the votes that nobody disputes, and lose its members to a large one.
+pub type Scorer {
+  priors: List<Tally>,  // everyone's votes on each statement, shrunk to weigh about two votes
+  logs: List<F64>,      // worked out in advance, since a search asks for each millions of times
 }
 
-// Half a vote is added to each count, so that a camp thinks no vote impossible.
-fn smoothed_log(count: Int) -> F64 { (F64(count) + 0.5).ln() }
+pub fn Scorer.new(camps: [Camp], logs_up_to: Size = 0) -> Scorer {
+  require camps.size > 0
 
-pub fn Logs.of(self, count: Int) -> F64 { @known.get(count) else smoothed_log(count) }
+  var everyone = Camp.empty(camps[0].tallies.size)
+  for camp in camps { everyone.absorb(camp) }
 
-// The total has the half votes of all three counts.
-pub fn Logs.of_total(self, total: Int) -> F64 { @of(total + 1) }
+  Scorer {
+    priors: everyone.tallies.map(tally => prior_for(tally)),
+    logs: List.filled_by(logs_up_to * parts_per_vote, parts => F64(parts).ln()),
+  }
+}
 
-fn Logs.surprise(self, tally: Tally, vote: Vote) -> F64 {
-  @of_total(tally.total()) - @of(tally.count(vote))
+// Each kind of vote gets at least one part, so that none is thought impossible.
+fn prior_for(tally: Tally) -> Tally {
+  var prior = Tally { agree: 1, disagree: 1, pass: 1 }
+  if tally.total() > 0 {
+    for vote in Vote.all {
+      prior.add(vote, 2 * parts_per_vote * tally.count(vote) / tally.total())
+    }
+  }
+
+  prior
+}
+
+fn Scorer.log(self, votes: Int, prior: Int) -> F64 {
+  parts = votes * parts_per_vote + prior
+  @logs.get(parts) else F64(parts).ln()
+}
+
+// How surprising `mark` is to a camp whose votes on that statement are `tally`.
+fn Scorer.surprise(self, tally: Tally, mark: Mark) -> F64 {
+  prior = @priors[mark.statement]
+  @log(tally.total(), prior.total()) - @log(tally.count(mark.vote), prior.count(mark.vote))
+}
+
+pub fn Scorer.surprise_at_ballot(self, camp: Camp, ballot: [Mark]) -> F64 {
+  var surprise = 0.0
+  for mark in ballot { surprise += @surprise(camp.tallies[mark.statement], mark) }
+  surprise
 }
 
 // Returns the position of the camp that this ballot most likely came from. If its votes say little,
 // that's the largest.
-pub fn closest(camps: [Camp], ballot: [Mark], logs: Logs) -> Size? {
-  camps.find_min_by(camp => {
-    var surprise = -logs.of(camp.size)
-    for mark in ballot {
-      surprise += logs.surprise(camp.tallies[mark.statement], mark.vote)
-    }
-
-    surprise
-  })
+pub fn Scorer.closest(self, camps: [Camp], ballot: [Mark]) -> Size? {
+  camps.find_min_by(camp => @surprise_at_ballot(camp, ballot) - @log(camp.size, prior: 1))
 }
 
 pub const min_camp_size = 10
@@ -70,20 +94,21 @@ pub const min_camp_size = 10
 pub fn Camp.is_tiny(self) -> Bool { @size < min_camp_size }
 
 // Merges each tiny camp into the one that votes most like it, so that its votes still count.
-pub fn merge_tiny_camps(edit camps: List<Camp>) {
+pub fn merge_tiny_camps(edit camps: List<Camp>, scorer: Scorer) {
   while camps.size > 1 and camps.find_where(camp => camp.is_tiny()) is some(at) {
     tiny = camps.remove(at)
-    host = camps.find_min_by(camp => camp.surprise_at(tiny)) else panic("another camp is left")
+    host =
+      camps.find_min_by(camp => camp.surprise_at(tiny, scorer)) else panic("another camp is left")
     camps[host].absorb(tiny)
   }
 }
 
-fn Camp.surprise_at(self, other: Camp) -> F64 {
-  logs = Logs()
+fn Camp.surprise_at(self, other: Camp, scorer: Scorer) -> F64 {
   var surprise = 0.0
   for statement, tally in other.tallies {
     for vote in Vote.all {
-      surprise += F64(tally.count(vote)) * logs.surprise(@tallies[statement], vote)
+      surprise += F64(tally.count(vote))
+        * scorer.surprise(@tallies[statement], Mark { statement, vote })
     }
   }
 

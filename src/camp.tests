@@ -1,5 +1,9 @@
 import ./samples { ballot_of, camp_of }
 
+fn closest(camps: [Camp], pattern: Str) -> Size? {
+  Scorer(camps).closest(camps, ballot_of(pattern))
+}
+
 test "a camp tallies only the votes that were cast" {
   var camp = camp_of(3, "+-0.")
   expect camp.tallies == [Tally { agree: 3 }, Tally { disagree: 3 }, Tally { pass: 3 }, Tally {}]
@@ -9,21 +13,23 @@ test "a camp tallies only the votes that were cast" {
 
 test "unseen statements don't draw a rider to the camp that disagrees with them" {
   camps = [camp_of(40, "------"), camp_of(10, "++++++")]
-  expect closest(camps, ballot_of("+....."), Logs()) == 1
-  expect closest(camps, ballot_of("+-----"), Logs()) == 0
+  expect closest(camps, "+.....") == 1
+  expect closest(camps, "+-----") == 0
 }
 
 test "a rider whose votes fit either camp goes in the larger" {
-  expect closest([camp_of(10, "+-"), camp_of(40, "++")], ballot_of("+."), Logs()) == 1
+  expect closest([camp_of(10, "+-"), camp_of(40, "++")], "+.") == 1
 }
 
-test "logarithms are the same whether or not they're worked out in advance" {
-  for count in 0..20 { expect Logs(10).of(count) == Logs().of(count) }
+test "surprises are the same whether or not their logarithms are worked out in advance" {
+  camps = [camp_of(10, "+")]
+  (tally, mark) = (Tally { agree: each(0..20) }, Mark { statement: 0, vote: each(Vote.all) })
+  expect Scorer(camps, logs_up_to: 10).surprise(tally, mark) == Scorer(camps).surprise(tally, mark)
 }
 
 test "a camp of nine joins the one most like it, and a camp of ten stands" {
   var camps: List<Camp> = [camp_of(90, "+++"), camp_of(9, "--+"), camp_of(10, "---")]
-  merge_tiny_camps(edit camps)
+  merge_tiny_camps(edit camps, Scorer(camps))
   expect camps.map(camp => camp.size) == [90, 19]
   expect camps[1].tallies[2] == Tally { agree: 9, disagree: 10 }
 }

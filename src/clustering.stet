@@ -1,0 +1,174 @@
+// Finds the camps in a set of ballots.
+//
+// The search starts with everyone in one camp. Each round tries several ways to split a camp or to
+// dissolve one, lets the riders move to whichever camp fits them best, and keeps the grouping that
+// costs least. It ends when no try does better.
+import random
+import ./camp { Ballot, Camp, merge_tiny_camps, min_camp_size, Scorer }
+import ./tally { Tally, Vote }
+
+const max_rounds = 8
+const max_passes = 20
+const statements_to_try = 3
+
+// Returns the camps, largest first. Every statement in the ballots is below `statement_count`.
+pub fn find_camps(ballots: [Ballot], statement_count: Size) -> List<Camp> {
+  if ballots.size < min_camp_size { return [] }
+
+  var everyone = Camp.empty(statement_count)
+  for ballot in ballots { everyone.add(ballot) }
+  scorer = Scorer([everyone], logs_up_to: ballots.size)
+
+  // The search depends on the order of the ballots, so put them in one that only the votes decide.
+  search = Search { ballots: ballots.sorted_by(ballot => sort_key(ballot)), scorer }
+  var camps = search.best_grouping(everyone).camps
+  merge_tiny_camps(edit camps, scorer)
+  camps.sort_by(camp => -camp.size)
+  camps
+}
+
+fn sort_key(ballot: Ballot) -> List<Int> { ballot.map(mark => mark.statement * 3 + Int(mark.vote)) }
+
+// A rider is a position in `ballots`.
+type Search { ballots: List<Ballot>, scorer: Scorer }
+
+// `camp_of` has the position of each rider's camp.
+data Grouping { camps: List<Camp>, camp_of: List<Size> }
+
+fn Search.best_grouping(self, everyone: Camp) -> Grouping {
+  var rng = random.new(0)  // The seed is fixed, so that the same votes give the same camps.
+  var best = Grouping { camps: [everyone], camp_of: List.filled(@ballots.size, 0) }
+  for _ in 0..max_rounds {
+    var tries = List<Grouping>()
+    for at, camp in best.camps {
+      if best.camps.size > 1 { tries.push(@dissolve(best, at)) }
+      if camp.is_tiny() { continue }
+      for leavers in @breakaways(best, at, edit rng) { tries.push(@split(best, leavers)) }
+    }
+
+    winner = tries.min_by(grouping => grouping.cost()) else break
+    if winner.cost() >= best.cost() { break }
+    best = winner
+  }
+
+  best
+}
+
+// Returns sets of a camp's members who might start a new one. A random half finds a broad split,
+// the worst misfits find a small camp, and a statement's dissenters find a camp with one cause.
+fn Search.breakaways(self, grouping: Grouping, at: Size, edit rng: random.Rng) -> List<List<Size>> {
+  camp = grouping.camps[at]
+  members = positions(@ballots.size).filter(rider => grouping.camp_of[rider] == at)
+  by_misfit = members.map(rider => (@misfit(camp, rider), rider)).sorted().map(pair => pair.1)
+  var found: List<List<Size>> = [
+    rng.sample(members, members.size / 2),
+    copy by_misfit.last_items(max(members.size / 50, min_camp_size / 2)),
+  ]
+
+  contested = positions(camp.tallies.size)
+    .filter(statement => dissent(camp.tallies[statement]) > 0)
+    .sorted_by(statement => -dissent(camp.tallies[statement]))
+  for statement in contested.first_items(statements_to_try) {
+    most_agree = camp.tallies[statement].agree > dissent(camp.tallies[statement])
+    found.push(members.filter(rider => @ballots[rider].any(mark => {
+      mark.statement == statement and (mark.vote is :agree) != most_agree
+    })))
+  }
+
+  found
+}
+
+fn positions(count: Size) -> List<Size> { List.filled_by(count, at => at) }
+
+// The smaller of the votes that agree and those that don't.
+fn dissent(tally: Tally) -> Int { min(tally.agree, tally.total() - tally.agree) }
+
+// How much a rider's average vote surprises the camp. The extra 1 discounts a very short ballot.
+fn Search.misfit(self, camp: Camp, rider: Size) -> F64 {
+  @scorer.surprise_at_ballot(camp, @ballots[rider]) / F64(@ballots[rider].size + 1)
+}
+
+// Moves `leavers` to a new camp.
+fn Search.split(self, take grouping: Grouping, leavers: [Size]) -> Grouping {
+  var new_camp = Camp.empty(grouping.camps[0].tallies.size)
+  for rider in leavers {
+    grouping.camps[grouping.camp_of[rider]].remove(@ballots[rider])
+    grouping.camp_of[rider] = grouping.camps.size
+    new_camp.add(@ballots[rider])
+  }
+
+  grouping.camps.push(new_camp)
+  @settle(grouping)
+}
+
+// Sends a camp's members to the other camps.
+fn Search.dissolve(self, take grouping: Grouping, at: Size) -> Grouping {
+  _ = grouping.camps.remove(at)
+  for rider in 0..@ballots.size {
+    if grouping.camp_of[rider] == at {
+      @place(edit grouping, rider)
+    } else if grouping.camp_of[rider] > at {
+      grouping.camp_of[rider] -= 1
+    }
+  }
+
+  @settle(grouping)
+}
+
+// Moves each rider in turn to the closest camp, until nobody moves.
+fn Search.settle(self, take grouping: Grouping) -> Grouping {
+  for _ in 0..max_passes {
+    var has_moved = false
+    for rider, ballot in @ballots {
+      // Take the rider out first, or their own votes would hold them where they are.
+      origin = grouping.camp_of[rider]
+      grouping.camps[origin].remove(ballot)
+      @place(edit grouping, rider)
+      if grouping.camp_of[rider] != origin { has_moved = true }
+    }
+
+    if not has_moved { break }
+  }
+
+  grouping
+}
+
+// Puts a rider who is in no camp into the closest.
+fn Search.place(self, edit grouping: Grouping, rider: Size) {
+  at = @scorer.closest(grouping.camps, @ballots[rider]) else panic("a grouping has a camp")
+  grouping.camps[at].add(@ballots[rider])
+  grouping.camp_of[rider] = at
+}
+
+// Lower is better. Any grouping with two camps to report beats one without, however slight their
+// differences, since with one camp a bare majority would pass for common ground.
+//
+// After that, the cost is the information that it takes to say which camp each rider is in, and how
+// each camp voted. A real division lowers that, and a needless camp raises it.
+fn Grouping.cost(self) -> (Bool, F64) {
+  var cost = information(@camps.map(camp => camp.size).filter(size => size > 0))
+  for camp in @camps {
+    for tally in camp.tallies {
+      cost += information([tally.agree, tally.disagree, tally.pass])
+    }
+  }
+
+  (@camps.count(camp => not camp.is_tiny()) < 2, cost)
+}
+
+// The total surprise of a run of outcomes that come this many times each, to someone who starts out
+// thinking them equally likely and learns from each one. It's the same in any order.
+//
+// Don't start from everyone's votes here, as a Scorer does. That makes a camp so cheap that chance
+// likenesses among sparse ballots become camps.
+fn information(counts: [Size]) -> F64 {
+  var total = 0.0, weight = F64(counts.size) / 2.0
+  for count in counts {
+    for earlier in 0..count {
+      total += (weight / (F64(earlier) + 0.5)).ln()
+      weight += 1.0
+    }
+  }
+
+  total
+}

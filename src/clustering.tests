@@ -1,0 +1,97 @@
+import ./camp { Mark }
+import ./samples { ballot_of, camp_of }
+import ./verdict
+
+// Each bloc is a number of riders who vote alike.
+fn camps_among(blocs: [(Size, Str)]) -> List<Camp> {
+  find_camps(
+    blocs.flat_map(((size, pattern)) => List.filled(size, ballot_of(pattern))),
+    blocs[0].1.size,
+  )
+}
+
+test "nine riders make no camp, and ten make one" {
+  expect find_camps([], 0).is_empty()
+  expect camps_among([(9, "+-")]).is_empty()
+  expect camps_among([(10, "+-")]) == [camp_of(10, "+-")]
+}
+
+test "ten dissenters on one statement are a camp, however large the majority" {
+  majority: Size = each(11, 500)
+  expect camps_among([(10, "-++++++"), (majority, "+++++++")])
+    == [camp_of(majority, "+++++++"), camp_of(10, "-++++++")]
+}
+
+test "a few outliers are counted in a camp, and don't hide the real division" {
+  camps = camps_among([(20, "++++++++"), (15, "--++++++"), (4, "--------")])
+  expect camps.map(camp => camp.size) == [20, 19]
+  expect camps[1].tallies[7] == Tally { agree: 15, disagree: 4 }
+}
+
+test "riders who saw different statements aren't different camps" {
+  expect camps_among([(30, "+++...."), (30, "+..++++")]).size == 1
+}
+
+// Three camps, who each see half of 40 statements, and vote at random on a fifth of those. The
+// bits of a statement's position say which camps agree with it.
+fn noisy_ballots(seed: u64) -> List<Ballot> {
+  var rng = random.new(seed), ballots = List<Ballot>()
+  for bit, size in [300, 150, 40] {
+    for _ in 0..size {
+      ballots.push(rng.sample(positions(40), 20).sorted().map(statement => {
+        usual: Vote = if ((statement >> bit) & 1) == 1 { :agree } else { :disagree }
+        Mark { statement, vote: if rng.chance(0.2) { Vote.all[rng.below(3)] } else { usual } }
+      }))
+    }
+  }
+
+  ballots
+}
+
+test "planted camps and their common ground are found among noisy, partial ballots" {
+  camps = find_camps(noisy_ballots(each(1, 2, 3)), 40)
+  expect camps.size == 3
+  for at, size in [300, 150, 40] { expect (camps[at].size - size).abs() <= 8 }
+  for statement in 0..40 {
+    opinions = camps.map(camp => camp.opinion(statement))
+    expect verdict.is_common_ground(opinions) == (statement % 8 == 7)
+  }
+}
+
+type BlocSize = Int where 1 <= it <= 12
+type Bloc { size: BlocSize, votes: [Vote?; 4] }
+
+fn ballots_in(blocs: [Bloc]) -> List<Ballot> {
+  blocs.flat_map(bloc => {
+    ballot =
+      positions(4).filter_map(statement => Mark { statement, vote: try bloc.votes[statement] })
+    List.filled(bloc.size, ballot)
+  })
+}
+
+test "the order of the ballots doesn't change the camps" (blocs: [Bloc; 6], seed: u64) {
+  var shuffled = ballots_in(blocs), rng = random.new(seed)
+  rng.shuffle(edit shuffled)
+  expect find_camps(shuffled, 4) == find_camps(ballots_in(blocs), 4)
+}
+
+test "a statement that nobody has seen changes no camp" (blocs: [Bloc; 6]) {
+  var expected = find_camps(ballots_in(blocs), 4)
+  for edit camp in expected { camp.tallies.push(Tally {}) }
+  expect find_camps(ballots_in(blocs), 5) == expected
+}
+
+test "every rider and every vote is counted once, and no camp is tiny" (blocs: [Bloc; 6]) {
+  camps = find_camps(ballots_in(blocs), 4)
+  riders = blocs.sum(bloc => bloc.size)
+  expect camps.all(camp => camp.size >= 10)
+  if riders < 10 { return }
+
+  expect camps.sum(camp => camp.size) == riders
+  for statement in 0..4 {
+    for vote in Vote.all {
+      cast = blocs.filter(bloc => bloc.votes[statement] == vote).sum(bloc => bloc.size)
+      expect camps.sum(camp => camp.tallies[statement].count(vote)) == cast
+    }
+  }
+}
