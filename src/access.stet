@@ -13,3 +13,10 @@ pub fn require_lead_planner(role: Int) {
     fail error.forbidden("only the lead planner can do that", code: "not_lead_planner")
   }
 }
+
+// Planners decide what's screened out, so they don't also post or vote.
+pub fn require_rider(role: Int) {
+  if is_planner(role) {
+    fail error.forbidden("only a rider can do that", code: "not_a_rider")
+  }
+}

@@ -13,10 +13,12 @@ import ./access
 import ./accounts
 import ./consultations
 import ./state { database }
+import ./statements
 
 fn add_routes(edit router: http.Router<Text>) {
   accounts.add_routes(edit router)
   consultations.add_routes(edit router)
+  statements.add_routes(edit router)
   router.health("/healthz", () => true)
 }
 

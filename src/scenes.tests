@@ -1,5 +1,6 @@
 // Helpers for the tests that run the real server on a simulated network, disk and clock.
-import server/scenarios { TestClient, anonymous, as_user }
+import json
+import server/scenarios { Reply, TestClient, anonymous, as_user }
 import ./main
 
 pub fn with_server(scene: fn()) {
@@ -18,4 +19,13 @@ pub fn log_in(name: Str) -> TestClient { enter("/login", name) }
 pub fn open_consultation(planner: TestClient) -> Text {
   id = planner.post("/consultations", `{"title":"Route 12"}`).text_at("id")
   "/consultations/{id}"
+}
+
+// Returns the new statement's id.
+pub fn post_statement(rider: TestClient, path: Str, text: Str) -> Text {
+  rider.post("{path}/statements", json.object().put("text", text).finish()).text_at("id")
+}
+
+pub fn mark_duplicate(client: TestClient, path: Str, id: Str, original: Str) -> Reply {
+  client.put("{path}/statements/{id}/duplicate", json.object().put("of", original).finish())
 }

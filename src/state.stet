@@ -1,4 +1,5 @@
 // The stored data, and the rules that every change to it has to pass.
+import error
 import unicode
 import server/saved_state { Tx }
 import server/store
@@ -9,8 +10,41 @@ pub type Title = Text
 
 pub data Consultation { title: Title }
 
-pub type State { pub consultations: store.Table<Text, Consultation> = store.Table() }
+pub type StatementText = Text
+  where it.char_count() <= 280 and not unicode.trim(it).is_empty(), "must have 1 to 280 characters"
+
+pub data Statement { author: Text, text: StatementText, duplicate_of: Text? = none }
+
+// A statement is live unless it has been screened out.
+pub fn Statement.is_live(self) -> Bool { @duplicate_of is none }
+
+pub data StatementIndexes {
+  live: store.Index<Text>,            // by consultation
+  author: store.Index<(Text, Text)>,  // by consultation and author
+}
+
+pub StatementIndexes is store.Indexes<(Text, Text), Statement> {
+  fn add_keys(edit self, key: (Text, Text), statement: Statement) {
+    if statement.is_live() { @live.add(key.0) }
+    @author.add((key.0, statement.author))
+  }
+}
+
+pub type State {
+  pub consultations: store.Table<Text, Consultation> = store.Table(),
+  // By consultation and id, which puts the oldest first.
+  pub statements: store.Table<(Text, Text), Statement, store.InMemory, StatementIndexes> =
+    store.Table(),
+}
+
 pub State is store.Tables
+
+// These lookups fail with 404.
+pub fn State.consultation(self, id: Str) -> Consultation { error.found(@consultations.get(id)) }
+
+pub fn State.statement(self, consultation: Str, id: Str) -> Statement {
+  error.found(@statements.get((consultation, id)))
+}
 
 pub const database = saved_state.Database<State>.new()
 
@@ -18,10 +52,45 @@ pub State is saved_state.Stored {
   keeps_members = true
 
   fn rules(before: State, after: State, edit tx: Tx) {
-    State { consultations } = after  // A new table won't compile until it's listed here.
+    // A new table won't compile until it's listed here.
+    State { consultations, statements } = after
     by_planner = access.is_planner(tx.role)
 
     run_by_planners = consultations.all_changes(before.consultations, (_, _, _) => by_planner)
     tx.guard_rule("only a planner changes a consultation", run_by_planners)
+
+    words_stand = statements.all_changes(
+      before.statements,
+      (_, earlier, later) => match (earlier, later) {
+        (none, some(posted)) => posted.author == tx.user_id and posted.is_live()
+        (some(was), some(now)) => by_planner and now.text == was.text and now.author == was.author
+        (_, none) => false
+      },
+    )
+    tx.guard_rule(
+      "a statement keeps its author's words, and only a planner screens it out",
+      words_stand,
+    )
+
+    // An honest request can break a quota, so these have messages, which are sent with a 409.
+    author_has_room = statements.all_changes(before.statements, ((consultation, _), _, _) => {
+      statements.count_by(it => it.author, (consultation, tx.user_id)) <= 20
+    })
+
+    tx.guard_rule(
+      "a rider's quota of statements",
+      author_has_room,
+      message: "You can post at most 20 statements in a consultation.",
+    )
+
+    consultation_has_room = statements.all_changes(before.statements, ((consultation, _), _, _) => {
+      statements.count_by(it => it.live, consultation) <= 2_000
+    })
+
+    tx.guard_rule(
+      "a consultation's quota of statements",
+      consultation_has_room,
+      message: "A consultation can have at most 2,000 statements, apart from duplicates.",
+    )
   }
 }

@@ -4,7 +4,16 @@
 fn sample_state() -> State {
   var state = State {}
   state.consultations.insert("route", Consultation { title: "Route 12" })
+  add_statement(edit state, "first", "ann")
   state
+}
+
+fn add_statement(edit state: State, id: Str, author: Str) {
+  state.statements.insert(("route", id), Statement { author, text: "Shelters" })
+}
+
+fn edit_statement(edit state: State, change: fn(edit Statement)) {
+  expect state.statements.update(("route", "first"), change)
 }
 
 // Returns whether the rules let `user_id` make this edit to the sample. Pat is a planner.
@@ -21,4 +30,29 @@ test "only a planner changes a consultation" {
   user = each("pat", "ann")
   added = Consultation { title: "Route 7" }
   expect is_allowed(user, state => state.consultations.insert("new", added)) == (user == "pat")
+}
+
+test "a statement keeps its author's words" {
+  expect is_allowed("bo", state => add_statement(edit state, "second", "bo"))
+  expect not is_allowed("bo", state => add_statement(edit state, "second", "ann"))
+  user = each("pat", "ann")
+  expect not is_allowed(user, state => edit_statement(edit state, row => row.text = "No shelters"))
+  expect not is_allowed(user, state => edit_statement(edit state, row => row.author = "bo"))
+  expect not is_allowed(user, state => state.statements.remove(("route", "first")))
+}
+
+test "only a planner screens out a statement" {
+  user = each("pat", "ann")
+  expect is_allowed(user, state => edit_statement(edit state, row => row.duplicate_of = "other"))
+    == (user == "pat")
+}
+
+test "a consultation has at most 2,000 live statements" {
+  total = each(2_000, 2_001)
+  var before = sample_state(), tx = saved_state.fake_tx("bo", Moment.epoch())
+  for number in 2..total { add_statement(edit before, "{number}", "rider {number}") }
+  var after = copy before
+  add_statement(edit after, "last", "bo")
+  saved_state.run_rules(before, after, edit tx)
+  expect (tx.broken_rule is none) == (total == 2_000)
 }
