@@ -14,11 +14,13 @@ import ./accounts
 import ./consultations
 import ./state { database }
 import ./statements
+import ./voting
 
 fn add_routes(edit router: http.Router<Text>) {
   accounts.add_routes(edit router)
   consultations.add_routes(edit router)
   statements.add_routes(edit router)
+  voting.add_routes(edit router)
   router.health("/healthz", () => true)
 }
 

@@ -29,3 +29,7 @@ pub fn post_statement(rider: TestClient, path: Str, text: Str) -> Text {
 pub fn mark_duplicate(client: TestClient, path: Str, id: Str, original: Str) -> Reply {
   client.put("{path}/statements/{id}/duplicate", json.object().put("of", original).finish())
 }
+
+pub fn send_vote(rider: TestClient, path: Str, id: Str, vote: Str) -> Reply {
+  rider.put("{path}/statements/{id}/vote", json.object().put("vote", vote).finish())
+}

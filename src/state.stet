@@ -4,6 +4,7 @@ import unicode
 import server/saved_state { Tx }
 import server/store
 import ./access
+import ./ballot_box { BallotBox }
 
 pub type Title = Text
   where it.char_count() <= 200 and not unicode.trim(it).is_empty(), "must have 1 to 200 characters"
@@ -35,6 +36,7 @@ pub type State {
   // By consultation and id, which puts the oldest first.
   pub statements: store.Table<(Text, Text), Statement, store.InMemory, StatementIndexes> =
     store.Table(),
+  pub ballot_box: BallotBox = BallotBox(),
 }
 
 pub State is store.Tables
@@ -53,7 +55,7 @@ pub State is saved_state.Stored {
 
   fn rules(before: State, after: State, edit tx: Tx) {
     // A new table won't compile until it's listed here.
-    State { consultations, statements } = after
+    State { consultations, statements, ballot_box } = after
     by_planner = access.is_planner(tx.role)
 
     run_by_planners = consultations.all_changes(before.consultations, (_, _, _) => by_planner)
@@ -71,6 +73,9 @@ pub State is saved_state.Stored {
       "a statement keeps its author's words, and only a planner screens it out",
       words_stand,
     )
+
+    own_votes_only = ballot_box.all_changes(before.ballot_box, (_, rider) => rider == tx.user_id)
+    tx.guard_rule("only its rider changes a vote", own_votes_only)
 
     // An honest request can break a quota, so these have messages, which are sent with a 409.
     author_has_room = statements.all_changes(before.statements, ((consultation, _), _, _) => {

@@ -56,3 +56,9 @@ test "a consultation has at most 2,000 live statements" {
   saved_state.run_rules(before, after, edit tx)
   expect (tx.broken_rule is none) == (total == 2_000)
 }
+
+test "only its rider changes a vote" {
+  (user, as_bo) = (each("bo", "ann", "pat"), saved_state.fake_tx("bo", Moment.epoch()))
+  expect is_allowed(user, state => state.ballot_box.cast(as_bo, "route", "first", :agree))
+    == (user == "bo")
+}

@@ -1,0 +1,28 @@
+// The stored votes. The table is private, so that other modules can get only a caller's own votes,
+// or everyone's with the names taken off.
+import server/http { SignedIn }
+import server/saved_state { Tx }
+import server/store
+import ./tally { Vote }
+
+// The key is the consultation, the rider and the statement, so a rider has one vote on each.
+pub type BallotBox { votes: store.Table<(Text, Text, Text), Vote> = store.Table() }
+pub BallotBox is store.Tables
+
+pub fn BallotBox.new() -> BallotBox { BallotBox {} }
+
+// Saves a vote by whoever is making the change, in place of any that they cast before.
+pub fn BallotBox.cast(edit self, tx: Tx, consultation: Str, statement: Str, vote: Vote) {
+  @votes.put((consultation, tx.user_id, statement), vote)
+}
+
+// Returns the caller's votes, by statement.
+pub fn BallotBox.own_votes(self, caller: SignedIn<Text>, consultation: Str) -> Map<Text, Vote> {
+  rows = @votes.all().under((consultation, caller.id)).to_list()
+  Map.of(rows, (((_, _, statement), vote)) => (statement, vote))
+}
+
+// Returns whether `rule` holds for the consultation and the rider of each vote that has changed.
+pub fn BallotBox.all_changes(self, before: BallotBox, rule: fn(Str, Str) -> Bool) -> Bool {
+  @votes.all_changes(before.votes, ((consultation, rider, _), _, _) => rule(consultation, rider))
+}
