@@ -3,6 +3,7 @@
 import server/http { SignedIn }
 import server/saved_state { Tx }
 import server/store
+import ./camp { Ballot, Mark }
 import ./tally { Vote }
 
 // The key is the consultation, the rider and the statement, so a rider has one vote on each.
@@ -20,6 +21,22 @@ pub fn BallotBox.cast(edit self, tx: Tx, consultation: Str, statement: Str, vote
 pub fn BallotBox.own_votes(self, caller: SignedIn<Text>, consultation: Str) -> Map<Text, Vote> {
   rows = @votes.all().under((consultation, caller.id)).to_list()
   Map.of(rows, (((_, _, statement), vote)) => (statement, vote))
+}
+
+// Returns a ballot for each rider who has voted on any of the statements in `positions`.
+pub fn BallotBox.anonymous_ballots(
+  self,
+  consultation: Str,
+  positions: Map<Text, Size>,
+) -> List<Ballot> {
+  var ballots = Map<Text, Ballot>()
+  for row in @votes.all().under(consultation) {
+    (_, rider, id) = row.key()
+    statement = positions.get(id) else continue
+    ballots.get_or_insert(rider, []).push(Mark { statement, vote: row.value() })
+  }
+
+  ballots.values()
 }
 
 // Returns whether `rule` holds for the consultation and the rider of each vote that has changed.

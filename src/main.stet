@@ -12,6 +12,8 @@ import server/saved_state
 import ./access
 import ./accounts
 import ./consultations
+import ./recount
+import ./results
 import ./state { database }
 import ./statements
 import ./voting
@@ -21,6 +23,8 @@ fn add_routes(edit router: http.Router<Text>) {
   consultations.add_routes(edit router)
   statements.add_routes(edit router)
   voting.add_routes(edit router)
+  results.add_routes(edit router)
+  recount.run_in_background(edit router)
   router.health("/healthz", () => true)
 }
 

@@ -1,7 +1,8 @@
 // Helpers for the tests that run the real server on a simulated network, disk and clock.
 import json
-import server/scenarios { Reply, TestClient, anonymous, as_user }
+import server/scenarios { Reply, TestClient, anonymous, as_user, becomes_true }
 import ./main
+import ./samples { ballot_of }
 
 pub fn with_server(scene: fn()) {
   scenarios.run(main.main, settings: ["PLANNER_NAME=lead", "PLANNER_PASSWORD=lead password"], scene)
@@ -32,4 +33,54 @@ pub fn mark_duplicate(client: TestClient, path: Str, id: Str, original: Str) -> 
 
 pub fn send_vote(rider: TestClient, path: Str, id: Str, vote: Str) -> Reply {
   rider.put("{path}/statements/{id}/vote", json.object().put("vote", vote).finish())
+}
+
+pub fn wait_for_recount(path: Str) {
+  expect becomes_true(1m, () => anonymous().get(path).json_at("is_up_to_date") == "true")
+}
+
+// Returns the text of each statement in one of a reply's lists.
+pub fn texts_at(reply: Reply, list: Str) -> List<Text> {
+  List.filled_by(reply.int_at("{list}.size"), at => reply.text_at("{list}.{at}.text"))
+}
+
+pub data Sample { path: Text, ids: List<Text>, riders: List<TestClient> }
+
+// Opens a consultation in which `author` has posted five statements.
+pub fn sample_consultation(author: TestClient) -> Sample {
+  path = open_consultation(log_in("lead"))
+  texts = ["Run express", "Keep my stop", "Shelters", "Lights", "Benches"]
+  Sample { path, ids: texts.map(text => post_statement(author, path, text)), riders: [] }
+}
+
+// samples.tests says how a pattern is written.
+pub fn send_ballot(rider: TestClient, sample: Sample, pattern: Str) {
+  for mark in ballot_of(pattern) {
+    expect send_vote(rider, sample.path, sample.ids[mark.statement], mark.vote.name).status() == 204
+  }
+}
+
+// Twelve riders want speed, and ten want their stop. None of the ten has seen "Benches".
+pub fn divided_patterns() -> List<Text> {
+  blocs: List<(Size, Text)> = [
+    (12, "+-+++"),
+    (6, "-+++."),
+    (2, "-++.."),
+    (1, "-+-.."),
+    (1, "-+0.."),
+  ]
+  blocs.flat_map(((size, pattern)) => List.filled(size, pattern))
+}
+
+// Returns a sample in which those votes have been cast and counted.
+pub fn divided_consultation() -> Sample {
+  var sample = sample_consultation(sign_up("author"))
+  for number, pattern in divided_patterns() {
+    rider = sign_up("rider{number}")
+    send_ballot(rider, sample, pattern)
+    sample.riders.push(rider)
+  }
+
+  wait_for_recount(sample.path)
+  sample
 }

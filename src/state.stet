@@ -5,6 +5,9 @@ import server/saved_state { Tx }
 import server/store
 import ./access
 import ./ballot_box { BallotBox }
+import ./census { Census }
+import ./findings { Entry }
+import ./recount { Revision }
 
 pub type Title = Text
   where it.char_count() <= 200 and not unicode.trim(it).is_empty(), "must have 1 to 200 characters"
@@ -37,6 +40,9 @@ pub type State {
   pub statements: store.Table<(Text, Text), Statement, store.InMemory, StatementIndexes> =
     store.Table(),
   pub ballot_box: BallotBox = BallotBox(),
+  // These two are by consultation.
+  pub censuses: store.Table<Text, Census> = store.Table(),
+  pub revisions: store.Table<Text, Revision> = store.Table(),
 }
 
 pub State is store.Tables
@@ -48,14 +54,45 @@ pub fn State.statement(self, consultation: Str, id: Str) -> Statement {
   error.found(@statements.get((consultation, id)))
 }
 
+pub fn State.census(self, consultation: Str) -> Census {
+  @censuses.get(consultation) else Census.empty()
+}
+
+// Returns the statements that are live now, oldest first, even if the census is older than that.
+pub fn State.live_entries(self, consultation: Str, census: Census) -> List<Entry> {
+  rows = @statements.all_with_key(it => it.live, consultation).to_list()
+  rows.map((((_, id), statement)) => Entry {
+    id,
+    text: statement.text,
+    opinions: census.opinions(id),
+  })
+}
+
 pub const database = saved_state.Database<State>.new()
 
 pub State is saved_state.Stored {
   keeps_members = true
+  keeps_jobs = true
+
+  // Asks for recounts here, so that no route can forget to.
+  fn add_to_change(before: State, edit after: State, edit tx: Tx) {
+    var changed = Set<Text>()
+    _ = after.statements.all_changes(before.statements, ((consultation, _), _, _) => {
+      changed.add(consultation)
+      true
+    })
+
+    _ = after.ballot_box.all_changes(before.ballot_box, (consultation, _) => {
+      changed.add(consultation)
+      true
+    })
+
+    for consultation in changed { recount.request(edit after, edit tx, consultation) }
+  }
 
   fn rules(before: State, after: State, edit tx: Tx) {
     // A new table won't compile until it's listed here.
-    State { consultations, statements, ballot_box } = after
+    State { consultations, statements, ballot_box, censuses: _, revisions: _ } = after
     by_planner = access.is_planner(tx.role)
 
     run_by_planners = consultations.all_changes(before.consultations, (_, _, _) => by_planner)

@@ -1,0 +1,25 @@
+// A consultation's camps, as they were at one count of its votes.
+import server/store
+import ./camp { Ballot, Camp }
+import ./clustering
+import ./tally { Tally }
+import ./verdict { Opinion }
+
+// `positions` says where each statement that was counted is in the camps' tallies.
+pub type Census { positions: Map<Text, Size>, pub readonly camps: List<Camp> }
+pub Census is store.Row
+
+pub fn Census.new(take positions: Map<Text, Size>, ballots: [Ballot]) -> Census {
+  camps = clustering.find_camps(ballots, positions.size)
+  Census { positions, camps }
+}
+
+pub fn Census.empty() -> Census { Census { positions: Map(), camps: [] } }
+
+// Returns each camp's opinion of a statement. One that wasn't counted has no votes.
+pub fn Census.opinions(self, statement: Str) -> List<Opinion> {
+  position = @positions.get(statement)
+    else return @camps.map(camp => Opinion { camp_size: camp.size, tally: Tally {} })
+
+  @camps.map(camp => camp.opinion(position))
+}

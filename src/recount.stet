@@ -1,0 +1,90 @@
+// Keeps each consultation's census up to date. Finding the camps can take seconds, so a job does
+// it. The job starts from the votes alone, and never from the last census, so that the camps don't
+// depend on when the counts happened.
+import cores
+import error
+import tasks
+import server/http
+import server/jobs
+import server/saved_state { Tx }
+import ./camp { Ballot }
+import ./census { Census }
+import ./state { database, State }
+
+// `latest` goes up with each change to a consultation's votes or statements, and `counted` is what
+// it was when the saved census was taken.
+pub data Revision { latest: Int = 0, counted: Int = 0 }
+
+fn revision_of(state: State, consultation: Str) -> Revision {
+  state.revisions.get(consultation) else Revision {}
+}
+
+pub fn is_up_to_date(state: State, consultation: Str) -> Bool {
+  revision = revision_of(state, consultation)
+  revision.counted == revision.latest
+}
+
+// A job holds a consultation's id, which is also its owner.
+data Recounts {}
+Recounts is jobs.Queue { name = "recounts" }
+
+// Marks the census as out of date, and queues a recount unless one is on its way.
+pub fn request(edit state: State, edit tx: Tx, consultation: Str) {
+  revision = revision_of(state, consultation)
+  state.revisions.put(consultation, Revision { ..revision, latest: revision.latest + 1 })
+  if Recounts {}.count_for(tx, consultation) == 0 {
+    Recounts {}.add(edit tx, consultation, consultation)
+  }
+}
+
+pub fn run_in_background(edit router: http.Router<Text>) {
+  router.background(() => {
+    // With a limit on its time, a consultation that outgrew it would never be counted again.
+    options = jobs.Options {
+      max_concurrent: 2,
+      try_timeout: forever,
+      limits: tasks.Limits { cpu: :total(forever) },
+    }
+
+    Recounts {}.run(database, :exact, count, save, options)
+  })
+}
+
+data Count { revision: Int, census: Census }
+
+fn count(job: jobs.Job<Text>) -> Count {
+  // Wait, so that a burst of votes shares one recount.
+  if tasks.sleep(1s) is not :woke { fail canceled() }
+
+  // These are two steps, because one that reads stored rows can't move to a helper thread.
+  votes = read_votes(job.value) else fail canceled()
+  census = cores.compute(() => Census(votes.positions, votes.ballots)) else fail canceled()
+  Count { revision: votes.revision, census }
+}
+
+fn canceled() -> error.Error { error.stopped("the recount was canceled") }
+
+data VotesToCount { revision: Int, positions: Map<Text, Size>, ballots: List<Ballot> }
+
+// Returns the votes on live statements, or none if the job is canceled.
+fn read_votes(consultation: Str) -> VotesToCount? {
+  state = database.state()
+  cores.compute(() => {
+    var positions = Map<Text, Size>()
+    for at, (_, id) in state.statements.all_with_key(it => it.live, consultation).keys() {
+      positions[id] = at
+    }
+
+    ballots = state.ballot_box.anonymous_ballots(consultation, positions)
+    VotesToCount { revision: revision_of(state, consultation).latest, positions, ballots }
+  })
+}
+
+fn save(edit state: State, edit tx: Tx, consultation: Text, taken: Count) {
+  latest = revision_of(state, consultation).latest
+  state.censuses.put(consultation, taken.census)
+  state.revisions.put(consultation, Revision { latest, counted: taken.revision })
+
+  // A vote that came during the count found this job in the queue, and so didn't add one.
+  if latest != taken.revision { Recounts {}.add(edit tx, consultation, consultation) }
+}

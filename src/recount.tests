@@ -1,0 +1,30 @@
+import server/scenarios { anonymous, power_loss, start }
+import ./scenes { divided_consultation, send_ballot, texts_at, wait_for_recount, with_server }
+
+test "a recount that's cut short by a power loss is made after the restart" with scenarios {
+  with_server(() => {
+    sample = divided_consultation()
+    for rider in sample.riders.last_items(5) { send_ballot(rider, sample, "....+") }
+    power_loss()
+    start([])
+
+    stale = anonymous().get(sample.path)
+    expect stale.json_at("is_up_to_date") == "false"
+    expect texts_at(stale, "common_ground") == ["Lights", "Shelters"]
+    wait_for_recount(sample.path)
+    expect texts_at(anonymous().get(sample.path), "common_ground")
+      == ["Lights", "Benches", "Shelters"]
+  })
+}
+
+test "votes share a waiting recount, but one that comes during the count gets another" {
+  var state = State {}, tx = saved_state.fake_tx("ann", Moment.epoch())
+  for _ in 0..2 { request(edit state, edit tx, "route") }
+  expect Recounts {}.count_for(tx, "route") == 1
+
+  revision = each(1, 2)
+  var saving = saved_state.fake_tx("", Moment.epoch())
+  save(edit state, edit saving, "route", Count { revision, census: Census.empty() })
+  expect is_up_to_date(state, "route") == (revision == 2)
+  expect Recounts {}.count_for(saving, "route") == if revision == 2 { 0 } else { 1 }
+}
