@@ -1,7 +1,8 @@
+import tasks
 import server/scenarios { anonymous }
 import ./scenes {
-  divided_consultation, log_in, mark_duplicate, open_consultation, texts_at, wait_for_recount,
-  with_server,
+  divided_consultation, divided_patterns, log_in, mark_duplicate, open_consultation,
+  sample_consultation, send_ballot, sign_up, texts_at, wait_for_recount, with_server,
 }
 
 with scenarios
@@ -34,5 +35,76 @@ test "a duplicate leaves the front page at once, and has its votes back if it's 
     expect planner.delete("{sample.path}/statements/{sample.ids[3]}/duplicate").status() == 204
     wait_for_recount(sample.path)
     expect texts_at(anonymous().get(sample.path), "common_ground") == ["Lights", "Shelters"]
+  })
+}
+
+test "planners get the camps, the ranking, the common ground and the divisions" {
+  with_server(() => {
+    report = log_in("lead").get("{divided_consultation().path}/report")
+    expect report.json_at("camps") == `[{"riders":12,"quorum":5},{"riders":10,"quorum":5}]`
+    expect texts_at(report, "ranking") == ["Lights", "Shelters", "Run express", "Keep my stop"]
+    expect texts_at(report, "common_ground") == ["Lights", "Shelters"]
+    expect report.json_at("common_ground.1.camps.1")
+      == `{"votes":10,"tally":{"agree":8,"disagree":1,"pass":1}}`
+    expect texts_at(report, "divisions") == ["Run express", "Keep my stop"]
+    expect report.json_at("divisions.0.gap_percent") == "100"
+    expect texts_at(report, "awaiting_votes") == ["Benches"]
+    expect not report.json_at("awaiting_votes.0").contains("percent")
+  })
+}
+
+test "only planners get the report" {
+  with_server(() => {
+    path = open_consultation(log_in("lead"))
+    expect anonymous().get("{path}/report").status() == 401
+    expect sign_up("ann").get("{path}/report").status() == 403
+  })
+}
+
+test "votes short of a quorum aren't broken down" {
+  with_server(() => {
+    sample = divided_consultation()
+    for rider in sample.riders.last_items(4) { send_ballot(rider, sample, "....-") }
+    wait_for_recount(sample.path)
+    report = log_in("lead").get("{sample.path}/report")
+    expect report.json_at("awaiting_votes.0.camps.1") == `{"votes":4}`
+  })
+}
+
+test "a camp that shrinks to nine is no longer reported, but its votes still count" {
+  with_server(() => {
+    sample = divided_consultation()
+    send_ballot(sample.riders[12], sample, "+-")
+    wait_for_recount(sample.path)
+    report = log_in("lead").get("{sample.path}/report")
+    expect report.json_at("camps") == `[{"riders":22,"quorum":5}]`
+    expect report.text_at("ranking.3.text") == "Run express"
+    expect report.json_at("ranking.3.camps.0.tally") == `{"agree":13,"disagree":9,"pass":0}`
+  })
+}
+
+test "votes on a duplicate don't shape the camps" {
+  with_server(() => {
+    (sample, planner) = (divided_consultation(), log_in("lead"))
+    for id in sample.ids[..2] {
+      expect mark_duplicate(planner, sample.path, id, sample.ids[2]).status() == 204
+    }
+
+    wait_for_recount(sample.path)
+    expect planner.get("{sample.path}/report").int_at("camps.size") == 1
+  })
+}
+
+test "the same votes give the same report, when other riders cast them all at once" {
+  with_server(() => {
+    (first, planner) = (divided_consultation(), log_in("lead"))
+    second = sample_consultation(sign_up("ann"))
+    patterns = divided_patterns().reversed()
+    tasks.each_index(patterns.size, at => send_ballot(first.riders[at], second, patterns[at]))
+    wait_for_recount(second.path)
+
+    var report = copy planner.get("{second.path}/report").body
+    for at, id in second.ids { report = report.replace(id, first.ids[at]) }
+    expect report == planner.get("{first.path}/report").body
   })
 }
