@@ -5,6 +5,7 @@ The spec leaves these open. Each has the answer that the program gives today.
 - **How small is a tiny camp?** Fewer than 10 riders. They join the camps that vote most like them, so their votes still count.
 - **How many votes are enough?** A tenth of the camp, but at least 5 and at most 30.
 - **Is a pass a vote?** Yes. It counts toward "enough", and "most of them agree" means more than half of all the votes, passes included. A pass is never a disagreement.
+- **What if there's only one camp?** It may hide an opposition that's too small to report, so a statement also needs fewer than 5 votes against it. Beside two or more camps, a tiny one has no such protection, and can be outvoted in the camp that it joins.
 - **Who is a rider?** Anyone who signs up. Nothing checks that one person has only one account.
 
 ## Rules that must always hold

@@ -141,7 +141,7 @@ fn Search.place(self, edit grouping: Grouping, rider: Size) {
 }
 
 // Lower is better. Any grouping with two camps to report beats one without, however slight their
-// differences, since with one camp a bare majority would pass for common ground.
+// differences, since a minority gets its own say only as a camp.
 //
 // After that, the cost is the information that it takes to say which camp each rider is in, and how
 // each camp voted. A real division lowers that, and a needless camp raises it.

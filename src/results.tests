@@ -80,6 +80,7 @@ test "a camp that shrinks to nine is no longer reported, but its votes still cou
     expect report.json_at("camps") == `[{"riders":22,"quorum":5}]`
     expect report.text_at("ranking.3.text") == "Run express"
     expect report.json_at("ranking.3.camps.0.tally") == `{"agree":13,"disagree":9,"pass":0}`
+    expect not texts_at(report, "common_ground").has("Run express")
   })
 }
 

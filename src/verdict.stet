@@ -7,8 +7,11 @@ pub data Opinion { camp_size: Size, tally: Tally }
 // A share of a camp's votes, in hundredths of a percent.
 pub type Share = Int where 0 <= it <= 10_000
 
-// How many of a camp have to vote on a statement: a tenth of them, but at least 5 and at most 30.
-pub fn quorum(camp_size: Size) -> Int { camp_size.ceil_div(10).clamp(5, 30) }
+const min_quorum = 5
+const max_quorum = 30
+
+// How many of a camp have to vote on a statement before the camp has judged it.
+pub fn quorum(camp_size: Size) -> Int { camp_size.ceil_div(10).clamp(min_quorum, max_quorum) }
 
 pub fn Opinion.has_quorum(self) -> Bool { @tally.total() >= quorum(@camp_size) }
 
@@ -28,6 +31,8 @@ pub fn Opinion.support(self) -> Share? {
 pub fn is_common_ground(opinions: [Opinion]) -> Bool {
   claim result == all_camps_agree(opinions)
 
+  // A lone camp may have taken in an opposition that was too small to report.
+  if opinions is [only] and only.tally.disagree >= min_quorum { return false }
   not opinions.is_empty() and opinions.all(opinion => opinion.is_for())
 }
 
@@ -66,9 +71,10 @@ spec fn agreeing_share(opinion: Opinion) -> Int {
 }
 
 pub spec fn all_camps_agree(opinions: [Opinion]) -> Bool {
-  opinions.size > 0 and every each in opinions {
-    enough_voted(each) and each.tally.agree > each.tally.disagree + each.tally.pass
-  }
+  (opinions.size >= 2 or (opinions.size == 1 and opinions[0].tally.disagree < 5))
+    and every each in opinions {
+      enough_voted(each) and each.tally.agree > each.tally.disagree + each.tally.pass
+    }
 }
 
 pub spec fn is_lowest_share(share: Int, opinions: [Opinion]) -> Bool {

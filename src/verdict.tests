@@ -15,6 +15,11 @@ test "common ground needs a quorum and a majority in every camp" {
   expect not is_common_ground([])
 }
 
+test "in a lone camp, five who disagree stop a majority from being common ground" {
+  expect is_common_ground([camp(22, agree: 18, disagree: 4)])
+  expect not is_common_ground([camp(22, agree: 17, disagree: 5)])
+}
+
 test "support is that of the least keen camp, among those who voted" {
   expect lowest_support([camp(900, agree: 900), camp(50, agree: 4, pass: 2)]) == 6_666
   expect lowest_support([camp(50, agree: 5), camp(10, agree: 10)]) == 10_000
