@@ -1,8 +1,8 @@
 // A consultation's camps, as they were at one count of its votes.
 import server/store
-import ./camp { Ballot, Camp }
+import ./camp { Ballot, Camp, Mark, Scorer }
 import ./clustering
-import ./tally { Tally }
+import ./tally { Tally, Vote }
 import ./verdict { Opinion }
 
 // `positions` says where each statement that was counted is in the camps' tallies.
@@ -22,4 +22,12 @@ pub fn Census.opinions(self, statement: Str) -> List<Opinion> {
     else return @camps.map(camp => Opinion { camp_size: camp.size, tally: Tally {} })
 
   @camps.map(camp => camp.opinion(position))
+}
+
+// Returns the position of the camp that's closest to a rider's votes, which may be newer than the
+// census. It's none if there are no camps, or none of the votes is on a statement that was counted.
+pub fn Census.camp_for(self, votes: Map<Text, Vote>) -> Size? {
+  ballot = votes.filter_map((id, vote) => Mark { statement: try @positions.get(id), vote })
+  if ballot.is_empty() or @camps.is_empty() { return none }
+  Scorer(@camps).closest(@camps, ballot)
 }

@@ -4,12 +4,15 @@ import json { Json }
 import server/http { Request, Response, SignedIn }
 import server/verbs { Verbs }
 import ./access
+import ./feed
+import ./paging { PageSize }
 import ./state { database }
 import ./tally { Vote }
 
 pub fn add_routes(edit router: http.Router<Text>) {
   router.write("PUT /consultations/:consultation/statements/:id/vote", cast)
   router.read("GET /consultations/:consultation/my-votes", list_own)
+  router.read("GET /consultations/:consultation/next", list_next)
 }
 
 data NewVote is Json { vote: Vote }
@@ -43,5 +46,42 @@ fn list_own(caller: SignedIn<Text>, request: Request, consultation: Str) -> OwnV
   database.read(request, state => {
     _ = state.consultation(consultation)
     OwnVotes { votes: state.ballot_box.own_votes(caller, consultation) }
+  })
+}
+
+data WantedBatch is http.Query { limit: PageSize = 10 }
+data Prompt { id: Text, text: Text, is_judged_by_camp: Bool }
+data Batch is Json { statements: List<Prompt> }
+
+fn list_next(
+  rider: SignedIn<Text>,
+  request: Request,
+  consultation: Str,
+  wanted: WantedBatch,
+) -> Batch {
+  access.require_rider(rider.role)
+  database.read(request, state => {
+    _ = state.consultation(consultation)
+    census = state.census(consultation)
+    votes = state.ballot_box.own_votes(rider, consultation)
+    posted = state.statements.all_with_key(it => it.author, (consultation, rider.id)).keys()
+    candidates = state.live_entries(consultation, census).filter(entry => {
+      not votes.has(entry.id) and not posted.any(((_, id)) => id == entry.id)
+    })
+
+    camp = census.camp_for(votes)
+    ordered = if camp is some(at) {
+      feed.for_camp(candidates, at)
+    } else {
+      feed.for_newcomer(candidates)
+    }
+
+    Batch {
+      statements: ordered.first_items(wanted.limit).map(entry => Prompt {
+        id: entry.id,
+        text: entry.text,
+        is_judged_by_camp: camp is some(at) and not feed.is_unjudged(entry, at),
+      }),
+    }
   })
 }

@@ -1,7 +1,8 @@
 import tasks
 import server/scenarios { anonymous }
 import ./scenes {
-  log_in, mark_duplicate, open_consultation, post_statement, send_vote, sign_up, with_server,
+  divided_consultation, log_in, mark_duplicate, open_consultation, post_statement,
+  sample_consultation, send_ballot, send_vote, sign_up, texts_at, with_server,
 }
 
 with scenarios
@@ -47,5 +48,33 @@ test "whatever fails while several riders vote, each accepted vote is kept" {
         expect riders[at].get("{path}/my-votes").text_at("votes.{id}") == "agree"
       }
     }
+  })
+}
+
+test "a rider is offered what their own camp hasn't judged before anything else" {
+  with_server(() => {
+    (sample, ann) = (divided_consultation(), sign_up("ann"))
+    send_ballot(ann, sample, "-+")
+    batch = ann.get("{sample.path}/next")
+    expect texts_at(batch, "statements") == ["Benches", "Lights", "Shelters"]
+    expect batch.json_at("statements.0.is_judged_by_camp") == "false"
+    expect batch.json_at("statements.1.is_judged_by_camp") == "true"
+
+    // The other camp has judged them all.
+    send_ballot(ann, sample, "+-")
+    _ = post_statement(sample.riders[0], sample.path, "Later buses")
+    expect texts_at(ann.get("{sample.path}/next?limit=2"), "statements")
+      == ["Later buses", "Shelters"]
+  })
+}
+
+test "a rider isn't offered a duplicate, their own statement, or one that they've voted on" {
+  with_server(() => {
+    (author, ann) = (sign_up("author"), sign_up("ann"))
+    sample = sample_consultation(author)
+    send_ballot(ann, sample, "+0")
+    expect mark_duplicate(log_in("lead"), sample.path, sample.ids[3], sample.ids[2]).status() == 204
+    expect texts_at(ann.get("{sample.path}/next"), "statements") == ["Shelters", "Benches"]
+    expect texts_at(author.get("{sample.path}/next"), "statements").is_empty()
   })
 }

@@ -1,0 +1,22 @@
+// Chooses which statements a rider should vote on next.
+import ./findings { Entry }
+import ./verdict
+
+// Whether the statement is still short of a quorum in the camp at this position.
+pub fn is_unjudged(entry: Entry, camp: Size) -> Bool { not entry.opinions[camp].has_quorum() }
+
+// Statements that the camp hasn't judged come first, starting with those nearest to a quorum, so
+// that votes aren't spread too thinly to settle anything. The rest follow, least voted on first,
+// since latecomers who were offered nothing could never form a camp of their own.
+pub fn for_camp(entries: [Entry], camp: Size) -> List<Entry> {
+  unjudged = entries.filter(entry => is_unjudged(entry, camp))
+  judged = entries.filter(entry => not is_unjudged(entry, camp))
+  unjudged.sorted_by(entry => -entry.opinions[camp].tally.total())
+    + judged.sorted_by(entry => entry.opinions[camp].tally.total())
+}
+
+// A rider with no camp yet gets the sharpest divisions first, since those votes will place them.
+pub fn for_newcomer(entries: [Entry]) -> List<Entry> {
+  findings.divisions(entries).map(division => division.entry)
+    + entries.filter(entry => verdict.division(entry.opinions) is none)
+}
