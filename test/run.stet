@@ -1,12 +1,27 @@
-// Checks the built server, on real sockets and files.
+// Runs a consultation of the largest size through the built server, on real sockets and files.
 import exec
 import json { Json }
 import settings
+import tasks
 import web
 
 data Joined is Json { token: Text }
 data Saved is Json { id: Text }
-data Consultations is Json { consultations: List<Saved> }
+data Statement { id: Text, text: Text }
+data Batch is Json { statements: List<Statement> }
+data Camp { riders: Int }
+
+data Report is Json {
+  is_up_to_date: Bool,
+  camps: List<Camp>,
+  common_ground: List<Statement>,
+  divisions: List<Statement>,
+}
+
+const rider_count = 100
+const speed_camp_size = 70
+const statements_each = 20
+const votes_each = 60
 
 // Starts the server, and waits until it says that it's ready.
 fn start() -> exec.Child {
@@ -35,16 +50,60 @@ fn enter(path: Url, name: Str) -> web.Client {
   client
 }
 
+fn post_statements(rider: web.Client, consultation: Str) {
+  for number in 0..statements_each {
+    topic = ["speed", "stops", "both"][number % 3]
+    body = json.object().put("text", topic + "🚌".repeat(280 - topic.size)).finish()
+    _ = rider.post_json<Saved>("/consultations/{consultation}/statements", body)
+  }
+}
+
+// The rider votes on whatever they're offered, and agrees unless it's about `dislike`.
+fn follow_feed(rider: web.Client, consultation: Str, dislike: Str) {
+  batch = rider.get_json<Batch>("/consultations/{consultation}/next?limit={votes_each}")
+  for statement in batch.statements {
+    vote = if statement.text.starts_with(dislike) { "disagree" } else { "agree" }
+    call = web.Request { method: "PUT", body: :json(json.object().put("vote", vote).finish()) }
+    _ = rider.request("/consultations/{consultation}/statements/{statement.id}/vote", call)
+  }
+}
+
+fn final_report(planner: web.Client, consultation: Str) -> Report {
+  for _ in 0..120 {
+    report = planner.get_json<Report>("/consultations/{consultation}/report")
+    if report.is_up_to_date { return report }
+    _ = tasks.sleep(500ms)
+  }
+
+  panic("the votes weren't counted")
+}
+
 fn main() {
   var server = start()
   planner = enter("/login", "lead")
-  consultation = planner.post_json<Saved>("/consultations", `{"title":"Route 12"}`)
+  id = planner.post_json<Saved>("/consultations", `{"title":"Route 12"}`).id
+  riders = tasks.map_index(rider_count, max_tasks: 4, number => enter("/join", "rider{number}"))
+  tasks.each_index(rider_count, max_tasks: 20, number => post_statements(riders[number], id))
+  tasks.each_index(rider_count, max_tasks: 20, number => {
+    follow_feed(riders[number], id, if number < speed_camp_size { "stops" } else { "speed" })
+  })
+
+  report = final_report(planner, id)
+  if report.camps.map(camp => camp.riders) != [speed_camp_size, rider_count - speed_camp_size] {
+    panic("the camps are wrong")
+  }
+
+  if report.common_ground.is_empty()
+      or not report.common_ground.all(each => each.text.starts_with("both")) {
+    panic("the common ground is wrong")
+  }
+
+  if report.divisions.is_empty() or report.divisions.any(each => each.text.starts_with("both")) {
+    panic("the divisions are wrong")
+  }
 
   _ = exec.stop(server, :kill, 0s)
   server = start()
-  if planner.get_json<Consultations>("/consultations").consultations != [consultation] {
-    panic("the consultation is lost")
-  }
-
+  if final_report(planner, id) != report { panic("the report changed in a restart") }
   if exec.stop(server, :term, 10s) is not :exited(0) { panic("the server didn't stop cleanly") }
 }
