@@ -50,6 +50,8 @@ pub fn lowest_support(opinions: [Opinion]) -> Share? {
 // If most of one camp agree and most of another disagree, returns the widest gap in support
 // between two such camps.
 pub fn division(opinions: [Opinion]) -> Share? {
+  claim if result is not none { camps_are_opposed(opinions) }
+
   highest = try opinions.filter(each => each.is_for()).filter_map(each => each.support()).max()
   lowest = try opinions.filter(each => each.is_against()).filter_map(each => each.support()).min()
   highest - lowest
@@ -74,6 +76,15 @@ pub spec fn all_camps_agree(opinions: [Opinion]) -> Bool {
   (opinions.size >= 2 or (opinions.size == 1 and opinions[0].tally.disagree < 5))
     and every each in opinions {
       enough_voted(each) and each.tally.agree > each.tally.disagree + each.tally.pass
+    }
+}
+
+pub spec fn camps_are_opposed(opinions: [Opinion]) -> Bool {
+  (any each in opinions {
+    enough_voted(each) and each.tally.agree > each.tally.disagree + each.tally.pass
+  })
+    and any each in opinions {
+      enough_voted(each) and each.tally.disagree > each.tally.agree + each.tally.pass
     }
 }
 
