@@ -19,13 +19,48 @@ pub fn Camp.empty(statement_count: Size) -> Camp {
 }
 
 pub fn Camp.add(edit self, ballot: [Mark]) {
+  claim @size == old @size + 1
+  claim every counted: Mark {
+    tallied(self, counted) == tallied(old self, counted) + ballot.count(each => each == counted)
+  }
+
   @size += 1
-  for mark in ballot { @tallies[mark.statement].add(mark.vote, 1) }
+  for done, mark in ballot {
+    invariant every counted: Mark {
+      tallied(self, counted)
+        == tallied(old self, counted) + ballot[..done].count(each => each == counted)
+    }
+
+    @tallies[mark.statement].add(mark.vote, 1)
+  }
 }
 
 pub fn Camp.remove(edit self, ballot: [Mark]) {
   @size -= 1
   for mark in ballot { @tallies[mark.statement].add(mark.vote, -1) }
+}
+
+// Adds each ballot to the camp at the position that `camp_of` gives it.
+pub fn tally_camps(
+  ballots: [Ballot],
+  camp_of: [Size],
+  camp_count: Size,
+  statement_count: Size,
+) -> List<Camp> {
+  claim riders_in(result) == ballots.size
+  claim every mark: Mark { times_counted(result, mark) == times_cast(ballots, mark) }
+
+  var camps = List.filled(camp_count, Camp.empty(statement_count))
+  for rider, ballot in ballots {
+    invariant riders_in(camps) == rider
+    invariant every mark: Mark {
+      times_counted(camps, mark) == times_cast(ballots[..rider], mark)
+    }
+
+    camps[camp_of[rider]].add(ballot)
+  }
+
+  camps
 }
 
 pub fn Camp.opinion(self, statement: Size) -> Opinion {
@@ -95,7 +130,14 @@ pub fn Camp.is_tiny(self) -> Bool { @size < min_camp_size }
 
 // Merges each tiny camp into the one that votes most like it, so that its votes still count.
 pub fn merge_tiny_camps(edit camps: List<Camp>, scorer: Scorer) {
+  claim camps.size <= 1 or every camp in camps { camp.size >= 10 }
+  claim riders_in(camps) == riders_in(old camps)
+  claim every mark: Mark { times_counted(camps, mark) == times_counted(old camps, mark) }
+
   while camps.size > 1 and camps.find_where(camp => camp.is_tiny()) is some(at) {
+    invariant riders_in(camps) == riders_in(old camps)
+    invariant every mark: Mark { times_counted(camps, mark) == times_counted(old camps, mark) }
+
     tiny = camps.remove(at)
     host =
       camps.find_min_by(camp => camp.surprise_at(tiny, scorer)) else panic("another camp is left")
@@ -116,6 +158,33 @@ fn Camp.surprise_at(self, other: Camp, scorer: Scorer) -> F64 {
 }
 
 fn Camp.absorb(edit self, other: Camp) {
+  require other.tallies.size == @tallies.size
+  claim @size == old @size + other.size
+  claim every mark: Mark {
+    tallied(self, mark) == tallied(old self, mark) + tallied(other, mark)
+  }
+
   @size += other.size
   @tallies = List.filled_by(@tallies.size, at => @tallies[at].plus(other.tallies[at]))
+}
+
+// The terms of the claims.
+
+spec fn tallied(camp: Camp, mark: Mark) -> Int {
+  tally = camp.tallies.get(mark.statement) else return 0
+  match mark.vote {
+    :agree => tally.agree
+    :disagree => tally.disagree
+    :pass => tally.pass
+  }
+}
+
+pub spec fn riders_in(camps: [Camp]) -> Int { camps.sum(camp => camp.size) }
+
+pub spec fn times_counted(camps: [Camp], mark: Mark) -> Int {
+  camps.sum(camp => tallied(camp, mark))
+}
+
+pub spec fn times_cast(ballots: [Ballot], mark: Mark) -> Int {
+  ballots.sum(ballot => ballot.count(each => each == mark))
 }

@@ -7,6 +7,8 @@ import ./verdict { Opinion }
 
 // `positions` says where each statement that was counted is in the camps' tallies.
 pub type Census { positions: Map<Text, Size>, pub readonly camps: List<Camp> }
+  claim every camp in @camps { camp.size >= 10 }
+
 pub Census is store.Row
 
 pub fn Census.new(take positions: Map<Text, Size>, ballots: [Ballot]) -> Census {

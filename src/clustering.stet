@@ -4,7 +4,10 @@
 // dissolve one, lets the riders move to whichever camp fits them best, and keeps the grouping that
 // costs least. It ends when no try does better.
 import random
-import ./camp { Ballot, Camp, merge_tiny_camps, min_camp_size, Scorer }
+import ./camp {
+  Ballot, Camp, merge_tiny_camps, min_camp_size, Scorer, Mark, riders_in, tally_camps, times_cast,
+  times_counted,
+}
 import ./tally { Tally, Vote }
 
 const max_rounds = 8
@@ -13,16 +16,23 @@ const statements_to_try = 3
 
 // Returns the camps, largest first. Every statement in the ballots is below `statement_count`.
 pub fn find_camps(ballots: [Ballot], statement_count: Size) -> List<Camp> {
+  claim every camp in result { camp.size >= 10 }
+  claim if ballots.size < 10 { result.is_empty() } else { riders_in(result) == ballots.size }
+
+  // Each vote counts once, as what it was. So an unseen statement is never a disagreement.
+  claim if ballots.size >= 10 {
+    every mark: Mark { times_counted(result, mark) == times_cast(ballots, mark) }
+  }
+
   if ballots.size < min_camp_size { return [] }
 
-  var everyone = Camp.empty(statement_count)
-  for ballot in ballots { everyone.add(ballot) }
-  scorer = Scorer([everyone], logs_up_to: ballots.size)
-
   // The search depends on the order of the ballots, so put them in one that only the votes decide.
-  search = Search { ballots: ballots.sorted_by(ballot => sort_key(ballot)), scorer }
-  var camps = search.best_grouping(everyone).camps
-  merge_tiny_camps(edit camps, scorer)
+  sorted = ballots.sorted_by(ballot => sort_key(ballot))
+  grouping = Search(sorted, statement_count).best_grouping()
+
+  // Count afresh, so that the claims rest on nothing that the search does.
+  var camps = tally_camps(sorted, grouping.camp_of, grouping.camps.size, statement_count)
+  merge_tiny_camps(edit camps, Scorer(camps))
   camps.sort_by(camp => -camp.size)
   camps
 }
@@ -30,14 +40,21 @@ pub fn find_camps(ballots: [Ballot], statement_count: Size) -> List<Camp> {
 fn sort_key(ballot: Ballot) -> List<Int> { ballot.map(mark => mark.statement * 3 + Int(mark.vote)) }
 
 // A rider is a position in `ballots`.
-type Search { ballots: List<Ballot>, scorer: Scorer }
+type Search { ballots: List<Ballot>, everyone: Camp, scorer: Scorer }
+
+fn Search.new(take ballots: List<Ballot>, statement_count: Size) -> Search {
+  var everyone = Camp.empty(statement_count)
+  for ballot in ballots { everyone.add(ballot) }
+  scorer = Scorer([everyone], logs_up_to: ballots.size)
+  Search { ballots, everyone, scorer }
+}
 
 // `camp_of` has the position of each rider's camp.
 data Grouping { camps: List<Camp>, camp_of: List<Size> }
 
-fn Search.best_grouping(self, everyone: Camp) -> Grouping {
+fn Search.best_grouping(self) -> Grouping {
   var rng = random.new(0)  // The seed is fixed, so that the same votes give the same camps.
-  var best = Grouping { camps: [everyone], camp_of: List.filled(@ballots.size, 0) }
+  var best = Grouping { camps: [@everyone], camp_of: List.filled(@ballots.size, 0) }
   for _ in 0..max_rounds {
     var tries = List<Grouping>()
     for at, camp in best.camps {
