@@ -26,8 +26,7 @@ pub fn find_camps(ballots: [Ballot], statement_count: Size) -> List<Camp> {
 
   if ballots.size < min_camp_size { return [] }
 
-  // The search depends on the order of the ballots, so put them in one that only the votes decide.
-  sorted = ballots.sorted_by(ballot => sort_key(ballot))
+  sorted = in_standard_order(ballots)
   grouping = Search(sorted, statement_count).best_grouping()
 
   // Count afresh, so that the claims rest on nothing that the search does.
@@ -37,7 +36,40 @@ pub fn find_camps(ballots: [Ballot], statement_count: Size) -> List<Camp> {
   camps
 }
 
+// The search depends on the order of the ballots, so it's given one that only the votes decide.
+fn in_standard_order(ballots: [Ballot]) -> List<Ballot> {
+  claim is_permutation(result, ballots)
+  claim every at in 1..result.size { not (sort_key(result[at]) < sort_key(result[at - 1])) }
+
+  ballots.sorted_by(ballot => sort_key(ballot))
+}
+
 fn sort_key(ballot: Ballot) -> List<Int> { ballot.map(mark => mark.statement * 3 + Int(mark.vote)) }
+
+pub proof fn same_ballots_give_same_camps(
+  ballots: [Ballot],
+  shuffled: [Ballot],
+  statement_count: Size,
+) {
+  require is_permutation(ballots, shuffled)
+
+  claim find_camps(ballots, statement_count) == find_camps(shuffled, statement_count)
+
+  (first, second) = (in_standard_order(ballots), in_standard_order(shuffled))
+  prove every at in 1..second.size {
+    sort_key(second[at - 1]) < sort_key(second[at]) or identical(second[at - 1], second[at])
+  } by {
+    keys_tell_ballots_apart(second[at - 1], second[at])
+  }
+
+  permutation_sorted(first, second, (a, b) => sort_key(a) < sort_key(b))
+}
+
+proof fn keys_tell_ballots_apart(a: Ballot, b: Ballot) {
+  claim a == b or sort_key(a) < sort_key(b) or sort_key(b) < sort_key(a)
+
+  prove if sort_key(a) == sort_key(b) { a == b }
+}
 
 // A rider is a position in `ballots`.
 type Search { ballots: List<Ballot>, everyone: Camp, scorer: Scorer }
