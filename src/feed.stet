@@ -9,10 +9,17 @@ pub fn is_unjudged(entry: Entry, camp: Size) -> Bool { not entry.opinions[camp].
 // that votes aren't spread too thinly to settle anything. The rest follow, least voted on first,
 // since latecomers who were offered nothing could never form a camp of their own.
 pub fn for_camp(entries: [Entry], camp: Size) -> List<Entry> {
-  unjudged = entries.filter(entry => is_unjudged(entry, camp))
-  judged = entries.filter(entry => not is_unjudged(entry, camp))
-  unjudged.sorted_by(entry => -entry.opinions[camp].tally.total())
-    + judged.sorted_by(entry => entry.opinions[camp].tally.total())
+  claim is_permutation(result, entries)
+  claim every at in 1..result.size {
+    if verdict.enough_voted(result[at - 1].opinions[camp]) {
+      verdict.enough_voted(result[at].opinions[camp])
+    }
+  }
+
+  entries.sorted_by(entry => {
+    votes = entry.opinions[camp].tally.total()
+    if is_unjudged(entry, camp) { -votes } else { votes }
+  })
 }
 
 // A rider with no camp yet gets the sharpest divisions first, since those votes will place them.

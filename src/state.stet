@@ -112,7 +112,8 @@ pub State is saved_state.Stored {
     )
 
     own_votes_only = ballot_box.all_changes(before.ballot_box, (_, rider) => rider == tx.user_id)
-    tx.guard_rule("only its rider changes a vote", own_votes_only)
+    kept_own_votes_only = tx.keeps_rule("only its rider changes a vote", own_votes_only)
+    proved require kept_own_votes_only
 
     // An honest request can break a quota, so these have messages, which are sent with a 409.
     author_has_room = statements.all_changes(before.statements, ((consultation, _), _, _) => {
