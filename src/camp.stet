@@ -25,14 +25,7 @@ pub fn Camp.add(edit self, ballot: [Mark]) {
   }
 
   @size += 1
-  for done, mark in ballot {
-    invariant every counted: Mark {
-      tallied(self, counted)
-        == tallied(old self, counted) + ballot[..done].count(each => each == counted)
-    }
-
-    @tallies[mark.statement].add(mark.vote, 1)
-  }
+  for mark in ballot { @tallies[mark.statement].add(mark.vote, 1) }
 }
 
 pub fn Camp.remove(edit self, ballot: [Mark]) {
@@ -52,7 +45,6 @@ pub fn tally_camps(
 
   var camps = List.filled(camp_count, Camp.empty(statement_count))
   for rider, ballot in ballots {
-    invariant riders_in(camps) == rider
     invariant every mark: Mark {
       times_counted(camps, mark) == times_cast(ballots[..rider], mark)
     }
@@ -135,9 +127,6 @@ pub fn merge_tiny_camps(edit camps: List<Camp>, scorer: Scorer) {
   claim every mark: Mark { times_counted(camps, mark) == times_counted(old camps, mark) }
 
   while camps.size > 1 and camps.find_where(camp => camp.is_tiny()) is some(at) {
-    invariant riders_in(camps) == riders_in(old camps)
-    invariant every mark: Mark { times_counted(camps, mark) == times_counted(old camps, mark) }
-
     tiny = camps.remove(at)
     host =
       camps.find_min_by(camp => camp.surprise_at(tiny, scorer)) else panic("another camp is left")

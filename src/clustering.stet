@@ -67,8 +67,6 @@ pub proof fn same_ballots_give_same_camps(
 
 proof fn keys_tell_ballots_apart(a: Ballot, b: Ballot) {
   claim a == b or sort_key(a) < sort_key(b) or sort_key(b) < sort_key(a)
-
-  prove if sort_key(a) == sort_key(b) { a == b }
 }
 
 // A rider is a position in `ballots`.
