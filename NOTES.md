@@ -7,6 +7,7 @@ The spec leaves these open. Each has the answer that the program gives today.
 - **Is a pass a vote?** Yes. It counts toward "enough", and "most of them agree" means more than half of all the votes, passes included. A pass is never a disagreement.
 - **What if there's only one camp?** It may hide an opposition that's too small to report, so a statement also needs fewer than 5 votes against it. Beside two or more camps, a tiny one has no such protection, and can be outvoted in the camp that it joins.
 - **Who is a rider?** Anyone who signs up. Nothing checks that one person has only one account.
+- **Should results be live?** They are. A planner who knows just when someone voted could work out the vote by comparing reports. Publishing only at the end would stop that, but a consultation has no end today.
 
 ## Rules that must always hold
 1. Nothing is called common ground unless enough people in my camp, and in every other, have voted on it, and most of them agree.
@@ -16,3 +17,14 @@ The spec leaves these open. Each has the answer that the program gives today.
 5. No tiny camp is reported by itself, and nobody else is shown which votes are mine.
 6. My vote counts once, only I can change it, and it isn't lost once it's accepted.
 7. Only a planner can screen out my statement, and nobody can change its words.
+
+## Other rules
+- Everyone who has voted on a live statement is in a camp, even with a single vote. Camps belong to one consultation, and have no names that last from one recount to the next.
+- If the search finds any split into two camps of ten, it prefers that to one camp, even if they differ on just one statement. A third camp needs a clear pattern of its own.
+- A statement isn't ranked until every camp has judged it. Support is rounded down to a hundredth of a percent, and a tie goes to the older statement.
+- A statement is live as soon as it's posted, and its author is never shown.
+- A rider can't vote on their own statement. Planners can't post or vote, though what they did as riders stands.
+- A duplicate has to name a live original. It takes no more votes, and those it has are neither counted nor moved to the original. They count again if it's restored.
+- A rider's feed goes by the camp closest to their votes now. After what that camp hasn't judged come the other statements that they haven't voted on. A rider with no camp gets the sharpest divisions first.
+- A rider may post 20 statements in a consultation, which may have 2,000 live ones. A title has at most 200 characters.
+- Nothing is ever deleted: no account, statement or vote.
