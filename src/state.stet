@@ -23,14 +23,16 @@ pub data Statement { author: Text, text: StatementText, duplicate_of: Text? = no
 pub fn Statement.is_live(self) -> Bool { @duplicate_of is none }
 
 pub data StatementIndexes {
-  live: store.Index<Text>,            // by consultation
-  author: store.Index<(Text, Text)>,  // by consultation and author
+  live: store.Index<Text>,              // by consultation
+  author: store.Index<(Text, Text)>,    // by consultation and author
+  original: store.Index<(Text, Text)>,  // the duplicates, by consultation and original
 }
 
 pub StatementIndexes is store.Indexes<(Text, Text), Statement> {
   fn add_keys(edit self, key: (Text, Text), statement: Statement) {
     if statement.is_live() { @live.add(key.0) }
     @author.add((key.0, statement.author))
+    if statement.duplicate_of is some(id) { @original.add((key.0, id)) }
   }
 }
 
@@ -52,6 +54,37 @@ pub fn State.consultation(self, id: Str) -> Consultation { error.found(@consulta
 
 pub fn State.statement(self, consultation: Str, id: Str) -> Statement {
   error.found(@statements.get((consultation, id)))
+}
+
+pub fn State.is_live(self, consultation: Str, id: Str) -> Bool {
+  @statements.get((consultation, id)) is some(statement) and statement.is_live()
+}
+
+// Makes each duplicate of one statement a duplicate of another.
+pub fn State.move_duplicates(edit self, consultation: Str, from_id: Str, to_id: Str) {
+  claim if from_id != to_id {
+    @statements.count_by(it => it.original, (consultation, from_id)) == 0
+  }
+
+  keys = @statements.all_with_key(it => it.original, (consultation, from_id)).keys()
+  for done, key in keys {
+    invariant every other: (Text, Text) {
+      if (old @statements).row(other) is some(was) and keys[..done].has(other) {
+        @statements.row(other) == Statement { ..was, duplicate_of: to_id }
+      } else {
+        @statements.row(other) == (old @statements).row(other)
+      }
+    }
+
+    _ = @statements.update(key, row => row.duplicate_of = to_id)
+  }
+
+  spec left = @statements.rows_with(it => it.original, (consultation, from_id))
+  prove if from_id != to_id {
+    every key: (Text, Text) { left.get(key) is none }
+  }
+
+  prove if from_id != to_id { left.size() == 0 }
 }
 
 pub fn State.census(self, consultation: Str) -> Census {
@@ -110,6 +143,22 @@ pub State is saved_state.Stored {
       "a statement keeps its author's words, and only a planner screens it out",
       words_stand,
     )
+
+    // A link can be broken from either end, so it takes two rules.
+    originals_are_live = statements.all_changes(before.statements, ((consultation, _), _, now) => {
+      after.is_live(consultation, now?.duplicate_of else return true)
+    })
+
+    kept_originals_live = tx.keeps_rule("a duplicate names a live original", originals_are_live)
+    proved require kept_originals_live
+
+    none_left_behind = statements.all_changes(before.statements, ((consultation, id), _, _) => {
+      is_screened_out = before.is_live(consultation, id) and not after.is_live(consultation, id)
+      not is_screened_out or statements.count_by(it => it.original, (consultation, id)) == 0
+    })
+
+    kept_none_behind = tx.keeps_rule("a statement with duplicates stays live", none_left_behind)
+    proved require kept_none_behind
 
     own_votes_only = ballot_box.all_changes(before.ballot_box, (_, rider) => rider == tx.user_id)
     kept_own_votes_only = tx.keeps_rule("only its rider changes a vote", own_votes_only)

@@ -4,7 +4,8 @@
 fn sample_state() -> State {
   var state = State {}
   state.consultations.insert("route", Consultation { title: "Route 12" })
-  add_statement(edit state, "first", "ann")
+  for id in ["first", "original", "repeat"] { add_statement(edit state, id, "ann") }
+  link(edit state, "repeat", "original")
   state
 }
 
@@ -14,6 +15,10 @@ fn add_statement(edit state: State, id: Str, author: Str) {
 
 fn edit_statement(edit state: State, change: fn(edit Statement)) {
   expect state.statements.update(("route", "first"), change)
+}
+
+fn link(edit state: State, id: Str, original: Str) {
+  expect state.statements.update(("route", id), row => row.duplicate_of = original)
 }
 
 // Returns whether the rules let `user_id` make this edit to the sample. Pat is a planner.
@@ -43,14 +48,24 @@ test "a statement keeps its author's words" {
 
 test "only a planner screens out a statement" {
   user = each("pat", "ann")
-  expect is_allowed(user, state => edit_statement(edit state, row => row.duplicate_of = "other"))
-    == (user == "pat")
+  expect is_allowed(user, state => link(edit state, "first", "original")) == (user == "pat")
+}
+
+test "a duplicate names a live original" {
+  for original in ["first", "repeat", "missing"] {
+    expect not is_allowed("pat", state => link(edit state, "first", original))
+  }
+
+  expect not is_allowed("pat", state => link(edit state, "original", "first"))
+  expect is_allowed("pat", state => {
+    for id in ["original", "repeat"] { link(edit state, id, "first") }
+  })
 }
 
 test "a consultation has at most 2,000 live statements" {
   total = each(2_000, 2_001)
   var before = sample_state(), tx = saved_state.fake_tx("bo", Moment.epoch())
-  for number in 2..total { add_statement(edit before, "{number}", "rider {number}") }
+  for number in 3..total { add_statement(edit before, "{number}", "rider {number}") }
   var after = copy before
   add_statement(edit after, "last", "bo")
   saved_state.run_rules(before, after, edit tx)

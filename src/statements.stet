@@ -70,6 +70,7 @@ fn screen_out(
       )
     }
 
+    state.move_duplicates(consultation, id, duplicate.of)
     state.statements.put((consultation, id), Statement { ..statement, duplicate_of: duplicate.of })
     http.empty(204)
   })

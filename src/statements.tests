@@ -68,6 +68,22 @@ test "a duplicate's original is another statement in the same consultation" {
   })
 }
 
+test "when an original is screened out, its duplicates move to the statement that stays" {
+  with_server(() => {
+    (planner, ann) = (log_in("lead"), sign_up("ann"))
+    path = open_consultation(planner)
+    [a, b, c] = ["Roofs", "Covers", "Shelters"].map(text => post_statement(ann, path, text))
+      else panic("three were posted")
+    expect mark_duplicate(planner, path, a, b).status() == 204
+    expect mark_duplicate(planner, path, b, c).status() == 204
+    listed = ann.get("{path}/statements")
+    for at in 0..2 { expect listed.text_at("statements.{at}.duplicate_of") == c }
+
+    expect planner.delete("{path}/statements/{b}/duplicate").status() == 204
+    expect ann.get("{path}/statements").text_at("statements.0.duplicate_of") == c
+  })
+}
+
 test "two statements can't be screened out as each other's duplicates at the same time" {
   with_server(() => {
     (planner, ann) = (log_in("lead"), sign_up("ann"))
@@ -78,5 +94,24 @@ test "two statements can't be screened out as each other's duplicates at the sam
     }))
 
     expect statuses.sorted() == [204, 409]
+  })
+}
+
+test "a duplicate's original is live, even if both are screened out at the same time" {
+  with_server(() => {
+    (planner, ann) = (log_in("lead"), sign_up("ann"))
+    path = open_consultation(planner)
+    ids = ["Roofs", "Covers", "Shelters"].map(text => post_statement(ann, path, text))
+    statuses = simulate(only: [], () => tasks.map_index(2, at => {
+      mark_duplicate(planner, path, ids[at], ids[at + 1]).status()
+    }))
+
+    listed = ann.get("{path}/statements")
+    expect statuses[1] == 204 and listed.text_at("statements.1.duplicate_of") == ids[2]
+    if statuses[0] == 204 {
+      expect listed.text_at("statements.0.duplicate_of") == ids[2]
+    } else {
+      expect statuses[0] == 409 and not listed.json_at("statements.0").contains("duplicate_of")
+    }
   })
 }
