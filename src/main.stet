@@ -8,6 +8,7 @@ import server/auth
 import server/config
 import server/http
 import server/members
+import server/rules
 import server/saved_state
 import ./access
 import ./accounts
@@ -47,6 +48,7 @@ fn main() {
       database,
       access.lead_planner_role,
     )
+    database.change(rules.no_caller(), (state, _) => state.mend_old_duplicates())
     cores.each(config.core_count(port), _ => {
       http.serve(
         host,

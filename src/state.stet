@@ -87,6 +87,23 @@ pub fn State.move_duplicates(edit self, consultation: Str, from_id: Str, to_id: 
   prove if from_id != to_id { left.size() == 0 }
 }
 
+// An earlier release left a duplicate behind when its original was screened out. This gives each of
+// those the live statement at the end of its chain.
+pub fn State.mend_old_duplicates(edit self) {
+  for (consultation, id) in @statements.all().keys() {
+    var original = @statements.get((consultation, id))?.duplicate_of else continue
+    if @is_live(consultation, original) { continue }
+
+    // No release has allowed a circle, so this ends.
+    while not @is_live(consultation, original) {
+      original = @statements.get((consultation, original))?.duplicate_of
+        else panic("no statement is ever deleted")
+    }
+
+    _ = @statements.update((consultation, id), row => row.duplicate_of = original)
+  }
+}
+
 pub fn State.census(self, consultation: Str) -> Census {
   @censuses.get(consultation) else Census.empty()
 }
@@ -133,9 +150,14 @@ pub State is saved_state.Stored {
 
     words_stand = statements.all_changes(
       before.statements,
-      (_, earlier, later) => match (earlier, later) {
+      ((consultation, _), earlier, later) => match (earlier, later) {
         (none, some(posted)) => posted.author == tx.user_id and posted.is_live()
-        (some(was), some(now)) => by_planner and now.text == was.text and now.author == was.author
+        (some(was), some(now)) => {
+          is_mended = not now.is_live()
+            and was.duplicate_of is some(original)
+            and not before.is_live(consultation, original)
+          (by_planner or is_mended) and now.text == was.text and now.author == was.author
+        }
         (_, none) => false
       },
     )

@@ -62,6 +62,31 @@ test "a duplicate names a live original" {
   })
 }
 
+test "only a planner moves or restores a duplicate whose original is live" {
+  user = each("pat", "ann", "")
+  expect is_allowed(user, state => link(edit state, "repeat", "first")) == (user == "pat")
+  expect is_allowed(user, state => {
+    expect state.statements.update(("route", "repeat"), row => row.duplicate_of = none)
+  }) == (user == "pat")
+}
+
+test "a chain of duplicates from an earlier release is mended, within the rules" {
+  var before = sample_state(), tx = saved_state.fake_tx("", Moment.epoch())
+  for id in ["a", "z"] { add_statement(edit before, id, "ann") }
+  link(edit before, "a", "z")
+  link(edit before, "z", "repeat")
+
+  var after = copy before
+  after.mend_old_duplicates()
+  for id in ["a", "z", "repeat"] {
+    expect after.statement("route", id).duplicate_of == "original"
+  }
+
+  expect after.is_live("route", "first") and after.is_live("route", "original")
+  saved_state.run_rules(before, after, edit tx)
+  expect tx.broken_rule is none
+}
+
 test "a consultation has at most 2,000 live statements" {
   total = each(2_000, 2_001)
   var before = sample_state(), tx = saved_state.fake_tx("bo", Moment.epoch())
