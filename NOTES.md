@@ -18,15 +18,16 @@ The spec leaves these open. Each has the answer that the program gives today.
 6. My vote counts once, only I can change it, and it isn't lost once it's accepted.
 7. Only a planner can screen out my statement, and nobody can change its words.
 8. A duplicate always names a live original.
+9. Nobody votes on their own statement or on a duplicate, and planners don't post or vote.
 
 ## Other rules
 - Everyone who has voted on a live statement is in a camp, even with a single vote. Camps belong to one consultation, and have no names that last from one recount to the next.
 - If the search finds any split into two camps of ten, it prefers that to one camp, even if they differ on just one statement. A third camp needs a clear pattern of its own.
 - A statement isn't ranked until every camp has judged it. Support is rounded down to a hundredth of a percent, and a tie goes to the older statement.
 - A statement is live as soon as it's posted, and its author is never shown.
-- A rider can't vote on their own statement. Planners can't post or vote, though what they did as riders stands.
+- What a planner posted or voted as a rider stands.
 - When an original is screened out too, its duplicates move to the statement that stays, and don't move back if it's restored.
-- A duplicate takes no more votes, and those it has are neither counted nor moved to the original. They count again if it's restored.
+- A duplicate's votes are neither counted nor moved to the original. They count again if it's restored.
 - A rider's feed goes by the camp closest to their votes now. After what that camp hasn't judged come the other statements that they haven't voted on. A rider with no camp gets the sharpest divisions first.
 - A rider may post 20 statements in a consultation, which may have 2,000 live ones. A title has at most 200 characters.
 - Nothing is ever deleted: no account, statement or vote.

@@ -8,6 +8,13 @@ pub const lead_planner_role = 2
 
 pub fn is_planner(role: Int) -> Bool { role >= planner_role }
 
+// A `Staff` route has tested this already, but the proofs of `State.rules` see only the change.
+pub fn require_planner(role: Int) {
+  if not is_planner(role) {
+    fail error.forbidden("only a planner can do that", code: "not_a_planner")
+  }
+}
+
 pub fn require_lead_planner(role: Int) {
   if role < lead_planner_role {
     fail error.forbidden("only the lead planner can do that", code: "not_lead_planner")

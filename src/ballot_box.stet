@@ -39,7 +39,12 @@ pub fn BallotBox.anonymous_ballots(
   ballots.values()
 }
 
-// Returns whether `rule` holds for the consultation and the rider of each vote that has changed.
-pub fn BallotBox.all_changes(self, before: BallotBox, rule: fn(Str, Str) -> Bool) -> Bool {
-  @votes.all_changes(before.votes, ((consultation, rider, _), _, _) => rule(consultation, rider))
+// A vote that was cast, changed or removed. It doesn't say which way the vote went.
+pub data VoteChange { consultation: Text, rider: Text, statement: Text, is_removed: Bool }
+
+// Returns whether `rule` holds for each vote that has changed.
+pub fn BallotBox.all_changes(self, before: BallotBox, rule: fn(VoteChange) -> Bool) -> Bool {
+  @votes.all_changes(before.votes, ((consultation, rider, statement), _, now) => {
+    rule(VoteChange { consultation, rider, statement, is_removed: now is none })
+  })
 }

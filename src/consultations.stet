@@ -2,6 +2,7 @@
 import json { Json }
 import server/http { Anyone, Created, Reply, Request, Response, Staff }
 import server/verbs { Verbs }
+import ./access
 import ./paging { WantedPage }
 import ./state { Consultation, database, Title }
 
@@ -29,6 +30,7 @@ data NewConsultation is Json { title: Title }
 
 fn create(planner: Staff<Text>, request: Request, new: NewConsultation) -> Response {
   database.write(request, planner, (state, tx) => {
+    access.require_planner(tx.role)
     id = tx.new_id()
     consultation = Consultation { title: new.title }
     state.consultations.insert(id, consultation)

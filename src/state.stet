@@ -132,8 +132,8 @@ pub State is saved_state.Stored {
       true
     })
 
-    _ = after.ballot_box.all_changes(before.ballot_box, (consultation, _) => {
-      changed.add(consultation)
+    _ = after.ballot_box.all_changes(before.ballot_box, vote => {
+      changed.add(vote.consultation)
       true
     })
 
@@ -146,7 +146,8 @@ pub State is saved_state.Stored {
     by_planner = access.is_planner(tx.role)
 
     run_by_planners = consultations.all_changes(before.consultations, (_, _, _) => by_planner)
-    tx.guard_rule("only a planner changes a consultation", run_by_planners)
+    kept_run_by_planners = tx.keeps_rule("only a planner changes a consultation", run_by_planners)
+    proved require kept_run_by_planners
 
     words_stand = statements.all_changes(
       before.statements,
@@ -161,10 +162,11 @@ pub State is saved_state.Stored {
         (_, none) => false
       },
     )
-    tx.guard_rule(
+    kept_words_stand = tx.keeps_rule(
       "a statement keeps its author's words, and only a planner screens it out",
       words_stand,
     )
+    proved require kept_words_stand
 
     // A link can be broken from either end, so it takes two rules.
     originals_are_live = statements.all_changes(before.statements, ((consultation, _), _, now) => {
@@ -182,9 +184,27 @@ pub State is saved_state.Stored {
     kept_none_behind = tx.keeps_rule("a statement with duplicates stays live", none_left_behind)
     proved require kept_none_behind
 
-    own_votes_only = ballot_box.all_changes(before.ballot_box, (_, rider) => rider == tx.user_id)
+    own_votes_only = ballot_box.all_changes(before.ballot_box, vote => vote.rider == tx.user_id)
     kept_own_votes_only = tx.keeps_rule("only its rider changes a vote", own_votes_only)
     proved require kept_own_votes_only
+
+    votes_stay = ballot_box.all_changes(before.ballot_box, vote => not vote.is_removed)
+    kept_votes_stay = tx.keeps_rule("no vote is removed", votes_stay)
+    proved require kept_votes_stay
+
+    votes_are_fair = ballot_box.all_changes(before.ballot_box, vote => {
+      statement = statements.get((vote.consultation, vote.statement)) else return false
+      statement.is_live() and statement.author != vote.rider
+    })
+
+    kept_votes_fair = tx.keeps_rule("a vote is on someone else's live statement", votes_are_fair)
+    proved require kept_votes_fair
+
+    only_riders_speak = not by_planner
+      or (ballot_box.all_changes(before.ballot_box, _ => false)
+        and statements.all_changes(before.statements, (_, earlier, _) => earlier is not none))
+    kept_only_riders_speak = tx.keeps_rule("a planner doesn't post or vote", only_riders_speak)
+    proved require kept_only_riders_speak
 
     // An honest request can break a quota, so these have messages, which are sent with a 409.
     author_has_room = statements.all_changes(before.statements, ((consultation, _), _, _) => {

@@ -102,3 +102,22 @@ test "only its rider changes a vote" {
   expect is_allowed(user, state => state.ballot_box.cast(as_bo, "route", "first", :agree))
     == (user == "bo")
 }
+
+// Returns whether the rules let `user_id` vote on a statement in the sample.
+fn may_vote(user_id: Str, consultation: Str, id: Str) -> Bool {
+  as_user = saved_state.fake_tx(user_id, Moment.epoch())
+  is_allowed(user_id, state => state.ballot_box.cast(as_user, consultation, id, :agree))
+}
+
+test "a vote is on someone else's live statement" {
+  expect may_vote("bo", "route", "first")
+  expect not may_vote("ann", "route", "first")
+  expect not may_vote("bo", "route", "repeat")
+  expect not may_vote("bo", "route", "missing")
+  expect not may_vote("bo", "other route", "first")
+}
+
+test "a planner doesn't post or vote" {
+  expect not may_vote("pat", "route", "first")
+  expect not is_allowed("pat", state => add_statement(edit state, "second", "pat"))
+}

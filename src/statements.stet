@@ -54,7 +54,8 @@ fn screen_out(
   id: Str,
   duplicate: Duplicate,
 ) -> Response {
-  database.write(request, planner, (state, _) => {
+  database.write(request, planner, (state, tx) => {
+    access.require_planner(tx.role)
     statement = state.statement(consultation, id)
     original = error.check_field(
       "of",
@@ -77,7 +78,8 @@ fn screen_out(
 }
 
 fn restore(planner: Staff<Text>, request: Request, consultation: Str, id: Str) -> Response {
-  database.write(request, planner, (state, _) => {
+  database.write(request, planner, (state, tx) => {
+    access.require_planner(tx.role)
     statement = state.statement(consultation, id)
     state.statements.put((consultation, id), Statement { ..statement, duplicate_of: none })
     http.empty(204)
