@@ -24,6 +24,8 @@ pub fn for_camp(entries: [Entry], camp: Size) -> List<Entry> {
 
 // A rider with no camp yet gets the sharpest divisions first, since those votes will place them.
 pub fn for_newcomer(entries: [Entry]) -> List<Entry> {
+  claim is_permutation(result, entries)
+
   findings.divisions(entries).map(division => division.entry)
     + entries.filter(entry => verdict.division(entry.opinions) is none)
 }

@@ -7,7 +7,7 @@ pub data Entry { id: Text, text: Text, opinions: List<Opinion> }
 // `support` is in the camp that likes the statement least.
 pub data Ranked { entry: Entry, support: Share }
 
-spec fn is_in_rank_order(list: [Ranked]) -> Bool {
+pub spec fn is_in_rank_order(list: [Ranked]) -> Bool {
   (every ranked in list {
     verdict.is_lowest_share(ranked.support, ranked.entry.opinions)
   }) and every at in 1..list.size { list[at - 1].support >= list[at].support }
@@ -15,25 +15,31 @@ spec fn is_in_rank_order(list: [Ranked]) -> Bool {
 
 // Returns the statements on which every camp has a quorum, best supported first.
 pub fn ranking(entries: [Entry]) -> List<Ranked> {
-  claim every ranked in result { entries.has(ranked.entry) }
+  claim is_permutation(
+    result.map(ranked => ranked.entry),
+    entries.filter(entry => verdict.all_camps_judged(entry.opinions)),
+  )
+
   claim is_in_rank_order(result)
 
-  entries
-    .filter_map(entry => Ranked { entry, support: try verdict.lowest_support(entry.opinions) })
-    .sorted_by(ranked => -ranked.support)
+  judged = entries.filter_map(entry => Ranked {
+    entry,
+    support: try verdict.lowest_support(entry.opinions),
+  })
+
+  prove identical(
+    judged.map(ranked => ranked.entry),
+    entries.filter(entry => verdict.all_camps_judged(entry.opinions)),
+  )
+  judged.sorted_by(ranked => -ranked.support)
 }
 
 // Returns the statements that every camp supports, best supported first.
 pub fn common_ground(entries: [Entry]) -> List<Ranked> {
-  claim every ranked in result {
-    entries.has(ranked.entry) and verdict.all_camps_agree(ranked.entry.opinions)
-  }
-
-  claim every entry in entries {
-    if verdict.all_camps_agree(entry.opinions) {
-      any ranked in result { ranked.entry == entry }
-    }
-  }
+  claim is_permutation(
+    result.map(ranked => ranked.entry),
+    entries.filter(entry => verdict.all_camps_agree(entry.opinions)),
+  )
 
   claim is_in_rank_order(result)
 
@@ -44,7 +50,13 @@ pub data Division { entry: Entry, gap: Share }
 
 // Returns the statements that set one camp against another, sharpest first.
 pub fn divisions(entries: [Entry]) -> List<Division> {
-  claim every division in result { verdict.camps_are_opposed(division.entry.opinions) }
+  claim is_permutation(
+    result.map(division => division.entry),
+    entries.filter(entry => verdict.camps_are_opposed(entry.opinions)),
+  )
+
+  claim every division in result { verdict.is_widest_gap(division.gap, division.entry.opinions) }
+  claim every at in 1..result.size { result[at - 1].gap >= result[at].gap }
 
   entries
     .filter_map(entry => Division { entry, gap: try verdict.division(entry.opinions) })
@@ -53,5 +65,15 @@ pub fn divisions(entries: [Entry]) -> List<Division> {
 
 // Returns the statements that can't be ranked until more people vote.
 pub fn awaiting_votes(entries: [Entry]) -> List<Entry> {
+  claim result == entries.filter(entry => not verdict.all_camps_judged(entry.opinions))
+
   entries.filter(entry => verdict.lowest_support(entry.opinions) is none)
+}
+
+// No statement drops out of the report, and none is in it twice.
+pub proof fn each_is_ranked_or_awaiting(entries: [Entry]) {
+  claim is_permutation(
+    ranking(entries).map(ranked => ranked.entry) + awaiting_votes(entries),
+    entries,
+  )
 }

@@ -38,8 +38,7 @@ pub fn is_common_ground(opinions: [Opinion]) -> Bool {
 
 // The statement's support in the camp that likes it least, or none until every camp has a quorum.
 pub fn lowest_support(opinions: [Opinion]) -> Share? {
-  claim (result is not none)
-    == (opinions.size > 0 and every each in opinions { enough_voted(each) })
+  claim (result is not none) == all_camps_judged(opinions)
   claim if result is some(lowest) { is_lowest_share(lowest, opinions) }
 
   var lowest = try (try opinions.first()).support()
@@ -50,10 +49,13 @@ pub fn lowest_support(opinions: [Opinion]) -> Share? {
 // If most of one camp agree and most of another disagree, returns the widest gap in support
 // between two such camps.
 pub fn division(opinions: [Opinion]) -> Share? {
-  claim if result is not none { camps_are_opposed(opinions) }
+  claim (result is not none) == camps_are_opposed(opinions)
+  claim if result is some(gap) { is_widest_gap(gap, opinions) }
 
   highest = try opinions.filter(each => each.is_for()).filter_map(each => each.support()).max()
   lowest = try opinions.filter(each => each.is_against()).filter_map(each => each.support()).min()
+  prove any keen in opinions { most_agree(keen) and agreeing_share(keen) == highest }
+  prove any opposed in opinions { most_disagree(opposed) and agreeing_share(opposed) == lowest }
   highest - lowest
 }
 
@@ -72,19 +74,41 @@ spec fn agreeing_share(opinion: Opinion) -> Int {
   if votes_cast(opinion) == 0 { 0 } else { opinion.tally.agree * 10_000 / votes_cast(opinion) }
 }
 
+spec fn most_agree(opinion: Opinion) -> Bool {
+  enough_voted(opinion) and opinion.tally.agree > opinion.tally.disagree + opinion.tally.pass
+}
+
+spec fn most_disagree(opinion: Opinion) -> Bool {
+  enough_voted(opinion) and opinion.tally.disagree > opinion.tally.agree + opinion.tally.pass
+}
+
+pub spec fn all_camps_judged(opinions: [Opinion]) -> Bool {
+  opinions.size > 0 and every each in opinions { enough_voted(each) }
+}
+
 pub spec fn all_camps_agree(opinions: [Opinion]) -> Bool {
   (opinions.size >= 2 or (opinions.size == 1 and opinions[0].tally.disagree < 5))
-    and every each in opinions {
-      enough_voted(each) and each.tally.agree > each.tally.disagree + each.tally.pass
-    }
+    and every each in opinions { most_agree(each) }
 }
 
 pub spec fn camps_are_opposed(opinions: [Opinion]) -> Bool {
-  (any each in opinions {
-    enough_voted(each) and each.tally.agree > each.tally.disagree + each.tally.pass
+  (any each in opinions { most_agree(each) }) and any each in opinions { most_disagree(each) }
+}
+
+pub spec fn is_widest_gap(gap: Int, opinions: [Opinion]) -> Bool {
+  (every keen in opinions {
+    every opposed in opinions {
+      if most_agree(keen) and most_disagree(opposed) {
+        agreeing_share(keen) - agreeing_share(opposed) <= gap
+      }
+    }
   })
-    and any each in opinions {
-      enough_voted(each) and each.tally.disagree > each.tally.agree + each.tally.pass
+    and any keen in opinions {
+      any opposed in opinions {
+        most_agree(keen)
+          and most_disagree(opposed)
+          and agreeing_share(keen) - agreeing_share(opposed) == gap
+      }
     }
 }
 
@@ -109,4 +133,9 @@ pub proof fn silence_costs_no_support(tally: Tally, camp_size: Size, other_size:
       and Opinion { camp_size: other_size, tally }.support() is some(other) {
     share == other
   }
+}
+
+// Planners are never told that a statement both unites the camps and divides them.
+pub proof fn common_ground_divides_nobody(opinions: [Opinion]) {
+  claim if is_common_ground(opinions) { division(opinions) is none }
 }
