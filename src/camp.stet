@@ -33,28 +33,6 @@ pub fn Camp.remove(edit self, ballot: [Mark]) {
   for mark in ballot { @tallies[mark.statement].add(mark.vote, -1) }
 }
 
-// Adds each ballot to the camp at the position that `camp_of` gives it.
-pub fn tally_camps(
-  ballots: [Ballot],
-  camp_of: [Size],
-  camp_count: Size,
-  statement_count: Size,
-) -> List<Camp> {
-  claim riders_in(result) == ballots.size
-  claim every mark: Mark { times_counted(result, mark) == times_cast(ballots, mark) }
-
-  var camps = List.filled(camp_count, Camp.empty(statement_count))
-  for rider, ballot in ballots {
-    invariant every mark: Mark {
-      times_counted(camps, mark) == times_cast(ballots[..rider], mark)
-    }
-
-    camps[camp_of[rider]].add(ballot)
-  }
-
-  camps
-}
-
 pub fn Camp.opinion(self, statement: Size) -> Opinion {
   Opinion { camp_size: @size, tally: @tallies[statement] }
 }
@@ -120,21 +98,7 @@ pub const min_camp_size = 10
 
 pub fn Camp.is_tiny(self) -> Bool { @size < min_camp_size }
 
-// Merges each tiny camp into the one that votes most like it, so that its votes still count.
-pub fn merge_tiny_camps(edit camps: List<Camp>, scorer: Scorer) {
-  claim camps.size <= 1 or every camp in camps { camp.size >= 10 }
-  claim riders_in(camps) == riders_in(old camps)
-  claim every mark: Mark { times_counted(camps, mark) == times_counted(old camps, mark) }
-
-  while camps.size > 1 and camps.find_where(camp => camp.is_tiny()) is some(at) {
-    tiny = camps.remove(at)
-    host =
-      camps.find_min_by(camp => camp.surprise_at(tiny, scorer)) else panic("another camp is left")
-    camps[host].absorb(tiny)
-  }
-}
-
-fn Camp.surprise_at(self, other: Camp, scorer: Scorer) -> F64 {
+pub fn Camp.surprise_at(self, other: Camp, scorer: Scorer) -> F64 {
   var surprise = 0.0
   for statement, tally in other.tallies {
     for vote in Vote.all {
@@ -146,7 +110,7 @@ fn Camp.surprise_at(self, other: Camp, scorer: Scorer) -> F64 {
   surprise
 }
 
-fn Camp.absorb(edit self, other: Camp) {
+pub fn Camp.absorb(edit self, other: Camp) {
   require other.tallies.size == @tallies.size
   claim @size == old @size + other.size
   claim every mark: Mark {
@@ -159,7 +123,7 @@ fn Camp.absorb(edit self, other: Camp) {
 
 // The terms of the claims.
 
-spec fn tallied(camp: Camp, mark: Mark) -> Int {
+pub spec fn tallied(camp: Camp, mark: Mark) -> Int {
   tally = camp.tallies.get(mark.statement) else return 0
   match mark.vote {
     :agree => tally.agree

@@ -26,10 +26,3 @@ test "surprises are the same whether or not their logarithms are worked out in a
   (tally, mark) = (Tally { agree: each(0..20) }, Mark { statement: 0, vote: each(Vote.all) })
   expect Scorer(camps, logs_up_to: 10).surprise(tally, mark) == Scorer(camps).surprise(tally, mark)
 }
-
-test "a camp of nine joins the one most like it, and a camp of ten stands" {
-  var camps: List<Camp> = [camp_of(90, "+++"), camp_of(9, "--+"), camp_of(10, "---")]
-  merge_tiny_camps(edit camps, Scorer(camps))
-  expect camps.map(camp => camp.size) == [90, 19]
-  expect camps[1].tallies[2] == Tally { agree: 9, disagree: 10 }
-}

@@ -4,10 +4,8 @@
 // dissolve one, lets the riders move to whichever camp fits them best, and keeps the grouping that
 // costs least. It ends when no try does better.
 import random
-import ./camp {
-  Ballot, Camp, merge_tiny_camps, min_camp_size, Scorer, Mark, riders_in, tally_camps, times_cast,
-  times_counted,
-}
+import ./camp { Ballot, Camp, Mark, min_camp_size, riders_in, Scorer, times_cast, times_counted }
+import ./group { are_camps_of, merge_tiny_camps, shares_out, tally_groups }
 import ./tally { Tally, Vote }
 
 const max_rounds = 8
@@ -24,16 +22,20 @@ pub fn find_camps(ballots: [Ballot], statement_count: Size) -> List<Camp> {
     every mark: Mark { times_counted(result, mark) == times_cast(ballots, mark) }
   }
 
+  // A rider's votes are tallied in the camp whose size counts that rider.
+  claim if ballots.size >= 10 { are_camps_of(result, ballots) }
+
   if ballots.size < min_camp_size { return [] }
 
   sorted = in_standard_order(ballots)
   grouping = Search(sorted, statement_count).best_grouping()
 
   // Count afresh, so that the claims rest on nothing that the search does.
-  var camps = tally_camps(sorted, grouping.camp_of, grouping.camps.size, statement_count)
-  merge_tiny_camps(edit camps, Scorer(camps))
-  camps.sort_by(camp => -camp.size)
-  camps
+  var groups = tally_groups(sorted, grouping.camp_of, grouping.camps.size, statement_count)
+  merge_tiny_camps(edit groups)
+  groups.sort_by(group => -group.camp.size)
+  prove shares_out(groups, ballots)
+  groups.map(group => group.camp)
 }
 
 // The search depends on the order of the ballots, so it's given one that only the votes decide.

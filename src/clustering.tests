@@ -88,6 +88,7 @@ test "every rider and every vote is counted once, and no camp is tiny" (blocs: [
   if riders < 10 { return }
 
   expect camps.sum(camp => camp.size) == riders
+  expect camps.all(camp => camp.tallies.all(tally => tally.total() <= camp.size))
   for statement in 0..4 {
     for vote in Vote.all {
       cast = blocs.filter(bloc => bloc.votes[statement] == vote).sum(bloc => bloc.size)

@@ -1,0 +1,132 @@
+// Camps as they're counted from the ballots. The proofs keep track of who is in each one, so that a
+// rider can't count toward one camp's size and another's votes.
+import ./camp { Ballot, Camp, Mark, riders_in, Scorer, tallied, times_cast, times_counted }
+
+// A camp, and its members' ballots. Only proofs have `members`, so it takes no memory.
+pub type Group { pub readonly camp: Camp, pub readonly members: ProofOnly<List<Ballot>> }
+  claim @camp.size == @members.size
+  // A proof's lists can be any size, but these are real ballots.
+  claim every ballot in @members { ballot.size <= 1 << 48 }
+  claim every mark: Mark { tallied(@camp, mark) == times_cast(@members, mark) }
+
+fn Group.empty(statement_count: Size) -> Group {
+  Group { camp: Camp.empty(statement_count), members: proof_only([]) }
+}
+
+fn Group.add(edit self, ballot: Ballot) {
+  claim identical(@members, old @members + [ballot])
+
+  @camp.add(ballot)
+  @members = proof_only(@members + [ballot])
+}
+
+fn Group.absorb(edit self, other: Group) {
+  claim identical(@members, old @members + other.members)
+
+  @camp.absorb(other.camp)
+  @members = proof_only(@members + other.members)
+}
+
+// Adds each ballot to the group at the position that `camp_of` gives it.
+pub fn tally_groups(
+  ballots: [Ballot],
+  camp_of: [Size],
+  camp_count: Size,
+  statement_count: Size,
+) -> List<Group> {
+  claim shares_out(result, ballots)
+
+  var groups = List.filled(camp_count, Group.empty(statement_count))
+  for rider, ballot in ballots {
+    invariant shares_out(groups, ballots[..rider])
+
+    groups[camp_of[rider]].add(ballot)
+  }
+
+  groups
+}
+
+// Merges each tiny camp into the one that votes most like it, so that its votes still count.
+pub fn merge_tiny_camps(edit groups: List<Group>) {
+  claim groups.size <= 1 or every group in groups { group.camp.size >= 10 }
+  claim every ballot: Ballot {
+    times_placed(groups, ballot) == times_placed(old groups, ballot)
+  }
+
+  claim riders_placed(groups) == riders_placed(old groups)
+  claim every mark: Mark { votes_placed(groups, mark) == votes_placed(old groups, mark) }
+
+  scorer = Scorer(groups.map(group => group.camp))
+  while groups.size > 1 and groups.find_where(group => group.camp.is_tiny()) is some(at) {
+    tiny = groups.remove(at)
+    host = groups.find_min_by(group => group.camp.surprise_at(tiny.camp, scorer))
+      else panic("another camp is left")
+    groups[host].absorb(tiny)
+  }
+}
+
+// No camp gets its quorum or its majority from riders that it doesn't have.
+pub proof fn no_more_votes_than_riders(groups: [Group], ballots: [Ballot], statement: Size) {
+  require shares_out(groups, ballots)
+  require every ballot in ballots { ballot.count(mark => mark.statement == statement) <= 1 }
+
+  claim every group in groups { votes_on(group.camp, statement) <= group.camp.size }
+
+  prove every group in groups { votes_on(group.camp, statement) <= group.camp.size } by {
+    prove every ballot in group.members { ballots.has(ballot) } by {
+      members_are_placed(groups, ballot)
+      prove group.members.count_of(ballot) > 0
+      prove ballots.count_of(ballot) > 0
+    }
+
+    one_vote_each(group.members, statement)
+  }
+}
+
+proof fn members_are_placed(groups: [Group], ballot: Ballot) {
+  claim every group in groups {
+    group.members.count_of(ballot) <= times_placed(groups, ballot)
+  }
+}
+
+proof fn one_vote_each(ballots: [Ballot], statement: Size) {
+  require every ballot in ballots { ballot.count(mark => mark.statement == statement) <= 1 }
+
+  claim times_cast(ballots, Mark { statement, vote: :agree })
+      + times_cast(ballots, Mark { statement, vote: :disagree })
+      + times_cast(ballots, Mark { statement, vote: :pass })
+    <= ballots.size
+}
+
+// The terms of the claims.
+
+spec fn votes_on(camp: Camp, statement: Size) -> Int {
+  tallied(camp, Mark { statement, vote: :agree })
+    + tallied(camp, Mark { statement, vote: :disagree })
+    + tallied(camp, Mark { statement, vote: :pass })
+}
+
+pub spec fn times_placed(groups: [Group], ballot: Ballot) -> Int {
+  groups.sum(group => group.members.count_of(ballot))
+}
+
+pub spec fn riders_placed(groups: [Group]) -> Int { groups.sum(group => group.camp.size) }
+
+pub spec fn votes_placed(groups: [Group], mark: Mark) -> Int {
+  groups.sum(group => tallied(group.camp, mark))
+}
+
+// Each ballot is in exactly one group, and the groups have no others.
+pub spec fn shares_out(groups: [Group], ballots: [Ballot]) -> Bool {
+  (every ballot: Ballot { times_placed(groups, ballot) == ballots.count_of(ballot) })
+    and riders_placed(groups) == ballots.size
+    and every mark: Mark { votes_placed(groups, mark) == times_cast(ballots, mark) }
+}
+
+// The riders can be shared out among the camps so that each camp's size and tallies are exactly its
+// own members'.
+pub spec fn are_camps_of(camps: [Camp], ballots: [Ballot]) -> Bool {
+  any groups: List<Group> {
+    shares_out(groups, ballots) and camps == groups.map(group => group.camp)
+  }
+}
