@@ -12,6 +12,23 @@ pub data Mark { statement: Size, vote: Vote }
 // One rider's votes, with nothing to say whose they are.
 pub type Ballot = List<Mark>
 
+// Returns where each statement's id is in the list.
+pub fn positions_of(ids: [Text]) -> Map<Text, Size> {
+  proved require ids.all_distinct(id => id)
+  claim every at, id in ids { result.get(id) == at }
+  claim every id, at in result { ids.get(at) == id }
+
+  var positions = Map<Text, Size>()
+  for at, id in ids {
+    invariant every i in 0..at { positions.get(ids[i]) == i }
+    invariant every key, i in positions { ids.get(i) == key }
+
+    positions[id] = at
+  }
+
+  positions
+}
+
 pub data Camp { size: Size, tallies: List<Tally> }
 
 pub fn Camp.empty(statement_count: Size) -> Camp {

@@ -1,6 +1,6 @@
 // A consultation's camps, as they were at one count of its votes.
 import server/store
-import ./camp { Ballot, Camp, Mark, Scorer }
+import ./camp { Ballot, Camp, Mark, positions_of, Scorer }
 import ./clustering
 import ./tally { Tally, Vote }
 import ./verdict { Opinion }
@@ -11,9 +11,10 @@ pub type Census { positions: Map<Text, Size>, pub readonly camps: List<Camp> }
 
 pub Census is store.Row
 
-pub fn Census.new(take positions: Map<Text, Size>, ballots: [Ballot]) -> Census {
-  camps = clustering.find_camps(ballots, positions.size)
-  Census { positions, camps }
+pub fn Census.new(ids: [Text], ballots: [Ballot]) -> Census {
+  proved require ids.all_distinct(id => id)
+
+  Census { positions: positions_of(ids), camps: clustering.find_camps(ballots, ids.size) }
 }
 
 pub fn Census.empty() -> Census { Census { positions: Map(), camps: [] } }

@@ -57,27 +57,32 @@ fn count(job: jobs.Job<Text>) -> Count {
   if tasks.sleep(1s) is not :woke { fail canceled() }
 
   // These are two steps, because one that reads stored rows can't move to a helper thread.
-  votes = read_votes(job.value) else fail canceled()
-  census = cores.compute(() => Census(votes.positions, votes.ballots)) else fail canceled()
+  votes = {
+    state = database.state()
+    cores.compute(() => read_votes(state, job.value)) else fail canceled()
+  }
+
+  census = cores.compute(() => votes.census()) else fail canceled()
   Count { revision: votes.revision, census }
 }
 
 fn canceled() -> error.Error { error.stopped("the recount was canceled") }
 
-data VotesToCount { revision: Int, positions: Map<Text, Size>, ballots: List<Ballot> }
+type VotesToCount { revision: Int, ids: List<Text>, ballots: List<Ballot> }
+  claim @ids.all_distinct(id => id)
 
-// Returns the votes on live statements, or none if the job is canceled.
-fn read_votes(consultation: Str) -> VotesToCount? {
-  state = database.state()
-  cores.compute(() => {
-    var positions = Map<Text, Size>()
-    for at, (_, id) in state.statements.all_with_key(it => it.live, consultation).keys() {
-      positions[id] = at
-    }
+fn VotesToCount.census(self) -> Census { Census(@ids, @ballots) }
 
-    ballots = state.ballot_box.anonymous_ballots(consultation, positions)
-    VotesToCount { revision: revision_of(state, consultation).latest, positions, ballots }
-  })
+// Returns the votes on live statements.
+fn read_votes(state: State, consultation: Str) -> VotesToCount {
+  claim state.are_live_ids(consultation, result.ids)
+  claim any riders: List<Text> {
+    state.ballot_box.has_ballots(consultation, result.ids, riders, result.ballots)
+  }
+
+  ids = state.live_ids(consultation)
+  ballots = state.ballot_box.anonymous_ballots(consultation, ids)
+  VotesToCount { revision: revision_of(state, consultation).latest, ids, ballots }
 }
 
 fn save(edit state: State, edit tx: Tx, consultation: Text, taken: Count) {

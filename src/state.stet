@@ -108,6 +108,26 @@ pub fn State.census(self, consultation: Str) -> Census {
   @censuses.get(consultation) else Census.empty()
 }
 
+// Returns the ids of the statements that are live now, oldest first.
+pub fn State.live_ids(self, consultation: Str) -> List<Text> {
+  claim @are_live_ids(consultation, result)
+
+  keys = @statements.all_with_key(it => it.live, consultation).keys()
+  prove every key in keys { @statements.rows_with(it => it.live, consultation).has(key) }
+  prove every key in keys {
+    key.0 == consultation and @statements.row(key) is some(row) and row.duplicate_of is none
+  }
+
+  keys.map(key => key.1)
+}
+
+// The list has each live statement of the consultation once, and no others.
+pub spec fn State.are_live_ids(self, consultation: Str, ids: [Text]) -> Bool {
+  ids.all_distinct(id => id) and every id: Text {
+    ids.has(id) == (@statements.row((consultation, id)) is some(row) and row.duplicate_of is none)
+  }
+}
+
 // Returns the statements that are live now, oldest first, even if the census is older than that.
 pub fn State.live_entries(self, consultation: Str, census: Census) -> List<Entry> {
   rows = @statements.all_with_key(it => it.live, consultation).to_list()
