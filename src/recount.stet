@@ -1,15 +1,18 @@
 // Keeps each consultation's census up to date. Finding the camps can take seconds, so a job does
 // it. The job starts from the votes alone, and never from the last census, so that the camps don't
 // depend on when the counts happened.
+part proofs/recount
+
 import cores
 import error
 import tasks
 import server/http
 import server/jobs
 import server/saved_state { Tx }
-import ./camp { Ballot }
+import ./camp { Ballot, Mark, tallied, times_cast }
 import ./census { Census }
 import ./state { database, State }
+import ./tally { Vote }
 
 // `latest` goes up with each change to a consultation's votes or statements, and `counted` is what
 // it was when the saved census was taken.
@@ -71,7 +74,11 @@ fn canceled() -> error.Error { error.stopped("the recount was canceled") }
 type VotesToCount { revision: Int, ids: List<Text>, ballots: List<Ballot> }
   claim @ids.all_distinct(id => id)
 
-fn VotesToCount.census(self) -> Census { Census(@ids, @ballots) }
+fn VotesToCount.census(self) -> Census {
+  claim result.counts(@ids, @ballots)
+
+  Census(@ids, @ballots)
+}
 
 // Returns the votes on live statements.
 fn read_votes(state: State, consultation: Str) -> VotesToCount {
@@ -86,6 +93,9 @@ fn read_votes(state: State, consultation: Str) -> VotesToCount {
 }
 
 fn save(edit state: State, edit tx: Tx, consultation: Text, taken: Count) {
+  claim state.censuses.row(consultation) is some(saved) and identical(saved, taken.census)
+  claim state.censuses.differs_only_at(old state.censuses, consultation)
+
   latest = revision_of(state, consultation).latest
   state.censuses.put(consultation, taken.census)
   state.revisions.put(consultation, Revision { latest, counted: taken.revision })

@@ -105,6 +105,12 @@ pub fn State.mend_old_duplicates(edit self) {
 }
 
 pub fn State.census(self, consultation: Str) -> Census {
+  claim if @censuses.row(consultation) is some(saved) {
+    identical(result, saved)
+  } else {
+    result.camps.is_empty()
+  }
+
   @censuses.get(consultation) else Census.empty()
 }
 
@@ -121,16 +127,20 @@ pub fn State.live_ids(self, consultation: Str) -> List<Text> {
   keys.map(key => key.1)
 }
 
-// The list has each live statement of the consultation once, and no others.
-pub spec fn State.are_live_ids(self, consultation: Str, ids: [Text]) -> Bool {
-  ids.all_distinct(id => id) and every id: Text {
-    ids.has(id) == (@statements.row((consultation, id)) is some(row) and row.duplicate_of is none)
-  }
-}
-
 // Returns the statements that are live now, oldest first, even if the census is older than that.
 pub fn State.live_entries(self, consultation: Str, census: Census) -> List<Entry> {
+  claim @are_live_ids(consultation, result.map(entry => entry.id))
+  claim every entry in result {
+    @text_of(consultation, entry.id) == entry.text
+      and entry.opinions == census.opinions_of(entry.id)
+  }
+
   rows = @statements.all_with_key(it => it.live, consultation).to_list()
+  prove every (key, _) in rows { @statements.rows_with(it => it.live, consultation).has(key) }
+  prove every (key, row) in rows {
+    key.0 == consultation and @statements.row(key) == row and row.duplicate_of is none
+  }
+
   rows.map((((_, id), statement)) => Entry {
     id,
     text: statement.text,
@@ -247,4 +257,19 @@ pub State is saved_state.Stored {
       message: "A consultation can have at most 2,000 statements, apart from duplicates.",
     )
   }
+}
+
+// The terms of the claims.
+
+pub spec fn State.has_live(self, consultation: Str, id: Str) -> Bool {
+  @statements.row((consultation, id)) is some(row) and row.duplicate_of is none
+}
+
+// The list has each live statement of the consultation once, and no others.
+pub spec fn State.are_live_ids(self, consultation: Str, ids: [Text]) -> Bool {
+  ids.all_distinct(id => id) and every id: Text { ids.has(id) == @has_live(consultation, id) }
+}
+
+pub spec fn State.text_of(self, consultation: Str, id: Str) -> Text? {
+  @statements.row((consultation, id))?.text
 }

@@ -1,0 +1,19 @@
+import ./samples { ballot_of }
+
+fn sample() -> Census {
+  ballots = List.filled(12, ballot_of("+-.")) + List.filled(10, ballot_of("-+0"))
+  Census(["express", "stop", "lights"], ballots)
+}
+
+test "a statement's opinions are its own votes, and one that wasn't counted has none" {
+  expect sample().opinions("stop").map(opinion => (opinion.camp_size, opinion.tally))
+    == [(12, Tally { disagree: 12 }), (10, Tally { agree: 10 })]
+  expect sample().opinions("lights").map(opinion => opinion.tally) == [Tally {}, Tally { pass: 10 }]
+  expect sample().opinions("newer").map(opinion => opinion.tally) == [Tally {}, Tally {}]
+}
+
+test "only votes on statements that were counted place a rider in a camp" {
+  expect sample().camp_for(Map.of_pairs([("newer", :agree), ("stop", :agree)])) == 1
+  expect sample().camp_for(Map.of_pairs([("newer", :agree), ("stop", :disagree)])) == 0
+  expect sample().camp_for(Map.of_pairs([("newer", :agree)])) is none
+}
