@@ -1,10 +1,12 @@
 // The routes that show what a consultation has found.
+part proofs/results
+
 import json { Json }
 import server/http { Anyone, Request, Staff }
 import server/verbs { Verbs }
-import ./findings { Entry }
+import ./findings { Entry, Ranked }
 import ./recount
-import ./state { database }
+import ./state { database, State }
 import ./tally { Tally }
 import ./verdict { Opinion, Share }
 
@@ -19,19 +21,54 @@ data Headline { id: Text, text: Text, support_percent: F64 }
 data FrontPage is Json { title: Text, is_up_to_date: Bool, common_ground: List<Headline> }
 
 fn show_front_page(_: Anyone, request: Request, consultation: Str) -> FrontPage {
-  database.read(request, state => {
-    title = state.consultation(consultation).title
-    entries = state.live_entries(consultation, state.census(consultation))
-    FrontPage {
-      title,
-      is_up_to_date: recount.is_up_to_date(state, consultation),
-      common_ground: findings.common_ground(entries).map(ranked => Headline {
-        id: ranked.entry.id,
-        text: ranked.entry.text,
-        support_percent: percent(ranked.support),
-      }),
+  database.read(request, state => front_page(state, consultation))
+}
+
+fn front_page(state: State, consultation: Str) -> FrontPage {
+  claim fails == (state.consultations.row(consultation) is none)
+  claim if succeeds {
+    lists_just(
+      state,
+      consultation,
+      result.common_ground.map(headline => headline.id),
+      :common_ground,
+    )
+  }
+
+  claim if succeeds {
+    every headline in result.common_ground {
+      state.text_of(consultation, headline.id) == headline.text
+        and is_support(headline.support_percent, saved_opinions(state, consultation, headline.id))
     }
+  }
+
+  claim if succeeds {
+    is_best_first(state, consultation, result.common_ground.map(headline => headline.id))
+  }
+
+  title = state.consultation(consultation).title
+  entries = state.live_entries(consultation, state.census(consultation))
+  found = findings.common_ground(entries)
+  proof lists_entries(
+    state,
+    consultation,
+    entries,
+    found.map(ranked => ranked.entry),
+    :common_ground,
+  )
+  proof keeps_rank_order(state, consultation, found)
+  common_ground = found.map(ranked => Headline {
+    id: ranked.entry.id,
+    text: ranked.entry.text,
+    support_percent: percent(ranked.support),
   })
+
+  prove identical(common_ground.map(headline => headline.id), found.map(ranked => ranked.entry.id))
+  prove identical(
+    common_ground.map(headline => headline.id),
+    found.map(ranked => ranked.entry).map(entry => entry.id),
+  )
+  FrontPage { title, is_up_to_date: recount.is_up_to_date(state, consultation), common_ground }
 }
 
 data CampView { riders: Int, quorum: Int }
@@ -91,5 +128,46 @@ fn describe_opinion(opinion: Opinion) -> OpinionView {
   OpinionView {
     votes: opinion.tally.total(),
     tally: if opinion.has_quorum() { opinion.tally } else { none },
+  }
+}
+
+// The terms of the claims.
+
+spec fn saved_opinions(state: State, consultation: Str, id: Str) -> [Opinion] {
+  if state.censuses.row(consultation) is some(census) { census.opinions_of(id) } else { [] }
+}
+
+type Section = common_ground | divisions | ranking | awaiting_votes
+
+spec fn belongs_in(section: Section, opinions: [Opinion]) -> Bool {
+  match section {
+    :common_ground => verdict.all_camps_agree(opinions)
+    :divisions => verdict.camps_are_opposed(opinions)
+    :ranking => verdict.all_camps_judged(opinions)
+    :awaiting_votes => not verdict.all_camps_judged(opinions)
+  }
+}
+
+// `ids` has each live statement that belongs in the section once, and no others.
+spec fn lists_just(state: State, consultation: Str, ids: [Text], section: Section) -> Bool {
+  ids.all_distinct(id => id) and every id: Text {
+    ids.has(id)
+      == (state.has_live(consultation, id)
+        and belongs_in(section, saved_opinions(state, consultation, id)))
+  }
+}
+
+spec fn is_support(shown: F64, opinions: [Opinion]) -> Bool {
+  any share: Share {
+    verdict.is_lowest_share(share, opinions) and identical(shown, percent(share))
+  }
+}
+
+spec fn is_best_first(state: State, consultation: Str, ids: [Text]) -> Bool {
+  every at in 1..ids.size {
+    verdict.is_as_well_supported(
+      saved_opinions(state, consultation, ids[at - 1]),
+      saved_opinions(state, consultation, ids[at]),
+    )
   }
 }

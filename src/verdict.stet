@@ -117,6 +117,13 @@ pub spec fn is_lowest_share(share: Int, opinions: [Opinion]) -> Bool {
     and any each in opinions { share == agreeing_share(each) }
 }
 
+// No camp likes the first statement less than the least keen camp likes the second.
+pub spec fn is_as_well_supported(first: [Opinion], second: [Opinion]) -> Bool {
+  any least in second {
+    every each in first { agreeing_share(each) >= agreeing_share(least) }
+  }
+}
+
 // However large and keen the other camps are, they can't speak for one that's silent or
 // unconvinced.
 pub proof fn no_camp_is_outvoted(opinions: [Opinion], camp: Opinion) {
