@@ -43,12 +43,18 @@ fn front_page(state: State, consultation: Str) -> FrontPage {
   }
 
   claim if succeeds {
-    is_best_first(state, consultation, result.common_ground.map(headline => headline.id))
+    is_in_order(
+      state,
+      consultation,
+      result.common_ground.map(headline => headline.id),
+      :common_ground,
+    )
   }
 
   title = state.consultation(consultation).title
   entries = state.live_entries(consultation, state.census(consultation))
   found = findings.common_ground(entries)
+  proof keeps_rank_order(found)
   proof lists_entries(
     state,
     consultation,
@@ -56,7 +62,6 @@ fn front_page(state: State, consultation: Str) -> FrontPage {
     found.map(ranked => ranked.entry),
     :common_ground,
   )
-  proof keeps_rank_order(state, consultation, found)
   common_ground = found.map(ranked => Headline {
     id: ranked.entry.id,
     text: ranked.entry.text,
@@ -93,25 +98,89 @@ data Report is Json {
 }
 
 fn show_report(_: Staff<Text>, request: Request, consultation: Str) -> Report {
-  database.read(request, state => {
-    _ = state.consultation(consultation)
-    census = state.census(consultation)
-    entries = state.live_entries(consultation, census)
-    Report {
-      is_up_to_date: recount.is_up_to_date(state, consultation),
-      camps: census.camps.map(camp => CampView {
-        riders: camp.size,
-        quorum: verdict.quorum(camp.size),
-      }),
-      common_ground: findings.common_ground(entries).map(ranked => describe(ranked.entry)),
-      divisions: findings.divisions(entries).map(division => describe(division.entry)),
-      ranking: findings.ranking(entries).map(ranked => describe(ranked.entry)),
-      awaiting_votes: findings.awaiting_votes(entries).map(entry => describe(entry)),
+  database.read(request, state => report(state, consultation))
+}
+
+fn report(state: State, consultation: Str) -> Report {
+  claim fails == (state.consultations.row(consultation) is none)
+  claim if succeeds {
+    is_section(state, consultation, result.common_ground, :common_ground)
+      and is_section(state, consultation, result.divisions, :divisions)
+      and is_section(state, consultation, result.ranking, :ranking)
+      and is_section(state, consultation, result.awaiting_votes, :awaiting_votes)
+  }
+
+  claim if succeeds {
+    every camp in result.camps { camp.riders >= 10 }
+  }
+
+  _ = state.consultation(consultation)
+  census = state.census(consultation)
+  entries = state.live_entries(consultation, census)
+  shown = Report {
+    is_up_to_date: recount.is_up_to_date(state, consultation),
+    camps: census.camps.map(camp => CampView {
+      riders: camp.size,
+      quorum: verdict.quorum(camp.size),
+    }),
+    common_ground: describe_section(entries, :common_ground),
+    divisions: describe_section(entries, :divisions),
+    ranking: describe_section(entries, :ranking),
+    awaiting_votes: describe_section(entries, :awaiting_votes),
+  }
+
+  proof section_is_right(state, consultation, entries, shown.common_ground, :common_ground)
+  proof section_is_right(state, consultation, entries, shown.divisions, :divisions)
+  proof section_is_right(state, consultation, entries, shown.ranking, :ranking)
+  proof section_is_right(state, consultation, entries, shown.awaiting_votes, :awaiting_votes)
+  shown
+}
+
+type Section = common_ground | divisions | ranking | awaiting_votes
+
+fn listed_in(entries: [Entry], section: Section) -> List<Entry> {
+  claim is_listing(result, entries, section)
+
+  match section {
+    :common_ground => {
+      proof keeps_rank_order(findings.common_ground(entries))
+      findings.common_ground(entries).map(ranked => ranked.entry)
     }
-  })
+    :divisions => {
+      found = findings.divisions(entries)
+      prove every at in 1..found.size {
+        may_precede(:divisions, found[at - 1].entry.opinions, found[at].entry.opinions)
+      } by {
+        prove verdict.is_widest_gap(found[at - 1].gap, found[at - 1].entry.opinions)
+        prove verdict.is_widest_gap(found[at].gap, found[at].entry.opinions)
+      }
+
+      found.map(division => division.entry)
+    }
+    :ranking => {
+      proof keeps_rank_order(findings.ranking(entries))
+      findings.ranking(entries).map(ranked => ranked.entry)
+    }
+    :awaiting_votes => findings.awaiting_votes(entries)
+  }
+}
+
+fn describe_section(entries: [Entry], section: Section) -> List<EntryView> {
+  claim any listed: List<Entry> {
+    describes_all(result, listed) and is_listing(listed, entries, section)
+  }
+
+  listed = listed_in(entries, section)
+  views = listed.map(entry => describe(entry))
+  prove describes_all(views, listed)
+  views
 }
 
 fn describe(entry: Entry) -> EntryView {
+  claim result.id == entry.id
+    and result.text == entry.text
+    and shows_opinions(result, entry.opinions)
+
   EntryView {
     id: entry.id,
     text: entry.text,
@@ -124,6 +193,7 @@ fn describe(entry: Entry) -> EntryView {
 // A handful of votes would be a tiny camp by another name, so they aren't broken down.
 fn describe_opinion(opinion: Opinion) -> OpinionView {
   claim if result.tally is some(shown) { shown.agree + shown.disagree + shown.pass >= 5 }
+  claim shows_opinion(result, opinion)
 
   OpinionView {
     votes: opinion.tally.total(),
@@ -136,8 +206,6 @@ fn describe_opinion(opinion: Opinion) -> OpinionView {
 spec fn saved_opinions(state: State, consultation: Str, id: Str) -> [Opinion] {
   if state.censuses.row(consultation) is some(census) { census.opinions_of(id) } else { [] }
 }
-
-type Section = common_ground | divisions | ranking | awaiting_votes
 
 spec fn belongs_in(section: Section, opinions: [Opinion]) -> Bool {
   match section {
@@ -163,11 +231,50 @@ spec fn is_support(shown: F64, opinions: [Opinion]) -> Bool {
   }
 }
 
-spec fn is_best_first(state: State, consultation: Str, ids: [Text]) -> Bool {
+spec fn is_in_order(state: State, consultation: Str, ids: [Text], section: Section) -> Bool {
   every at in 1..ids.size {
-    verdict.is_as_well_supported(
+    may_precede(
+      section,
       saved_opinions(state, consultation, ids[at - 1]),
       saved_opinions(state, consultation, ids[at]),
     )
   }
+}
+
+spec fn may_precede(section: Section, first: [Opinion], second: [Opinion]) -> Bool {
+  match section {
+    :common_ground | :ranking => verdict.is_as_well_supported(first, second)
+    :divisions => any sharper: Share {
+      verdict.is_widest_gap(sharper, first)
+        and any milder: Share { milder <= sharper and verdict.is_widest_gap(milder, second) }
+    }
+    :awaiting_votes => true
+  }
+}
+
+spec fn is_section(state: State, consultation: Str, views: [EntryView], section: Section) -> Bool {
+  lists_just(state, consultation, views.map(view => view.id), section) and every view in views {
+    state.text_of(consultation, view.id) == view.text
+      and shows_opinions(view, saved_opinions(state, consultation, view.id))
+  }
+}
+
+spec fn shows_opinions(view: EntryView, opinions: [Opinion]) -> Bool {
+  (view.support_percent is not none) == verdict.all_camps_judged(opinions)
+    and (if view.support_percent is some(shown) { is_support(shown, opinions) })
+    and (view.gap_percent is not none) == verdict.camps_are_opposed(opinions)
+    and (if view.gap_percent is some(shown) { is_gap(shown, opinions) })
+    and view.camps.size == opinions.size
+    and every at, opinion in opinions { shows_opinion(view.camps[at], opinion) }
+}
+
+spec fn is_gap(shown: F64, opinions: [Opinion]) -> Bool {
+  any gap: Share {
+    verdict.is_widest_gap(gap, opinions) and identical(shown, percent(gap))
+  }
+}
+
+spec fn shows_opinion(view: OpinionView, opinion: Opinion) -> Bool {
+  view.votes == opinion.tally.agree + opinion.tally.disagree + opinion.tally.pass
+    and view.tally == if verdict.enough_voted(opinion) { some(opinion.tally) } else { none }
 }

@@ -13,10 +13,15 @@ proof fn lists_entries(
     entry.opinions == saved_opinions(state, consultation, entry.id)
   }
 
-  require is_permutation(listed, entries.filter(entry => belongs_in(section, entry.opinions)))
+  require is_listing(listed, entries, section)
 
   claim lists_just(state, consultation, listed.map(entry => entry.id), section)
+  claim is_in_order(state, consultation, listed.map(entry => entry.id), section)
   claim every entry in listed { entries.has(entry) }
+
+  prove every entry in listed {
+    identical(entry.opinions[..], saved_opinions(state, consultation, entry.id))
+  }
 
   wanted = entries.filter(entry => belongs_in(section, entry.opinions))
   prove entries.all_distinct(entry => entry.id)
@@ -35,29 +40,60 @@ proof fn lists_entries(
   }
 }
 
-proof fn keeps_rank_order(state: State, consultation: Str, list: [Ranked]) {
+proof fn keeps_rank_order(list: [Ranked]) {
   require findings.is_in_rank_order(list)
-  require every ranked in list {
-    ranked.entry.opinions == saved_opinions(state, consultation, ranked.entry.id)
-  }
 
-  claim is_best_first(state, consultation, list.map(ranked => ranked.entry.id))
-
-  prove every at in 1..list.size {
+  claim every at in 1..list.size {
     verdict.is_as_well_supported(list[at - 1].entry.opinions, list[at].entry.opinions)
   } by {
     prove verdict.is_lowest_share(list[at - 1].support, list[at - 1].entry.opinions)
     prove verdict.is_lowest_share(list[at].support, list[at].entry.opinions)
   }
+}
 
-  prove every at in 1..list.size {
-    identical(
-      list[at - 1].entry.opinions[..],
-      saved_opinions(state, consultation, list[at - 1].entry.id),
-    )
-      and identical(
-        list[at].entry.opinions[..],
-        saved_opinions(state, consultation, list[at].entry.id),
-      )
+spec fn is_listing(listed: [Entry], entries: [Entry], section: Section) -> Bool {
+  is_permutation(listed, entries.filter(entry => belongs_in(section, entry.opinions)))
+    and every at in 1..listed.size {
+      may_precede(section, listed[at - 1].opinions, listed[at].opinions)
+    }
+}
+
+spec fn describes_all(views: [EntryView], listed: [Entry]) -> Bool {
+  views.size == listed.size and every at, entry in listed {
+    views[at].id == entry.id
+      and views[at].text == entry.text
+      and shows_opinions(views[at], entry.opinions)
+  }
+}
+
+proof fn section_is_right(
+  state: State,
+  consultation: Str,
+  entries: [Entry],
+  views: [EntryView],
+  section: Section,
+) {
+  require state.are_live_ids(consultation, entries.map(entry => entry.id))
+  require every entry in entries {
+    state.text_of(consultation, entry.id) == entry.text
+      and entry.opinions == saved_opinions(state, consultation, entry.id)
+  }
+
+  require any listed: List<Entry> {
+    describes_all(views, listed) and is_listing(listed, entries, section)
+  }
+
+  claim is_section(state, consultation, views, section)
+
+  prove every listed: List<Entry> {
+    if describes_all(views, listed) and is_listing(listed, entries, section) {
+      is_section(state, consultation, views, section)
+    }
+  } by {
+    lists_entries(state, consultation, entries, listed, section)
+    prove identical(views.map(view => view.id), listed.map(entry => entry.id))
+    prove every entry in listed {
+      identical(entry.opinions[..], saved_opinions(state, consultation, entry.id))
+    }
   }
 }
