@@ -1,7 +1,7 @@
 // Keeps each consultation's census up to date. Finding the camps can take seconds, so a job does
 // it. The job starts from the votes alone, and never from the last census, so that the camps don't
 // depend on when the counts happened.
-part proofs/recount
+part proofs/anonymity, proofs/recount
 
 import cores
 import error
@@ -11,6 +11,7 @@ import server/jobs
 import server/saved_state { Tx }
 import ./camp { Ballot, Mark, tallied, times_cast }
 import ./census { Census }
+import ./clustering
 import ./state { database, State }
 import ./tally { Vote }
 
