@@ -1,10 +1,11 @@
 // Tests of the whole server, which find each route by themselves.
 import server/access_test { Customer }
 import server/request_search
-import server/scenarios { anonymous }
+import server/scenarios { anonymous, Reply, TestClient }
 import server/two_worlds
 import ./scenes {
-  log_in, mark_duplicate, sample_consultation, send_ballot, send_vote, sign_up, wait_for_recount,
+  divide, divided_consultation, log_in, open_consultation, post_statement, sample_texts,
+  mark_duplicate, Sample, sample_consultation, send_ballot, send_vote, sign_up, wait_for_recount,
   with_server,
 }
 
@@ -32,5 +33,57 @@ test "no route shows anyone else, even a planner, that a lone rider has voted" {
       () => send_vote(ann, sample.path, sample.ids[0], "disagree"),
     )
     wait_for_recount(sample.path)
+  })
+}
+
+// These two ballots are in different camps, and the first has its camp's only vote on "Benches".
+fn vote_apart(sample: Sample, for_stops: TestClient, for_speed: TestClient) -> Reply {
+  send_ballot(for_stops, sample, "-+0+")
+  send_ballot(for_speed, sample, "+-+")
+  send_vote(for_stops, sample.path, sample.ids[4], "disagree")
+}
+
+test "where there are camps, no route shows anyone else which rider cast which ballot" {
+  set_time_limit(5m)
+  two_worlds.run(with_server, worlds => {
+    (sample, planner) = (divided_consultation(), log_in("lead"))
+    (ann, bo) = (sign_up("ann"), sign_up("bo"))
+    _ = worlds.secretly_either(
+      owner: ann,
+      outsiders: [planner, log_in("author"), sample.riders[21], anonymous()],
+      () => vote_apart(sample, for_stops: ann, for_speed: bo),
+      () => vote_apart(sample, for_stops: bo, for_speed: ann),
+    )
+    wait_for_recount(sample.path)
+    expect planner.get("{sample.path}/report").json_at("camps")
+      == `[{"riders":13,"quorum":5},{"riders":11,"quorum":5}]`
+  })
+}
+
+// Posts the sample's statements and one more, and returns the list of them all.
+fn post_all(author: TestClient, path: Str) -> Reply {
+  for text in sample_texts + ["Roofs"] { _ = post_statement(author, path, text) }
+  author.get("{path}/statements")
+}
+
+// The statements end up as common ground, as divisions, awaiting votes and as a duplicate.
+test "no route shows anyone else who wrote a statement" {
+  set_time_limit(5m)
+  two_worlds.run(with_server, worlds => {
+    (ann, bo, cy, planner) = (sign_up("ann"), sign_up("bo"), sign_up("cy"), log_in("lead"))
+    path = open_consultation(planner)
+    listed = worlds.secretly_either(
+      owner: ann,
+      outsiders: [planner, cy, anonymous()],
+      () => post_all(ann, path),
+      () => post_all(bo, path),
+    )
+
+    ids = List.filled_by(6, at => listed.text_at("statements.{at}.id"))
+    expect mark_duplicate(planner, path, ids[5], ids[2]).status() == 204
+    sample = divide(Sample { path, ids, riders: [] })
+    send_ballot(cy, sample, "-")
+    wait_for_recount(path)
+    expect planner.get("{path}/report").int_at("camps.size") == 2
   })
 }

@@ -46,11 +46,14 @@ pub fn texts_at(reply: Reply, list: Str) -> List<Text> {
 
 pub data Sample { path: Text, ids: List<Text>, riders: List<TestClient> }
 
+pub const sample_texts: List<Text> = [
+  "Run express", "Keep my stop", "Shelters", "Lights", "Benches",
+]
+
 // Opens a consultation in which `author` has posted five statements.
 pub fn sample_consultation(author: TestClient) -> Sample {
   path = open_consultation(log_in("lead"))
-  texts = ["Run express", "Keep my stop", "Shelters", "Lights", "Benches"]
-  Sample { path, ids: texts.map(text => post_statement(author, path, text)), riders: [] }
+  Sample { path, ids: sample_texts.map(text => post_statement(author, path, text)), riders: [] }
 }
 
 // samples.tests says how a pattern is written.
@@ -73,8 +76,9 @@ pub fn divided_patterns() -> List<Text> {
 }
 
 // Returns a sample in which those votes have been cast and counted.
-pub fn divided_consultation() -> Sample {
-  var sample = sample_consultation(sign_up("author"))
+pub fn divided_consultation() -> Sample { divide(sample_consultation(sign_up("author"))) }
+
+pub fn divide(take sample: Sample) -> Sample {
   for number, pattern in divided_patterns() {
     rider = sign_up("rider{number}")
     send_ballot(rider, sample, pattern)
