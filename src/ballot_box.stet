@@ -19,8 +19,50 @@ pub fn BallotBox.cast(edit self, tx: Tx, consultation: Str, statement: Str, vote
 
 // Returns the caller's votes, by statement.
 pub fn BallotBox.own_votes(self, caller: SignedIn<Text>, consultation: Str) -> Map<Text, Vote> {
-  rows = @votes.all().under((consultation, caller.id)).to_list()
-  Map.of(rows, (((_, _, statement), vote)) => (statement, vote))
+  claim every id: Text { result.get(id) == @stored_vote(consultation, caller.id, id) }
+
+  Map.of(@rows_of(consultation, caller.id), (((_, _, statement), vote)) => (statement, vote))
+}
+
+fn BallotBox.rows_of(self, consultation: Str, rider: Str) -> List<((Text, Text, Text), Vote)> {
+  claim result.strictly_sorted((a, b) => a.0 < b.0)
+  claim every (key, vote) in result {
+    key.0 == consultation and key.1 == rider and @votes.row(key) == vote
+  }
+
+  claim every id: Text {
+    if @stored_vote(consultation, rider, id) is some(vote) {
+      result.has(((consultation, rider, id), vote))
+    }
+  }
+
+  @votes.all().under((consultation, rider)).to_list()
+}
+
+// Nobody else's vote makes any difference to the caller's own, even to their order.
+pub proof fn own_votes_ignore_others(
+  box: BallotBox,
+  other: BallotBox,
+  caller: SignedIn<Text>,
+  consultation: Str,
+) {
+  require every id: Text {
+    box.stored_vote(consultation, caller.id, id) == other.stored_vote(consultation, caller.id, id)
+  }
+
+  claim identical(box.own_votes(caller, consultation), other.own_votes(caller, consultation))
+
+  (rows, other_rows) =
+    (box.rows_of(consultation, caller.id), other.rows_of(consultation, caller.id))
+  prove every row in rows { other_rows.has(row) } by {
+    prove other.stored_vote(consultation, caller.id, row.0.2) == row.1
+  }
+
+  prove every row in other_rows { rows.has(row) } by {
+    prove box.stored_vote(consultation, caller.id, row.0.2) == row.1
+  }
+
+  same_members_sorted(rows, other_rows, (a, b) => a.0 < b.0)
 }
 
 // Returns a ballot for each rider who has voted on any of the statements in `ids`. A mark's

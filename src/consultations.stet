@@ -4,26 +4,28 @@ import server/http { Anyone, Created, Reply, Request, Response, Staff }
 import server/verbs { Verbs }
 import ./access
 import ./paging { WantedPage }
-import ./state { Consultation, database, Title }
+import ./state { Consultation, database, State, Title }
 
 pub fn add_routes(edit router: http.Router<Text>) {
   router.read("GET /consultations", list)
   router.write("POST /consultations", create)
 }
 
-data ConsultationView is Json { id: Text, title: Text }
-data ConsultationPage is Json { consultations: List<ConsultationView>, next: Text? }
+pub data ConsultationView is Json { id: Text, title: Text }
+pub data ConsultationPage is Json { consultations: List<ConsultationView>, next: Text? }
 
 fn describe(id: Str, consultation: Consultation) -> ConsultationView {
   ConsultationView { id, title: consultation.title }
 }
 
 fn list(_: Anyone, request: Request, wanted: WantedPage) -> ConsultationPage {
-  database.read(request, state => {
-    newest_first = state.consultations.all().reversed()
-    page = newest_first.page(wanted.from, wanted.limit, (id, row) => describe(id, row))
-    ConsultationPage { consultations: page.items, next: page.next }
-  })
+  database.read(request, state => list_page(state, wanted))
+}
+
+pub fn list_page(state: State, wanted: WantedPage) -> ConsultationPage {
+  newest_first = state.consultations.all().reversed()
+  page = newest_first.page(wanted.from, wanted.limit, (id, row) => describe(id, row))
+  ConsultationPage { consultations: page.items, next: page.next }
 }
 
 data NewConsultation is Json { title: Title }

@@ -13,6 +13,7 @@ import server/saved_state
 import ./access
 import ./accounts
 import ./consultations
+import ./privacy
 import ./recount
 import ./results
 import ./state { database }

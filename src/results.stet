@@ -17,14 +17,14 @@ pub fn add_routes(edit router: http.Router<Text>) {
 
 fn percent(share: Share) -> F64 { F64(share) / 100.0 }
 
-data Headline { id: Text, text: Text, support_percent: F64 }
-data FrontPage is Json { title: Text, is_up_to_date: Bool, common_ground: List<Headline> }
+pub data Headline { id: Text, text: Text, support_percent: F64 }
+pub data FrontPage is Json { title: Text, is_up_to_date: Bool, common_ground: List<Headline> }
 
 fn show_front_page(_: Anyone, request: Request, consultation: Str) -> FrontPage {
   database.read(request, state => front_page(state, consultation))
 }
 
-fn front_page(state: State, consultation: Str) -> FrontPage {
+pub fn front_page(state: State, consultation: Str) -> FrontPage {
   claim fails == (state.consultations.row(consultation) is none)
   claim if succeeds {
     lists_just(
@@ -76,11 +76,11 @@ fn front_page(state: State, consultation: Str) -> FrontPage {
   FrontPage { title, is_up_to_date: recount.is_up_to_date(state, consultation), common_ground }
 }
 
-data CampView { riders: Int, quorum: Int }
-data OpinionView { votes: Int, tally: Tally? }
+pub data CampView { riders: Int, quorum: Int }
+pub data OpinionView { votes: Int, tally: Tally? }
 
 // `camps` is in the same order as the report's.
-data EntryView {
+pub data EntryView {
   id: Text,
   text: Text,
   support_percent: F64?,
@@ -88,7 +88,7 @@ data EntryView {
   camps: List<OpinionView>,
 }
 
-data Report is Json {
+pub data Report is Json {
   is_up_to_date: Bool,
   camps: List<CampView>,
   common_ground: List<EntryView>,
@@ -101,7 +101,7 @@ fn show_report(_: Staff<Text>, request: Request, consultation: Str) -> Report {
   database.read(request, state => report(state, consultation))
 }
 
-fn report(state: State, consultation: Str) -> Report {
+pub fn report(state: State, consultation: Str) -> Report {
   claim fails == (state.consultations.row(consultation) is none)
   claim if succeeds {
     is_section(state, consultation, result.common_ground, :common_ground)

@@ -5,7 +5,7 @@ import server/http { Anyone, Created, Reply, Request, Response, SignedIn, Staff 
 import server/verbs { Verbs }
 import ./access
 import ./paging { WantedPage }
-import ./state { database, Statement, StatementText }
+import ./state { database, State, Statement, StatementText }
 
 pub fn add_routes(edit router: http.Router<Text>) {
   router.read("GET /consultations/:consultation/statements", list)
@@ -15,8 +15,8 @@ pub fn add_routes(edit router: http.Router<Text>) {
 }
 
 // This leaves out the author, whose statements would show which camp they're in.
-data StatementView is Json { id: Text, text: Text, duplicate_of: Text? }
-data StatementPage is Json { statements: List<StatementView>, next: Text? }
+pub data StatementView is Json { id: Text, text: Text, duplicate_of: Text? }
+pub data StatementPage is Json { statements: List<StatementView>, next: Text? }
 
 fn describe(id: Str, statement: Statement) -> StatementView {
   StatementView { id, text: statement.text, duplicate_of: statement.duplicate_of }
@@ -24,12 +24,14 @@ fn describe(id: Str, statement: Statement) -> StatementView {
 
 // Duplicates are listed too, so that riders can see what the planners have screened out.
 fn list(_: Anyone, request: Request, consultation: Str, wanted: WantedPage) -> StatementPage {
-  database.read(request, state => {
-    _ = state.consultation(consultation)
-    rows = state.statements.all().under(consultation)
-    page = rows.page(wanted.from, wanted.limit, ((_, id), statement) => describe(id, statement))
-    StatementPage { statements: page.items, next: page.next }
-  })
+  database.read(request, state => list_page(state, consultation, wanted))
+}
+
+pub fn list_page(state: State, consultation: Str, wanted: WantedPage) -> StatementPage {
+  _ = state.consultation(consultation)
+  rows = state.statements.all().under(consultation)
+  page = rows.page(wanted.from, wanted.limit, ((_, id), statement) => describe(id, statement))
+  StatementPage { statements: page.items, next: page.next }
 }
 
 data NewStatement is Json { text: StatementText }

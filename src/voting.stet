@@ -6,7 +6,7 @@ import server/verbs { Verbs }
 import ./access
 import ./feed
 import ./paging { PageSize }
-import ./state { database }
+import ./state { database, State }
 import ./tally { Vote }
 
 pub fn add_routes(edit router: http.Router<Text>) {
@@ -40,18 +40,20 @@ fn cast(
   })
 }
 
-data OwnVotes is Json { votes: Map<Text, Vote> }
+pub data OwnVotes is Json { votes: Map<Text, Vote> }
 
 fn list_own(caller: SignedIn<Text>, request: Request, consultation: Str) -> OwnVotes {
-  database.read(request, state => {
-    _ = state.consultation(consultation)
-    OwnVotes { votes: state.ballot_box.own_votes(caller, consultation) }
-  })
+  database.read(request, state => own_votes(state, caller, consultation))
+}
+
+pub fn own_votes(state: State, caller: SignedIn<Text>, consultation: Str) -> OwnVotes {
+  _ = state.consultation(consultation)
+  OwnVotes { votes: state.ballot_box.own_votes(caller, consultation) }
 }
 
 data WantedBatch is http.Query { limit: PageSize = 10 }
-data Prompt { id: Text, text: Text, is_judged_by_camp: Bool }
-data Batch is Json { statements: List<Prompt> }
+pub data Prompt { id: Text, text: Text, is_judged_by_camp: Bool }
+pub data Batch is Json { statements: List<Prompt> }
 
 fn list_next(
   rider: SignedIn<Text>,
@@ -60,28 +62,35 @@ fn list_next(
   wanted: WantedBatch,
 ) -> Batch {
   access.require_rider(rider.role)
-  database.read(request, state => {
-    _ = state.consultation(consultation)
-    census = state.census(consultation)
-    votes = state.ballot_box.own_votes(rider, consultation)
-    posted = state.statements.all_with_key(it => it.author, (consultation, rider.id)).keys()
-    candidates = state.live_entries(consultation, census).filter(entry => {
-      not votes.has(entry.id) and not posted.any(((_, id)) => id == entry.id)
-    })
+  database.read(request, state => next_batch(state, rider, consultation, wanted.limit))
+}
 
-    camp = census.camp_for(votes)
-    ordered = if camp is some(at) {
-      feed.for_camp(candidates, at)
-    } else {
-      feed.for_newcomer(candidates)
-    }
-
-    Batch {
-      statements: ordered.first_items(wanted.limit).map(entry => Prompt {
-        id: entry.id,
-        text: entry.text,
-        is_judged_by_camp: camp is some(at) and not feed.is_unjudged(entry, at),
-      }),
-    }
+pub fn next_batch(
+  state: State,
+  rider: SignedIn<Text>,
+  consultation: Str,
+  limit: PageSize,
+) -> Batch {
+  _ = state.consultation(consultation)
+  census = state.census(consultation)
+  votes = state.ballot_box.own_votes(rider, consultation)
+  posted = state.statements.all_with_key(it => it.author, (consultation, rider.id)).keys()
+  candidates = state.live_entries(consultation, census).filter(entry => {
+    not votes.has(entry.id) and not posted.any(((_, id)) => id == entry.id)
   })
+
+  camp = census.camp_for(votes)
+  ordered = if camp is some(at) {
+    feed.for_camp(candidates, at)
+  } else {
+    feed.for_newcomer(candidates)
+  }
+
+  Batch {
+    statements: ordered.first_items(limit).map(entry => Prompt {
+      id: entry.id,
+      text: entry.text,
+      is_judged_by_camp: camp is some(at) and not feed.is_unjudged(entry, at),
+    }),
+  }
 }
