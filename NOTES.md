@@ -7,14 +7,14 @@ The spec leaves these open. Each has the answer that the program gives today.
 - **Is a pass a vote?** Yes. It counts toward "enough", and "most of them agree" means more than half of all the votes, passes included. A pass is never a disagreement.
 - **What if there's only one camp?** It may hide an opposition that's too small to report, so a statement also needs fewer than 5 votes against it. Beside two or more camps, a tiny one has no such protection, and can be outvoted in the camp that it joins.
 - **Who is a rider?** Anyone who signs up. Nothing checks that one person has only one account.
-- **Should results be live?** They are. A planner who knows just when someone voted could work out the vote by comparing reports. Publishing only at the end would stop that, but a consultation has no end today.
+- **Should results be live?** They are. So a planner who knows just when someone voted can work out the vote and the camp by comparing two reports, however large the camps are. Anyone can learn some of that from the front page's percentages, and a rider from the feed's order. Publishing only at the end would stop that, but a consultation has no end today.
 
 ## Rules that must always hold
 1. Nothing is called common ground unless enough people in my camp, and in every other, have voted on it, and most of them agree.
 2. A statement is ranked by the camp that likes it least, however large the other camps are.
 3. A statement that I haven't seen never counts as one that I disagree with.
 4. The same votes always give the same camps, whoever cast them and in whatever order.
-5. No tiny camp is reported by itself, and nobody else is shown which votes are mine.
+5. No tiny camp is reported by itself, and no reply to anyone else depends on which ballot is mine: if another rider and I had cast each other's votes, everyone else would be sent just the same. Nor does any depend on which statements I wrote. What my votes add to the totals isn't hidden (see the last open question).
 6. My vote counts once, only I can change it, and it isn't lost once it's accepted.
 7. Only a planner can screen out my statement, and nobody can change its words.
 8. A duplicate always names a live original.
@@ -24,7 +24,7 @@ The spec leaves these open. Each has the answer that the program gives today.
 - Everyone who has voted on a live statement is in a camp, even with a single vote. Camps belong to one consultation, and have no names that last from one recount to the next.
 - If the search finds any split into two camps of ten, it prefers that to one camp, even if they differ on just one statement. A third camp needs a clear pattern of its own.
 - A statement isn't ranked until every camp has judged it. Support is rounded down to a hundredth of a percent, and a tie goes to the older statement.
-- A statement is live as soon as it's posted, and its author is never shown.
+- A statement is live as soon as it's posted.
 - What a planner posted or voted as a rider stands.
 - When an original is screened out too, its duplicates move to the statement that stays, and don't move back if it's restored.
 - A duplicate's votes are neither counted nor moved to the original. They count again if it's restored.

@@ -71,6 +71,20 @@ test "votes short of a quorum aren't broken down" {
   })
 }
 
+// This is the limit of rule 5 in NOTES.md. If this stops being true, promise more there.
+test "a planner who knows when one rider voted can work out the vote from two reports" {
+  with_server(() => {
+    (sample, planner) = (divided_consultation(), log_in("lead"))
+    lights = "common_ground.0.camps.0.tally"
+    expect planner.get("{sample.path}/report").json_at(lights)
+      == `{"agree":12,"disagree":0,"pass":0}`
+    send_ballot(sign_up("ann"), sample, "+-.+")
+    wait_for_recount(sample.path)
+    expect planner.get("{sample.path}/report").json_at(lights)
+      == `{"agree":13,"disagree":0,"pass":0}`
+  })
+}
+
 test "a camp that shrinks to nine is no longer reported, but its votes still count" {
   with_server(() => {
     sample = divided_consultation()
