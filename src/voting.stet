@@ -71,6 +71,21 @@ pub fn next_batch(
   consultation: Str,
   limit: PageSize,
 ) -> Batch {
+  claim if succeeds {
+    every prompt in result.statements {
+      state.has_live(consultation, prompt.id)
+        and state.text_of(consultation, prompt.id) == prompt.text
+        and state.ballot_box.stored_vote(consultation, rider.id, prompt.id) is none
+    }
+  }
+
+  // What the camp hasn't judged is first.
+  claim if succeeds {
+    every at in 1..result.statements.size {
+      if result.statements[at - 1].is_judged_by_camp { result.statements[at].is_judged_by_camp }
+    }
+  }
+
   _ = state.consultation(consultation)
   census = state.census(consultation)
   votes = state.ballot_box.own_votes(rider, consultation)
