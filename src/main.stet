@@ -49,7 +49,12 @@ fn main() {
       database,
       access.lead_planner_role,
     )
-    database.change(rules.no_caller(), (state, _) => state.mend_old_duplicates())
+
+    // This can wait for the next start, so a full disk mustn't stop the server from serving reads.
+    database.change(rules.no_caller(), (state, _) => state.mend_old_duplicates()) catch e {
+      Log.line("couldn't look for old duplicates to mend: {e}")
+    }
+
     cores.each(config.core_count(port), _ => {
       http.serve(
         host,

@@ -1,7 +1,7 @@
 // Tests of the whole server, which find each route by themselves.
 import server/access_test { Customer }
 import server/request_search
-import server/scenarios { anonymous, Reply, TestClient }
+import server/scenarios { anonymous, Reply, set_disk_fault, start, TestClient }
 import server/two_worlds
 import ./scenes {
   divide, divided_consultation, log_in, open_consultation, post_statement, sample_texts,
@@ -21,6 +21,16 @@ fn set_up_rider(name: Str) -> Customer {
 
 test "no sequence of requests breaks a rule, panics or gets a 500" (seed: request_search.Seed) {
   request_search.run(with_server, seed, set_up_rider)
+}
+
+test "the server starts on a full disk, though it looks for old duplicates to mend" {
+  with_server(() => {
+    sample = sample_consultation(sign_up("ann"))
+    expect mark_duplicate(log_in("lead"), sample.path, sample.ids[0], sample.ids[1]).status() == 204
+    set_disk_fault(:full, optional: true)
+    start([])
+    expect anonymous().get("{sample.path}/statements").int_at("statements.size") == 5
+  })
 }
 
 test "no route shows anyone else, even a planner, that a lone rider has voted" {
