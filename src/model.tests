@@ -61,6 +61,8 @@ fn set_up(edit model: Model) -> Server {
     }
   }
 
+  // Otherwise the actions would share this recount, and needn't ask for one.
+  wait_for_recount(path)
   Server { lead, members, path, ids }
 }
 
