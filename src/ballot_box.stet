@@ -54,14 +54,6 @@ pub proof fn own_votes_ignore_others(
 
   (rows, other_rows) =
     (box.rows_of(consultation, caller.id), other.rows_of(consultation, caller.id))
-  prove every row in rows { other_rows.has(row) } by {
-    prove other.stored_vote(consultation, caller.id, row.0.2) == row.1
-  }
-
-  prove every row in other_rows { rows.has(row) } by {
-    prove box.stored_vote(consultation, caller.id, row.0.2) == row.1
-  }
-
   same_members_sorted(rows, other_rows, (a, b) => a.0 < b.0)
 }
 

@@ -19,12 +19,7 @@ pub fn positions_of(ids: [Text]) -> Map<Text, Size> {
   claim every id, at in result { ids.get(at) == id }
 
   var positions = Map<Text, Size>()
-  for at, id in ids {
-    invariant every i in 0..at { positions.get(ids[i]) == i }
-    invariant every key, i in positions { ids.get(i) == key }
-
-    positions[id] = at
-  }
+  for at, id in ids { positions[id] = at }
 
   positions
 }

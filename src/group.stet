@@ -73,19 +73,7 @@ pub proof fn no_more_votes_than_riders(groups: [Group], ballots: [Ballot], state
   claim every group in groups { votes_on(group.camp, statement) <= group.camp.size }
 
   prove every group in groups { votes_on(group.camp, statement) <= group.camp.size } by {
-    prove every ballot in group.members { ballots.has(ballot) } by {
-      members_are_placed(groups, ballot)
-      prove group.members.count_of(ballot) > 0
-      prove ballots.count_of(ballot) > 0
-    }
-
     one_vote_each(group.members, statement)
-  }
-}
-
-proof fn members_are_placed(groups: [Group], ballot: Ballot) {
-  claim every group in groups {
-    group.members.count_of(ballot) <= times_placed(groups, ballot)
   }
 }
 

@@ -68,7 +68,6 @@ pub fn front_page(state: State, consultation: Str) -> FrontPage {
     support_percent: percent(ranked.support),
   })
 
-  prove identical(common_ground.map(headline => headline.id), found.map(ranked => ranked.entry.id))
   prove identical(
     common_ground.map(headline => headline.id),
     found.map(ranked => ranked.entry).map(entry => entry.id),
@@ -129,6 +128,7 @@ pub fn report(state: State, consultation: Str) -> Report {
     awaiting_votes: describe_section(entries, :awaiting_votes),
   }
 
+  // The same lemma leads from each section's entries to the saved data.
   proof section_is_right(state, consultation, entries, shown.common_ground, :common_ground)
   proof section_is_right(state, consultation, entries, shown.divisions, :divisions)
   proof section_is_right(state, consultation, entries, shown.ranking, :ranking)
@@ -142,17 +142,11 @@ fn listed_in(entries: [Entry], section: Section) -> List<Entry> {
   claim is_listing(result, entries, section)
 
   match section {
-    :common_ground => {
-      proof keeps_rank_order(findings.common_ground(entries))
-      findings.common_ground(entries).map(ranked => ranked.entry)
-    }
+    :common_ground => findings.common_ground(entries).map(ranked => ranked.entry)
     :divisions => {
       found = findings.divisions(entries)
       prove every at in 1..found.size {
         may_precede(:divisions, found[at - 1].entry.opinions, found[at].entry.opinions)
-      } by {
-        prove verdict.is_widest_gap(found[at - 1].gap, found[at - 1].entry.opinions)
-        prove verdict.is_widest_gap(found[at].gap, found[at].entry.opinions)
       }
 
       found.map(division => division.entry)
@@ -170,10 +164,7 @@ fn describe_section(entries: [Entry], section: Section) -> List<EntryView> {
     describes_all(result, listed) and is_listing(listed, entries, section)
   }
 
-  listed = listed_in(entries, section)
-  views = listed.map(entry => describe(entry))
-  prove describes_all(views, listed)
-  views
+  listed_in(entries, section).map(entry => describe(entry))
 }
 
 fn describe(entry: Entry) -> EntryView {

@@ -119,7 +119,6 @@ pub fn State.live_ids(self, consultation: Str) -> List<Text> {
   claim @are_live_ids(consultation, result)
 
   keys = @statements.all_with_key(it => it.live, consultation).keys()
-  prove every key in keys { @statements.rows_with(it => it.live, consultation).has(key) }
   prove every key in keys {
     key.0 == consultation and @statements.row(key) is some(row) and row.duplicate_of is none
   }

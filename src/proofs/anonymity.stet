@@ -38,13 +38,13 @@ pub proof fn same_votes_give_same_census(
     rows = riders.map(rider => votes_of(state, consultation, votes.ids, rider))
     other_rows = other_riders.map(rider => votes_of(other, consultation, other_votes.ids, rider))
     if is_permutation(rows, other_rows) {
-      prove identical(votes.ids, other_votes.ids)
+      // The same votes make the same ballots, though perhaps in another order.
       ballots_follow_from_votes(state, consultation, votes.ids, riders, votes.ballots)
       ballots_follow_from_votes(
         other, consultation, other_votes.ids, other_riders, other_votes.ballots,
       )
-      permutation_map(rows, other_rows, row => marks_in(row))
       prove is_permutation(votes.ballots, other_votes.ballots)
+
       clustering.same_ballots_give_same_camps(votes.ballots, other_votes.ballots, votes.ids.size)
       prove identical(census.camps, other_census.camps)
     }
@@ -106,7 +106,5 @@ proof fn ballot_follows_from_votes(
   claim identical(ballot, marks_in(votes_of(state, consultation, ids, rider)))
 
   marks = marks_in(votes_of(state, consultation, ids, rider))
-  prove every mark in ballot { marks.has(mark) } by { prove ballot.count_of(mark) > 0 }
-  prove every mark in marks { ballot.has(mark) } by { prove ballot.count_of(mark) > 0 }
   same_members_sorted(ballot, marks, (a, b) => a.statement < b.statement)
 }

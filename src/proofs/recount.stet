@@ -22,7 +22,6 @@ pub proof fn opinions_are_the_stored_votes(
   if read_votes(state, consultation) returns votes
       and votes.census() returns census
       and state.ballot_box.has_ballots(consultation, votes.ids, riders, votes.ballots) {
-    prove votes.ids.has(id)
     statement = votes.ids.find(id) else return
     mark = Mark { statement, vote }
     opinions_are_the_marks(census, votes.ids, votes.ballots, mark)
@@ -35,7 +34,6 @@ proof fn opinions_are_the_marks(census: Census, ids: [Text], ballots: [Ballot], 
 
   claim votes_in(census, ids[mark.statement], mark.vote) == times_cast(ballots, mark)
 
-  prove census.position_of(ids[mark.statement]) == mark.statement
   prove votes_in(census, ids[mark.statement], mark.vote)
     == census.camps.sum(camp => tallied(camp, mark))
 }
@@ -58,13 +56,6 @@ proof fn marks_are_the_stored_votes(
   prove every at, ballot in ballots {
     ballot.count(each => each == mark)
       == Int(state.ballot_box.stored_vote(consultation, riders[at], id) == vote)
-  } by {
-    prove ballot.count_of(mark)
-      == Int(state.ballot_box.stored_vote(consultation, riders[at], id) == vote)
-  }
-
-  prove every n in 0..=riders.size {
-    times_cast(ballots[..n], mark) == riders_who_cast(state, consultation, riders[..n], id, vote)
   }
 }
 

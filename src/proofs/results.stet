@@ -45,9 +45,6 @@ proof fn keeps_rank_order(list: [Ranked]) {
 
   claim every at in 1..list.size {
     verdict.is_as_well_supported(list[at - 1].entry.opinions, list[at].entry.opinions)
-  } by {
-    prove verdict.is_lowest_share(list[at - 1].support, list[at - 1].entry.opinions)
-    prove verdict.is_lowest_share(list[at].support, list[at].entry.opinions)
   }
 }
 
@@ -91,9 +88,5 @@ proof fn section_is_right(
     }
   } by {
     lists_entries(state, consultation, entries, listed, section)
-    prove identical(views.map(view => view.id), listed.map(entry => entry.id))
-    prove every entry in listed {
-      identical(entry.opinions[..], saved_opinions(state, consultation, entry.id))
-    }
   }
 }
