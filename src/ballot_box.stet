@@ -14,6 +14,9 @@ pub fn BallotBox.new() -> BallotBox { BallotBox {} }
 
 // Saves a vote by whoever is making the change, in place of any that they cast before.
 pub fn BallotBox.cast(edit self, tx: Tx, consultation: Str, statement: Str, vote: Vote) {
+  claim @stored_vote(consultation, tx.user_id, statement) == vote
+  claim @votes.differs_only_at(old @votes, (consultation, tx.user_id, statement))
+
   @votes.put((consultation, tx.user_id, statement), vote)
 }
 

@@ -83,6 +83,7 @@ fn VotesToCount.census(self) -> Census {
 
 // Returns the votes on live statements.
 fn read_votes(state: State, consultation: Str) -> VotesToCount {
+  claim result.revision == revision_of(state, consultation).latest
   claim state.are_live_ids(consultation, result.ids)
   claim any riders: List<Text> {
     state.ballot_box.has_ballots(consultation, result.ids, riders, result.ballots)
@@ -96,6 +97,10 @@ fn read_votes(state: State, consultation: Str) -> VotesToCount {
 fn save(edit state: State, edit tx: Tx, consultation: Text, taken: Count) {
   claim state.censuses.row(consultation) is some(saved) and identical(saved, taken.census)
   claim state.censuses.differs_only_at(old state.censuses, consultation)
+
+  // A count that missed a change is never called up to date.
+  claim is_up_to_date(state, consultation)
+    == (taken.revision == revision_of(old state, consultation).latest)
 
   latest = revision_of(state, consultation).latest
   state.censuses.put(consultation, taken.census)

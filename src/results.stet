@@ -113,6 +113,10 @@ pub fn report(state: State, consultation: Str) -> Report {
     every camp in result.camps { camp.riders >= 10 }
   }
 
+  claim if succeeds {
+    result.camps.map(camp => camp.riders) == state.census(consultation).camps.map(camp => camp.size)
+  }
+
   _ = state.consultation(consultation)
   census = state.census(consultation)
   entries = state.live_entries(consultation, census)
@@ -244,10 +248,13 @@ spec fn may_precede(section: Section, first: [Opinion], second: [Opinion]) -> Bo
 }
 
 spec fn is_section(state: State, consultation: Str, views: [EntryView], section: Section) -> Bool {
-  lists_just(state, consultation, views.map(view => view.id), section) and every view in views {
-    state.text_of(consultation, view.id) == view.text
-      and shows_opinions(view, saved_opinions(state, consultation, view.id))
-  }
+  ids = views.map(view => view.id)
+  lists_just(state, consultation, ids, section)
+    and is_in_order(state, consultation, ids, section)
+    and every view in views {
+      state.text_of(consultation, view.id) == view.text
+        and shows_opinions(view, saved_opinions(state, consultation, view.id))
+    }
 }
 
 spec fn shows_opinions(view: EntryView, opinions: [Opinion]) -> Bool {
