@@ -26,7 +26,7 @@ The spec leaves these open. Each has the answer that the program gives today.
 - A statement isn't ranked until every camp has judged it. Support is rounded down to a hundredth of a percent, and a tie goes to the older statement.
 - A statement is live as soon as it's posted.
 - What a planner posted or voted as a rider stands.
-- When an original is screened out too, its duplicates move to the statement that stays, and don't move back if it's restored.
+- When an original is screened out too, its duplicates move to the statement that stays. They don't move back if it's restored.
 - A duplicate's votes are neither counted nor moved to the original. They count again if it's restored.
 - A rider's feed goes by the camp closest to their votes now. After what that camp hasn't judged come the other statements that they haven't voted on. A rider with no camp gets the sharpest divisions first.
 - A rider may post 20 statements in a consultation, which may have 2,000 live ones. A title has at most 200 characters.

@@ -38,7 +38,7 @@ There are no camps, and so no common ground, until ten riders have voted.
 | `GET …` | Anyone | The front page: the `common_ground`, best supported first |
 | `GET …/statements` | Anyone | Lists them, oldest first, with duplicates marked |
 | `POST …/statements` | Rider | Posts a `text` of up to 280 characters |
-| `PUT`, `DELETE …/statements/:id/duplicate` | Planner | Screens it out as a duplicate `of` another, or restores it |
+| `PUT`, `DELETE …/statements/:id/duplicate` | Planner | Screens it out as a duplicate `of` another, which also gets its duplicates, or restores it |
 | `GET …/next?limit=10` | Rider | What to vote on, starting with what their camp hasn't judged |
 | `PUT …/statements/:id/vote` | Rider | Casts or changes a `vote`: `agree`, `disagree` or `pass` |
 | `GET …/my-votes` | Signed in | The caller's own votes |
@@ -49,19 +49,52 @@ A camp has *judged* a statement once its `quorum` has voted on it: a tenth of th
 
 Votes are recounted in the background, and `is_up_to_date` is false until the results have caught up. That takes about a second, or up to about ten for a million votes.
 
+## What's hidden
+
+Nobody else can tell which ballot is yours, or which statements you wrote, from what the service sends. If you and another rider had cast each other's votes, everyone else would get the same replies.
+
+The totals aren't hidden, and they're live. So someone who knows from elsewhere just when you voted can compare the results before and after. A planner's two reports can differ by your vote alone, even among hundreds of riders, and then they show the vote and your camp. The front page's percentages and the feed's order give away less, but not nothing. Someone who knows your camp also knows your vote wherever that camp was unanimous. The data folder has everyone's votes and statements by account.
+
 ## What's proved, and what isn't
 
-Proved, for every input:
-- Once ten riders have voted, the camps' tallies add up to exactly the votes on their ballots. So an unseen statement is never counted as a disagreement.
-- The same ballots, in any order, give the same camps.
-- No saved camp has fewer than ten riders, and the report's line for a camp breaks down no fewer than five votes.
-- Given the camps' tallies, a statement is common ground only if every camp has judged it and most of each camp's votes agree. With two or more camps, every such statement is.
-- The ranking and the common ground are in order of support in the least keen camp, and every division has a camp on each side.
-- Given a rider's camp, what it hasn't judged is put before what it has.
-- No route changes another rider's vote.
+The proofs are for every input. They trust Stet's store, and say nothing of a call that panics.
 
-Checked at every change, as the server runs: only planners open consultations or screen out statements, nobody alters a statement's words, and the quotas hold.
+**What any route or job can save:**
+- Only you can cast or change your vote, and no vote is removed.
+- Nobody votes on their own statement or on a duplicate, and planners don't post or vote.
+- Only a planner opens a consultation, or screens out or restores a statement. Nobody removes a statement, or alters its words or its author.
+- No change leaves a duplicate naming a statement that isn't live.
 
-Only tested: that the camps found are good ones, which is a search and can miss a faint split; placing a rider in a camp; the order of the divisions; turning stored votes into ballots, and results into replies; who may call each route; that replies don't show who voted; and that votes and recounts survive crashes.
+These are also checked at each change. They take the caller and the role from sign-in, which is only tested.
+
+**From the stored votes to the camps:**
+- A recount has one ballot for each rider who has voted on a live statement, with exactly that rider's votes on the live statements.
+- Once ten riders have voted, each is in exactly one camp, and a camp's size and tallies are those of its own members. Before that there are no camps.
+- A statement's tallies add up to exactly the votes that were stored on it. So an unseen statement never counts as a disagreement.
+- The same votes on the same statements give the same camps, whoever cast them and in whatever order.
+- No saved camp has fewer than ten riders.
+
+The job that reads the votes, counts them and saves the count is proved a step at a time. That it runs those steps after every change, and after a crash, is only tested.
+
+**From the last saved recount to the replies:**
+- The front page has a live statement if and only if there are camps, every one has judged it, and most of each camp's votes agree. A lone camp must also have fewer than five votes against it.
+- The report has the same common ground. Every live statement is either ranked or awaiting votes, and it's a division if and only if one camp is mostly for it and another mostly against.
+- No list has a statement twice, and each statement has its own words, support, gap and tallies. The ranking and the common ground are in order of support in the least keen camp, and the divisions in order of their widest gap.
+- The report breaks down a camp's votes on a statement only once the camp has judged it, which takes at least five.
+- The feed offers only live statements that the rider hasn't voted on. Given a rider's camp, what it hasn't judged is put before what it has.
+- None of today's GET routes depends on anyone else's stored votes, except through the recount and whether it's up to date. That includes their refusals, but not their timing.
+
+These stop at the record that a handler returns. That a handler passes the right caller and consultation, and the percentages and JSON that it sends, are only tested.
+
+**Checked at each change, but not proved:** the two quotas of statements.
+
+**Only tested:**
+- That the camps found are good ones. That's a search, and can miss a faint split.
+- Placing a rider in a camp for their feed, and the rest of the feed's order. Also that the feed has all that they could vote on, and none of their own statements.
+- That a tie goes to the older statement.
+- Who may call each route, and that fair requests are accepted. Votes, screening and changes of role are compared with a plain model.
+- That no route, whether it reads or writes, shows whose ballot is whose or who wrote a statement. Those tests have two camps, and find new routes by themselves.
+- That votes survive crashes.
+- That the server, as it starts, mends any duplicate that an earlier release left naming another duplicate.
 
 NOTES.md has the rules, and the choices that were made where SPEC.md is silent.
