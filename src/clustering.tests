@@ -96,3 +96,9 @@ test "every rider and every vote is counted once, and no camp is tiny" (blocs: [
     }
   }
 }
+
+test "a camp isn't outvoted because there are many statements that everyone agrees on" {
+  agreed = "+".repeat(each(2, 30, 100))
+  camps = camps_among([(100, "+-+-{agreed}"), (60, "-++-{agreed}"), (20, "+--+{agreed}")])
+  expect camps.map(camp => camp.size) == [100, 60, 20]
+}
