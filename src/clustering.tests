@@ -102,3 +102,30 @@ test "a camp isn't outvoted because there are many statements that everyone agre
   camps = camps_among([(100, "+-+-{agreed}"), (60, "-++-{agreed}"), (20, "+--+{agreed}")])
   expect camps.map(camp => camp.size) == [100, 60, 20]
 }
+
+// Returns 150 riders who want speed, and a bloc of each size that would lose a stop. Each stop has
+// four statements, on which its bloc opposes everyone else. All the patterns end with `rest`.
+fn route_change(sizes: [Size], rest: Str) -> List<(Size, Text)> {
+  var blocs: List<(Size, Text)> = [(150, "+-+-".repeat(sizes.size) + rest)]
+  for stop, size in sizes {
+    blocs.push((size, "+-+-".repeat(stop) + "-+-+" + "+-+-".repeat(sizes.size - stop - 1) + rest))
+  }
+
+  blocs
+}
+
+fn expect_a_camp_each(blocs: [(Size, Text)]) {
+  camps = camps_among(blocs.map(bloc => (bloc.0, bloc.1[..])))
+  expect camps.size == blocs.size
+  for (size, pattern) in blocs { expect camps.has(camp_of(size, pattern)) }
+}
+
+type StopSize = Int where 10 <= it <= 60
+type AgreedCount = Int where 0 <= it <= 120
+
+test "each stop's riders are a camp, however much everyone agrees on" (
+  sizes: [StopSize; 3],
+  agreed: AgreedCount,
+) {
+  expect_a_camp_each(route_change(sizes.map(size => Size(size)), "+".repeat(agreed)))
+}
