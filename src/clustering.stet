@@ -6,6 +6,7 @@
 import random
 import ./camp { Ballot, Camp, Mark, min_camp_size, riders_in, Scorer, times_cast, times_counted }
 import ./group { are_camps_of, merge_tiny_camps, shares_out, tally_groups }
+import ./information
 import ./tally { Tally, Vote }
 
 const max_rounds = 8
@@ -195,29 +196,5 @@ fn Search.place(self, edit grouping: Grouping, rider: Size) {
 // After that, the cost is the information that it takes to say which camp each rider is in, and how
 // each camp voted. A real division lowers that, and a needless camp raises it.
 fn Grouping.cost(self) -> (Bool, F64) {
-  var cost = information(@camps.map(camp => camp.size).filter(size => size > 0))
-  for camp in @camps {
-    for tally in camp.tallies {
-      cost += information([tally.agree, tally.disagree, tally.pass])
-    }
-  }
-
-  (@camps.count(camp => not camp.is_tiny()) < 2, cost)
-}
-
-// The total surprise of a run of outcomes that come this many times each, to someone who starts out
-// thinking them equally likely and learns from each one. It's the same in any order.
-//
-// Don't start from everyone's votes here, as a Scorer does. That makes a camp so cheap that chance
-// likenesses among sparse ballots become camps.
-fn information(counts: [Size]) -> F64 {
-  var total = 0.0, weight = F64(counts.size) / 2.0
-  for count in counts {
-    for earlier in 0..count {
-      total += (weight / (F64(earlier) + 0.5)).ln()
-      weight += 1.0
-    }
-  }
-
-  total
+  (@camps.count(camp => not camp.is_tiny()) < 2, information.of_camps(@camps))
 }
