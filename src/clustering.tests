@@ -129,3 +129,39 @@ test "each stop's riders are a camp, however much everyone agrees on" (
 ) {
   expect_a_camp_each(route_change(sizes.map(size => Size(size)), "+".repeat(agreed)))
 }
+
+// In these patterns, each rider tosses a coin for a ?. A sixth of their other votes are random.
+fn with_noise(blocs: [(Size, Text)], seed: u64) -> List<Ballot> {
+  var rng = random.new(seed), ballots = List<Ballot>()
+  for (size, pattern) in blocs {
+    for _ in 0..size {
+      var signs = ""
+      for sign in pattern.chars {
+        if sign == '?' {
+          signs.add(["+", "-"][rng.below(2)])
+        } else if rng.below(6) == 0 {
+          signs.add(["+", "-", "0"][rng.below(3)])
+        } else {
+          signs.push_char(sign)
+        }
+      }
+
+      ballots.push(ballot_of(signs))
+    }
+  }
+
+  ballots
+}
+
+// Every statement about a stop has to be reported as divisions.
+fn expect_stops_divide(sizes: [Size], toss_ups: Size, seed: u64) {
+  blocs = route_change(sizes, "?".repeat(toss_ups) + "+".repeat(120))
+  camps = find_camps(with_noise(blocs, seed), blocs[0].1.size)
+  for statement in 0..4 * sizes.size {
+    expect verdict.division(camps.map(camp => camp.opinion(statement))) is not none
+  }
+}
+
+test "chance votes on other statements don't hide the riders who would lose a stop" {
+  expect_stops_divide([60, 40], toss_ups: each(0, 20), seed: 1)
+}
