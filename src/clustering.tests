@@ -165,3 +165,8 @@ fn expect_stops_divide(sizes: [Size], toss_ups: Size, seed: u64) {
 test "chance votes on other statements don't hide the riders who would lose a stop" {
   expect_stops_divide([60, 40], toss_ups: each(0, 20), seed: 1)
 }
+
+// A search of this size takes a second, so these are chosen and not generated.
+test "each stop's riders are found among noise and toss-ups" {
+  expect_stops_divide([each(30, 80), each(30, 50)], toss_ups: each(0, 8, 20), seed: each(2, 3))
+}
