@@ -11,6 +11,7 @@ import ./tally { Tally, Vote }
 
 const max_rounds = 8
 const max_passes = 20
+const statements_to_weigh = 30
 const statements_to_try = 3
 
 // Returns the camps, largest first. Every statement in the ballots is below `statement_count`.
@@ -93,7 +94,9 @@ fn Search.best_grouping(self) -> Grouping {
     for at, camp in best.camps {
       if best.camps.size > 1 { tries.push(@dissolve(best, at)) }
       if camp.is_tiny() { continue }
-      for leavers in @breakaways(best, at, edit rng) { tries.push(@split(best, leavers)) }
+      for leavers in @breakaways(best, at, edit rng) {
+        tries.push(@settle(@split(copy best, leavers)))
+      }
     }
 
     winner = tries.min_by(grouping => grouping.cost()) else break
@@ -110,7 +113,7 @@ fn Search.breakaways(self, grouping: Grouping, at: Size, edit rng: random.Rng) -
   camp = grouping.camps[at]
   members = positions(@ballots.size).filter(rider => grouping.camp_of[rider] == at)
   by_misfit = members.map(rider => (@misfit(camp, rider), rider)).sorted().map(pair => pair.1)
-  var found: List<List<Size>> = [
+  found: List<List<Size>> = [
     rng.sample(members, members.size / 2),
     copy by_misfit.last_items(max(members.size / 50, min_camp_size / 2)),
   ]
@@ -118,14 +121,16 @@ fn Search.breakaways(self, grouping: Grouping, at: Size, edit rng: random.Rng) -
   contested = positions(camp.tallies.size)
     .filter(statement => dissent(camp.tallies[statement]) > 0)
     .sorted_by(statement => -dissent(camp.tallies[statement]))
-  for statement in contested.first_items(statements_to_try) {
+  dissenters = contested.first_items(statements_to_weigh).map(statement => {
     most_agree = camp.tallies[statement].agree > dissent(camp.tallies[statement])
-    found.push(members.filter(rider => @ballots[rider].any(mark => {
+    members.filter(rider => @ballots[rider].any(mark => {
       mark.statement == statement and (mark.vote is :agree) != most_agree
-    })))
-  }
+    }))
+  })
 
-  found
+  // The most contested statements may be toss-ups, whose dissenters have nothing else in common.
+  by_cost = dissenters.map(leavers => (@split(copy grouping, leavers).cost(), leavers)).sorted()
+  found + by_cost.first_items(statements_to_try).map(pair => pair.1)
 }
 
 fn positions(count: Size) -> List<Size> { List.filled_by(count, at => at) }
@@ -148,7 +153,7 @@ fn Search.split(self, take grouping: Grouping, leavers: [Size]) -> Grouping {
   }
 
   grouping.camps.push(new_camp)
-  @settle(grouping)
+  grouping
 }
 
 // Sends a camp's members to the other camps.
@@ -156,7 +161,7 @@ fn Search.dissolve(self, take grouping: Grouping, at: Size) -> Grouping {
   _ = grouping.camps.remove(at)
   for rider in 0..@ballots.size {
     if grouping.camp_of[rider] == at {
-      @place(edit grouping, rider)
+      @place(edit grouping, rider, @ballots[rider])
     } else if grouping.camp_of[rider] > at {
       grouping.camp_of[rider] -= 1
     }
@@ -165,15 +170,28 @@ fn Search.dissolve(self, take grouping: Grouping, at: Size) -> Grouping {
   @settle(grouping)
 }
 
-// Moves each rider in turn to the closest camp, until nobody moves.
-fn Search.settle(self, take grouping: Grouping) -> Grouping {
+// Lets the riders move to the camps that fit them. Whole ballots can bring out a faint pattern, but
+// a small camp's chance quirks on what everyone agrees on can also drive its members away. So if
+// just a few statements tell the camps apart, this tries those alone as well.
+fn Search.settle(self, grouping: Grouping) -> Grouping {
+  broadly = @settle_by(grouping, @ballots)
+  telling = information.telling_statements(grouping.camps)
+  if telling.is_empty() or telling.size > statements_to_weigh { return broadly }
+
+  extracts = @ballots.map(ballot => ballot.filter(mark => telling.has(mark.statement)))
+  narrowly = @settle_by(grouping, extracts)
+  if narrowly.cost() < broadly.cost() { narrowly } else { broadly }
+}
+
+// Moves each rider in turn to the camp that's closest to their `evidence`, until nobody moves.
+fn Search.settle_by(self, take grouping: Grouping, evidence: [Ballot]) -> Grouping {
   for _ in 0..max_passes {
     var has_moved = false
     for rider, ballot in @ballots {
       // Take the rider out first, or their own votes would hold them where they are.
       origin = grouping.camp_of[rider]
       grouping.camps[origin].remove(ballot)
-      @place(edit grouping, rider)
+      @place(edit grouping, rider, evidence[rider])
       if grouping.camp_of[rider] != origin { has_moved = true }
     }
 
@@ -183,9 +201,9 @@ fn Search.settle(self, take grouping: Grouping) -> Grouping {
   grouping
 }
 
-// Puts a rider who is in no camp into the closest.
-fn Search.place(self, edit grouping: Grouping, rider: Size) {
-  at = @scorer.closest(grouping.camps, @ballots[rider]) else panic("a grouping has a camp")
+// Puts a rider who is in no camp into the one that's closest to `evidence`, some of their votes.
+fn Search.place(self, edit grouping: Grouping, rider: Size, evidence: [Mark]) {
+  at = @scorer.closest(grouping.camps, evidence) else panic("a grouping has a camp")
   grouping.camps[at].add(@ballots[rider])
   grouping.camp_of[rider] = at
 }

@@ -28,6 +28,19 @@ pub fn of_camps(camps: [Camp]) -> F64 {
   total
 }
 
+// Returns the statements that set any camp apart from the largest.
+pub fn telling_statements(camps: [Camp]) -> Set<Size> {
+  largest = camps.find_max_by(camp => camp.size) else return Set()
+  var telling = Set<Size>()
+  for at, camp in camps {
+    if at != largest {
+      telling.add_all(set_apart(camp, camps[largest].tallies).statements)
+    }
+  }
+
+  telling
+}
+
 data Choice { statements: Set<Size>, cost_to_name: F64 }
 data Saving { statement: Size, amount: F64 }
 
