@@ -170,3 +170,16 @@ test "chance votes on other statements don't hide the riders who would lose a st
 test "each stop's riders are found among noise and toss-ups" {
   expect_stops_divide([each(30, 80), each(30, 50)], toss_ups: each(0, 8, 20), seed: each(2, 3))
 }
+
+fn is_common_ground(camps: [Camp], statement: Size) -> Bool {
+  verdict.is_common_ground(camps.map(camp => camp.opinion(statement)))
+}
+
+test "ten riders who pass on something else don't make a dispute common ground" {
+  against: Size = each(9, 90)
+  expect not is_common_ground(camps_among([(100, "+++"), (against, "-++"), (10, "+0+")]), 0)
+}
+
+test "ten riders who pass once and leave don't empty the front page" {
+  expect is_common_ground(camps_among([(500, "+++"), (10, "0..")]), 1)
+}
