@@ -183,3 +183,14 @@ test "ten riders who pass on something else don't make a dispute common ground" 
 test "ten riders who pass once and leave don't empty the front page" {
   expect is_common_ground(camps_among([(500, "+++"), (10, "0..")]), 1)
 }
+
+test "the largest dispute is a division, whatever fewer riders do about another statement" (
+  sizes: [StopSize; 2],
+  quirk: Vote,
+  have_left: Bool,
+) {
+  (against, others) = (Size(max(sizes[0], sizes[1]) + 1), Size(min(sizes[0], sizes[1])))
+  pattern = ["+", "-", "0"][Int(quirk)] + if have_left { ".." } else { "++" }
+  camps = camps_among([(150, "+++"), (against, "+-+"), (others, pattern)])
+  expect verdict.division(camps.map(camp => camp.opinion(1))) is not none
+}
