@@ -22,7 +22,7 @@ The spec leaves these open. Each has the answer that the program gives today.
 
 ## Other rules
 - Everyone who has voted on a live statement is in a camp, even with a single vote. Camps belong to one consultation, and have no names that last from one recount to the next.
-- If the search finds any split into two camps of ten, it prefers that to one camp, even if they differ on just one statement. A third camp needs a clear pattern of its own.
+- The main dispute is reported as a division, even if the riders differ on just that statement, provided that each side can be a camp of ten. A dispute counts for more if its minority is larger, or stands apart on other statements too. Any other camp needs a pattern of its own.
 - A statement isn't ranked until every camp has judged it. Support is rounded down to a hundredth of a percent, and a tie goes to the older statement.
 - A statement is live as soon as it's posted.
 - What a planner posted or voted as a rider stands.

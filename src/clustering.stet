@@ -2,17 +2,22 @@
 //
 // The search starts with everyone in one camp. Each round tries several ways to split a camp or to
 // dissolve one, lets the riders move to whichever camp fits them best, and keeps the grouping that
-// costs least. It ends when no try does better.
+// costs least. It ends when no try does better. Last, it sees that the camps don't hide the
+// riders' main dispute.
 import random
 import ./camp { Ballot, Camp, Mark, min_camp_size, riders_in, Scorer, times_cast, times_counted }
 import ./group { are_camps_of, merge_tiny_camps, shares_out, tally_groups }
 import ./information
 import ./tally { Tally, Vote }
+import ./verdict
 
 const max_rounds = 8
 const max_passes = 20
 const statements_to_weigh = 30
 const statements_to_try = 3
+
+// A rider counts for this much information, when disputes are compared.
+const weight_per_dissenter = 0.2
 
 // Returns the camps, largest first. Every statement in the ballots is below `statement_count`.
 pub fn find_camps(ballots: [Ballot], statement_count: Size) -> List<Camp> {
@@ -104,7 +109,46 @@ fn Search.best_grouping(self) -> Grouping {
     best = winner
   }
 
-  best
+  @split_on_dispute(best)
+}
+
+// Makes a division of the weightiest dispute that can be one. A dispute over just one statement is
+// no pattern, so splitting on it doesn't lower the cost. But a minority gets its own say only as a
+// camp.
+fn Search.split_on_dispute(self, take grouping: Grouping) -> Grouping {
+  disputed = most_contested(@everyone, tally => min(tally.agree, tally.disagree))
+  for (_, statement) in disputed.map(each => (-@weight_of_dispute(each), each)).sorted() {
+    if grouping.is_divided_on(statement) { break }
+
+    // Split only the camp that has most of them, so as not to break up a small one.
+    minority = @minority_on(statement)
+    home = positions(grouping.camps.size)
+      .max_by(at => minority.count(rider => grouping.camp_of[rider] == at))
+    divided = @split(copy grouping, minority.filter(rider => grouping.camp_of[rider] == home))
+    if divided.is_divided_on(statement) { return divided }
+  }
+
+  grouping
+}
+
+// Returns the riders who agree with the statement or those who disagree, whichever are fewer.
+fn Search.minority_on(self, statement: Size) -> List<Size> {
+  tally = @everyone.tallies[statement]
+  mark = Mark { statement, vote: if tally.agree < tally.disagree { :agree } else { :disagree } }
+  positions(@ballots.size).filter(rider => @ballots[rider].has(mark))
+}
+
+// A dispute matters more if its minority is larger, or stands apart on other statements too. Don't
+// go by the split's cost, which is lowest for the dispute that matters to the fewest riders.
+fn Search.weight_of_dispute(self, statement: Size) -> F64 {
+  var minority = Camp.empty(@everyone.tallies.size), others = copy @everyone
+  for rider in @minority_on(statement) {
+    minority.add(@ballots[rider])
+    others.remove(@ballots[rider])
+  }
+
+  minority.tallies[statement] = Tally {}
+  weight_per_dissenter * F64(minority.size) + information.in_differences(minority, others)
 }
 
 // Returns sets of a camp's members who might start a new one. A random half finds a broad split,
@@ -118,10 +162,7 @@ fn Search.breakaways(self, grouping: Grouping, at: Size, edit rng: random.Rng) -
     copy by_misfit.last_items(max(members.size / 50, min_camp_size / 2)),
   ]
 
-  contested = positions(camp.tallies.size)
-    .filter(statement => dissent(camp.tallies[statement]) > 0)
-    .sorted_by(statement => -dissent(camp.tallies[statement]))
-  dissenters = contested.first_items(statements_to_weigh).map(statement => {
+  dissenters = most_contested(camp, dissent).map(statement => {
     most_agree = camp.tallies[statement].agree > dissent(camp.tallies[statement])
     members.filter(rider => @ballots[rider].any(mark => {
       mark.statement == statement and (mark.vote is :agree) != most_agree
@@ -131,6 +172,14 @@ fn Search.breakaways(self, grouping: Grouping, at: Size, edit rng: random.Rng) -
   // The most contested statements may be toss-ups, whose dissenters have nothing else in common.
   by_cost = dissenters.map(leavers => (@split(copy grouping, leavers).cost(), leavers)).sorted()
   found + by_cost.first_items(statements_to_try).map(pair => pair.1)
+}
+
+// Returns the statements on which the camp has the largest minorities, starting with the largest.
+fn most_contested(camp: Camp, minority: fn(Tally) -> Int) -> List<Size> {
+  contested = positions(camp.tallies.size)
+    .filter(statement => minority(camp.tallies[statement]) > 0)
+    .sorted_by(statement => -minority(camp.tallies[statement]))
+  copy contested.first_items(statements_to_weigh)
 }
 
 fn positions(count: Size) -> List<Size> { List.filled_by(count, at => at) }
@@ -208,11 +257,11 @@ fn Search.place(self, edit grouping: Grouping, rider: Size, evidence: [Mark]) {
   grouping.camp_of[rider] = at
 }
 
-// Lower is better. Any grouping with two camps to report beats one without, however slight their
-// differences, since a minority gets its own say only as a camp.
-//
-// After that, the cost is the information that it takes to say which camp each rider is in, and how
-// each camp voted. A real division lowers that, and a needless camp raises it.
-fn Grouping.cost(self) -> (Bool, F64) {
-  (@camps.count(camp => not camp.is_tiny()) < 2, information.of_camps(@camps))
+// A real pattern lowers this, and a needless camp raises it.
+fn Grouping.cost(self) -> F64 { information.of_camps(@camps) }
+
+// Whether two camps that are large enough to report are opposed on the statement.
+fn Grouping.is_divided_on(self, statement: Size) -> Bool {
+  opinions = @camps.map(camp => camp.opinion(statement))
+  verdict.division(opinions.filter(opinion => opinion.camp_size >= min_camp_size)) is not none
 }

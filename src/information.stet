@@ -41,7 +41,11 @@ pub fn telling_statements(camps: [Camp]) -> Set<Size> {
   telling
 }
 
-data Choice { statements: Set<Size>, cost_to_name: F64 }
+// How clearly a camp votes differently from the others. It's 0 if chance would explain it.
+pub fn in_differences(camp: Camp, others: Camp) -> F64 { set_apart(camp, others.tallies).gain }
+
+// `gain` is how much less information this takes than choosing no statements.
+data Choice { statements: Set<Size>, cost_to_name: F64, gain: F64 }
 data Saving { statement: Size, amount: F64 }
 
 // Chooses the statements on which it saves most to keep the camp's votes out of the pool. Saying
@@ -58,19 +62,20 @@ fn set_apart(camp: Camp, pooled: [Tally]) -> Choice {
   savings.sort_by(saving => -saving.amount)
 
   // Naming them takes the logarithm of the ways to choose how many there are, and then which.
-  var cost_to_name = F64(savings.size + 1).ln(), saved = 0.0
-  var best_count: Size = 0, best_cost = cost_to_name, best_saved = 0.0
+  var cost_of_which = 0.0, saved = 0.0
+  var best_count: Size = 0, best_cost = 0.0, best_gain = 0.0
   for at, saving in savings {
-    cost_to_name += (F64(savings.size - at) / F64(at + 1)).ln()
+    cost_of_which += (F64(savings.size - at) / F64(at + 1)).ln()
     saved += saving.amount
-    if saved - cost_to_name > best_saved - best_cost {
-      (best_count, best_cost, best_saved) = (at + 1, cost_to_name, saved)
+    if saved - cost_of_which > best_gain {
+      (best_count, best_cost, best_gain) = (at + 1, cost_of_which, saved - cost_of_which)
     }
   }
 
   Choice {
     statements: Set.of(savings[..best_count].map(saving => saving.statement)),
-    cost_to_name: best_cost,
+    cost_to_name: F64(savings.size + 1).ln() + best_cost,
+    gain: best_gain,
   }
 }
 
