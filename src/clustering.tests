@@ -194,3 +194,8 @@ test "the largest dispute is a division, whatever fewer riders do about another 
   camps = camps_among([(150, "+++"), (against, "+-+"), (others, pattern)])
   expect verdict.division(camps.map(camp => camp.opinion(1))) is not none
 }
+
+test "on a route that loses twenty stops, no stop's riders are outvoted" {
+  camps = camps_among(route_change(List.filled(20, Size(10)), "").map(bloc => (bloc.0, bloc.1[..])))
+  for statement in 0..80 { expect not is_common_ground(camps, statement) }
+}
