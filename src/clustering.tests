@@ -199,3 +199,9 @@ test "on a route that loses twenty stops, no stop's riders are outvoted" {
   camps = camps_among(route_change(List.filled(20, Size(10)), "").map(bloc => (bloc.0, bloc.1[..])))
   for statement in 0..80 { expect not is_common_ground(camps, statement) }
 }
+
+test "each stop's riders are a camp, on a short route or a long one" {
+  expect_a_camp_each(
+    route_change(List.filled_by(each(1, 5, 12, 20), at => Size(10 + at % 3)), "++")
+  )
+}
