@@ -1,9 +1,9 @@
 // Finds the camps in a set of ballots.
 //
-// The search starts with everyone in one camp. Each round tries several ways to split a camp or to
-// dissolve one, lets the riders move to whichever camp fits them best, and keeps the grouping that
-// costs least. It ends when no try does better. Last, it sees that the camps don't hide the
-// riders' main dispute.
+// The search starts with everyone in one camp. For each camp in turn, it tries several ways to
+// split or dissolve it, lets the riders move to whichever camp fits them best, and keeps the
+// grouping that costs least. When no try does better, it sees that the camps don't hide the riders'
+// main dispute.
 import random
 import ./camp { Ballot, Camp, Mark, min_camp_size, riders_in, Scorer, times_cast, times_counted }
 import ./group { are_camps_of, merge_tiny_camps, shares_out, tally_groups }
@@ -11,7 +11,9 @@ import ./information
 import ./tally { Tally, Vote }
 import ./verdict
 
-const max_rounds = 8
+// This bounds a recount's work. Each improvement adds at most one camp.
+const max_improvements = 40
+
 const max_passes = 20
 const statements_to_weigh = 30
 const statements_to_try = 3
@@ -91,25 +93,45 @@ fn Search.new(take ballots: List<Ballot>, statement_count: Size) -> Search {
 // `camp_of` has the position of each rider's camp.
 data Grouping { camps: List<Camp>, camp_of: List<Size> }
 
+fn Grouping.members_of(self, at: Size) -> List<Size> {
+  positions(@camp_of.size).filter(rider => @camp_of[rider] == at)
+}
+
 fn Search.best_grouping(self) -> Grouping {
   var rng = random.new(0)  // The seed is fixed, so that the same votes give the same camps.
   var best = Grouping { camps: [@everyone], camp_of: List.filled(@ballots.size, 0) }
-  for _ in 0..max_rounds {
-    var tries = List<Grouping>()
-    for at, camp in best.camps {
-      if best.camps.size > 1 { tries.push(@dissolve(best, at)) }
-      if camp.is_tiny() { continue }
-      for leavers in @breakaways(best, at, edit rng) {
-        tries.push(@settle(@split(copy best, leavers)))
-      }
+  var at: Size = 0, misses = 0, improvements = 0
+  while misses < best.camps.size and improvements < max_improvements {
+    if @improve(best, at, edit rng) is some(better) {
+      best = better
+      improvements += 1
+      misses = 0
+    } else {
+      misses += 1
+      at += 1
     }
 
-    winner = tries.min_by(grouping => grouping.cost()) else break
-    if winner.cost() >= best.cost() { break }
-    best = winner
+    at %= best.camps.size
   }
 
   @split_on_dispute(best)
+}
+
+// Returns the best way that it finds to split or dissolve a camp, if that lowers the cost.
+fn Search.improve(self, grouping: Grouping, at: Size, edit rng: random.Rng) -> Grouping? {
+  var tries = List<Grouping>()
+  if grouping.camps.size > 1 { tries.push(@dissolve(grouping, at)) }
+  if not grouping.camps[at].is_tiny() {
+    for leavers in @breakaways(grouping, at, edit rng) {
+      tries.push(@split(copy grouping, leavers))
+    }
+  }
+
+  // Only the camp's own members move in each try, or the work would grow too fast with the camps.
+  members = grouping.members_of(at)
+  settled = tries.map(tried => @settle(tried, members))
+  winner = @settle(try settled.min_by(tried => tried.cost()), positions(@ballots.size))
+  if winner.cost() < grouping.cost() { winner } else { none }
 }
 
 // Makes a division of the weightiest dispute that can be one. A dispute over just one statement is
@@ -155,7 +177,7 @@ fn Search.weight_of_dispute(self, statement: Size) -> F64 {
 // the worst misfits find a small camp, and a statement's dissenters find a camp with one cause.
 fn Search.breakaways(self, grouping: Grouping, at: Size, edit rng: random.Rng) -> List<List<Size>> {
   camp = grouping.camps[at]
-  members = positions(@ballots.size).filter(rider => grouping.camp_of[rider] == at)
+  members = grouping.members_of(at)
   by_misfit = members.map(rider => (@misfit(camp, rider), rider)).sorted().map(pair => pair.1)
   found: List<List<Size>> = [
     rng.sample(members, members.size / 2),
@@ -216,30 +238,30 @@ fn Search.dissolve(self, take grouping: Grouping, at: Size) -> Grouping {
     }
   }
 
-  @settle(grouping)
+  grouping
 }
 
-// Lets the riders move to the camps that fit them. Whole ballots can bring out a faint pattern, but
+// Lets `riders` move to the camps that fit them. Whole ballots can bring out a faint pattern, but
 // a small camp's chance quirks on what everyone agrees on can also drive its members away. So if
 // just a few statements tell the camps apart, this tries those alone as well.
-fn Search.settle(self, grouping: Grouping) -> Grouping {
-  broadly = @settle_by(grouping, @ballots)
+fn Search.settle(self, grouping: Grouping, riders: [Size]) -> Grouping {
+  broadly = @settle_by(grouping, riders, @ballots)
   telling = information.telling_statements(grouping.camps)
   if telling.is_empty() or telling.size > statements_to_weigh { return broadly }
 
   extracts = @ballots.map(ballot => ballot.filter(mark => telling.has(mark.statement)))
-  narrowly = @settle_by(grouping, extracts)
+  narrowly = @settle_by(grouping, riders, extracts)
   if narrowly.cost() < broadly.cost() { narrowly } else { broadly }
 }
 
 // Moves each rider in turn to the camp that's closest to their `evidence`, until nobody moves.
-fn Search.settle_by(self, take grouping: Grouping, evidence: [Ballot]) -> Grouping {
+fn Search.settle_by(self, take grouping: Grouping, riders: [Size], evidence: [Ballot]) -> Grouping {
   for _ in 0..max_passes {
     var has_moved = false
-    for rider, ballot in @ballots {
+    for rider in riders {
       // Take the rider out first, or their own votes would hold them where they are.
       origin = grouping.camp_of[rider]
-      grouping.camps[origin].remove(ballot)
+      grouping.camps[origin].remove(@ballots[rider])
       @place(edit grouping, rider, evidence[rider])
       if grouping.camp_of[rider] != origin { has_moved = true }
     }
