@@ -1,5 +1,8 @@
-import server/scenarios { anonymous, power_loss, start }
-import ./scenes { divided_consultation, send_ballot, texts_at, wait_for_recount, with_server }
+import server/scenarios { anonymous, power_loss, set_disk_fault, start, wait }
+import ./scenes {
+  divided_consultation, log_in, open_consultation, post_statement, send_ballot, sign_up, texts_at,
+  wait_for_recount, with_server,
+}
 
 test "a recount that's cut short by a power loss is made after the restart" with scenarios {
   with_server(() => {
@@ -27,4 +30,17 @@ test "votes share a waiting recount, but one that comes during the count gets an
   save(edit state, edit saving, "route", Count { revision, census: Census.empty() })
   expect is_up_to_date(state, "route") == (revision == 2)
   expect Recounts {}.count_for(saving, "route") == if revision == 2 { 0 } else { 1 }
+}
+
+test "a recount is made once a full disk has room, however long that takes" with scenarios {
+  with_server(() => {
+    path = open_consultation(log_in("lead"))
+    _ = post_statement(sign_up("ann"), path, "Shelters")
+    set_disk_fault(:full)
+    wait(each(1m, 100h))
+    expect anonymous().get(path).json_at("is_up_to_date") == "false"
+    set_disk_fault(:ok)
+    wait(15m)
+    wait_for_recount(path)
+  })
 }
