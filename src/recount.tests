@@ -44,3 +44,15 @@ test "a recount is made once a full disk has room, however long that takes" with
     wait_for_recount(path)
   })
 }
+
+test "a recount doesn't wait for other consultations' bursts of votes to end" with scenarios {
+  with_server(() => {
+    (planner, ann) = (log_in("lead"), sign_up("ann"))
+    paths = List.filled_by(60, _ => open_consultation(planner))
+    for path in paths { _ = post_statement(ann, path, "Shelters") }
+    wait(1.5s)
+    for path in paths {
+      expect anonymous().get(path).json_at("is_up_to_date") == "true"
+    }
+  })
+}
