@@ -56,3 +56,30 @@ test "a recount doesn't wait for other consultations' bursts of votes to end" wi
     }
   })
 }
+
+type Pick = Int where 0 <= it <= 7
+type PauseMs = Int where 0 <= it <= 600
+type Posts = [(Pick, PauseMs); 16]
+
+test "a quick recount follows each consultation's last change within a second or so" (posts: Posts)
+    with scenarios {
+  with_server(() => {
+    (planner, ann) = (log_in("lead"), sign_up("ann"))
+    paths = List.filled_by(8, _ => open_consultation(planner))
+    var changed_at = Map<Pick, Moment>()
+    for (pick, pause) in posts {
+      _ = post_statement(ann, paths[pick], "Shelters")
+      changed_at[pick] = Clock.now()
+      wait(Duration.from_ms(pause))
+      for other, moment in changed_at {
+        if Clock.now() - moment < 1.2s { continue }
+        expect anonymous().get(paths[other]).json_at("is_up_to_date") == "true"
+      }
+    }
+
+    wait(1.2s)
+    for path in paths {
+      expect anonymous().get(path).json_at("is_up_to_date") == "true"
+    }
+  })
+}
