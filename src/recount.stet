@@ -57,8 +57,10 @@ pub fn run_in_background(edit router: http.Router<Text>) {
 data Count { revision: Int, census: Census }
 
 fn count(job: jobs.Job<Text>) -> Count {
-  // Wait, so that a burst of votes shares one recount.
-  if tasks.sleep(1s) is not :woke { fail canceled() }
+  // Wait, so that a burst of votes shares one recount. Time spent in the queue counts toward this,
+  // and the upper limit is for a clock that has been set back.
+  pause = max(0s, min(job.added_at + 1s - Clock.now(), 1s))
+  if tasks.sleep(pause) is not :woke { fail canceled() }
 
   // These are two steps, because one that reads stored rows can't move to a helper thread.
   votes = {
