@@ -11,6 +11,9 @@ import ./information
 import ./tally { Tally, Vote }
 import ./verdict
 
+// Raise this whenever the same votes may give other camps, so that the saved ones are recounted.
+pub const version = 1
+
 // This bounds a recount's work. Each improvement adds at most one camp.
 const max_improvements = 40
 

@@ -51,8 +51,11 @@ fn main() {
     )
 
     // This can wait for the next start, so a full disk mustn't stop the server from serving reads.
-    database.change(rules.no_caller(), (state, _) => state.mend_old_duplicates()) catch e {
-      Log.line("couldn't look for old duplicates to mend: {e}")
+    database.change(rules.no_caller(), (state, tx) => {
+      state.mend_old_duplicates()
+      recount.request_for_outdated(edit state, edit tx)
+    }) catch e {
+      Log.line("couldn't bring an earlier release's data up to date: {e}")
     }
 
     cores.each(config.core_count(port), _ => {

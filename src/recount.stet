@@ -16,16 +16,16 @@ import ./state { database, State }
 import ./tally { Vote }
 
 // `latest` goes up with each change to a consultation's votes or statements, and `counted` is what
-// it was when the saved census was taken.
-pub data Revision { latest: Int = 0, counted: Int = 0 }
+// it was when the saved census was taken. `search` is the `clustering.version` that took it.
+pub data Revision { latest: Int = 0, counted: Int = 0, search: Int = 0 }
 
 fn revision_of(state: State, consultation: Str) -> Revision {
-  state.revisions.get(consultation) else Revision {}
+  state.revisions.get(consultation) else Revision { search: clustering.version }
 }
 
 pub fn is_up_to_date(state: State, consultation: Str) -> Bool {
   revision = revision_of(state, consultation)
-  revision.counted == revision.latest
+  revision.counted == revision.latest and revision.search == clustering.version
 }
 
 // A job holds a consultation's id, which is also its owner.
@@ -38,6 +38,16 @@ pub fn request(edit state: State, edit tx: Tx, consultation: Str) {
   state.revisions.put(consultation, Revision { ..revision, latest: revision.latest + 1 })
   if Recounts {}.count_for(tx, consultation) == 0 {
     Recounts {}.add(edit tx, consultation, consultation)
+  }
+}
+
+// Another release's search may have found other camps, and its results mustn't stay until the next
+// vote.
+pub fn request_for_outdated(edit state: State, edit tx: Tx) {
+  for consultation in state.revisions.all().keys() {
+    if revision_of(state, consultation).search != clustering.version {
+      request(edit state, edit tx, consultation)
+    }
   }
 }
 
@@ -106,7 +116,11 @@ fn save(edit state: State, edit tx: Tx, consultation: Text, taken: Count) {
 
   latest = revision_of(state, consultation).latest
   state.censuses.put(consultation, taken.census)
-  state.revisions.put(consultation, Revision { latest, counted: taken.revision })
+  state.revisions.put(consultation, Revision {
+    latest,
+    counted: taken.revision,
+    search: clustering.version,
+  })
 
   // A vote that came during the count found this job in the queue, and so didn't add one.
   if latest != taken.revision { Recounts {}.add(edit tx, consultation, consultation) }

@@ -83,3 +83,16 @@ test "a quick recount follows each consultation's last change within a second or
     }
   })
 }
+
+test "an earlier release's camps are out of date, and get one recount" {
+  var state = State {}, tx = saved_state.fake_tx("", Moment.epoch())
+  state.revisions.put("route", Revision { latest: 7, counted: 7 })
+  expect not is_up_to_date(state, "route")
+  request_for_outdated(edit state, edit tx)
+  expect Recounts {}.count_for(tx, "route") == 1
+
+  var later = saved_state.fake_tx("", Moment.epoch())
+  save(edit state, edit later, "route", Count { revision: 8, census: Census.empty() })
+  request_for_outdated(edit state, edit later)
+  expect is_up_to_date(state, "route") and Recounts {}.count_for(later, "route") == 0
+}
