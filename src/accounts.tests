@@ -22,3 +22,12 @@ test "only the lead planner appoints planners, and nobody can dismiss the lead" 
     for client in [ann, pat, lead] { expect client.delete("/planners/lead").status() == 403 }
   })
 }
+
+test "a session ends at logout" {
+  with_server(() => {
+    (path, ann) = (scenes.open_consultation(scenes.log_in("lead")), sign_up("ann"))
+    expect ann.get("{path}/my-votes").status() == 200
+    expect ann.post("/logout", "").status() == 204
+    expect ann.get("{path}/my-votes").status() == 401
+  })
+}
