@@ -27,6 +27,10 @@ fn show_front_page(_: Anyone, request: Request, consultation: Str) -> FrontPage 
 pub fn front_page(state: State, consultation: Str) -> FrontPage {
   claim fails == (state.consultations.row(consultation) is none)
   claim if succeeds {
+    result.is_up_to_date == recount.is_up_to_date(state, consultation)
+  }
+
+  claim if succeeds {
     lists_just(
       state,
       consultation,
@@ -102,6 +106,10 @@ fn show_report(_: Staff<Text>, request: Request, consultation: Str) -> Report {
 
 pub fn report(state: State, consultation: Str) -> Report {
   claim fails == (state.consultations.row(consultation) is none)
+  claim if succeeds {
+    result.is_up_to_date == recount.is_up_to_date(state, consultation)
+  }
+
   claim if succeeds {
     is_section(state, consultation, result.common_ground, :common_ground)
       and is_section(state, consultation, result.divisions, :divisions)
