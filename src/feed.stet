@@ -10,9 +10,11 @@ pub fn is_unjudged(entry: Entry, camp: Size) -> Bool { not entry.opinions[camp].
 // since latecomers who were offered nothing could never form a camp of their own.
 pub fn for_camp(entries: [Entry], camp: Size) -> List<Entry> {
   claim is_permutation(result, entries)
-  claim every at in 1..result.size {
-    if verdict.enough_voted(result[at - 1].opinions[camp]) {
-      verdict.enough_voted(result[at].opinions[camp])
+  claim every at in 0..result.size {
+    every earlier in 0..at {
+      if verdict.enough_voted(result[earlier].opinions[camp]) {
+        verdict.enough_voted(result[at].opinions[camp])
+      }
     }
   }
 

@@ -4,10 +4,13 @@ import json { Json }
 import server/http { Request, Response, SignedIn }
 import server/verbs { Verbs }
 import ./access
+import ./census { Census }
 import ./feed
+import ./findings { Entry }
 import ./paging { PageSize }
 import ./state { database, State }
 import ./tally { Vote }
+import ./verdict
 
 pub fn add_routes(edit router: http.Router<Text>) {
   router.write("PUT /consultations/:consultation/statements/:id/vote", cast)
@@ -73,9 +76,26 @@ pub fn next_batch(
 ) -> Batch {
   claim if succeeds {
     every prompt in result.statements {
-      state.has_live(consultation, prompt.id)
+      may_be_offered(state, rider, consultation, prompt.id)
         and state.text_of(consultation, prompt.id) == prompt.text
-        and state.ballot_box.stored_vote(consultation, rider.id, prompt.id) is none
+    }
+  }
+
+  // A statement is left out only if the batch is full, and never for one that's less urgent.
+  claim if succeeds {
+    every id: Text {
+      if may_be_offered(state, rider, consultation, id)
+          and not (any prompt in result.statements { prompt.id == id }) {
+        result.statements.size == limit
+          and (has_camp_judged(state, rider, consultation, id)
+            or every prompt in result.statements { not prompt.is_judged_by_camp })
+      }
+    }
+  }
+
+  claim if succeeds {
+    every prompt in result.statements {
+      prompt.is_judged_by_camp == has_camp_judged(state, rider, consultation, prompt.id)
     }
   }
 
@@ -88,17 +108,23 @@ pub fn next_batch(
 
   _ = state.consultation(consultation)
   census = state.census(consultation)
-  votes = state.ballot_box.own_votes(rider, consultation)
-  posted = state.statements.all_with_key(it => it.author, (consultation, rider.id)).keys()
-  candidates = state.live_entries(consultation, census).filter(entry => {
-    not votes.has(entry.id) and not posted.any(((_, id)) => id == entry.id)
-  })
-
-  camp = census.camp_for(votes)
+  candidates = entries_to_offer(state, rider, consultation, census)
+  camp = census.camp_for(state.ballot_box.own_votes(rider, consultation))
   ordered = if camp is some(at) {
     feed.for_camp(candidates, at)
   } else {
     feed.for_newcomer(candidates)
+  }
+
+  prove every id: Text {
+    if may_be_offered(state, rider, consultation, id) {
+      any entry in ordered { entry.id == id }
+    }
+  }
+
+  prove every entry in ordered {
+    has_camp_judged(state, rider, consultation, entry.id)
+      == (camp is some(at) and verdict.enough_voted(entry.opinions[at]))
   }
 
   Batch {
@@ -108,4 +134,53 @@ pub fn next_batch(
       is_judged_by_camp: camp is some(at) and not feed.is_unjudged(entry, at),
     }),
   }
+}
+
+fn entries_to_offer(
+  state: State,
+  rider: SignedIn<Text>,
+  consultation: Str,
+  census: Census,
+) -> List<Entry> {
+  claim every entry in result {
+    may_be_offered(state, rider, consultation, entry.id)
+      and state.text_of(consultation, entry.id) == entry.text
+      and entry.opinions == census.opinions_of(entry.id)
+  }
+
+  claim every id: Text {
+    if may_be_offered(state, rider, consultation, id) {
+      any entry in result { entry.id == id }
+    }
+  }
+
+  votes = state.ballot_box.own_votes(rider, consultation)
+  posted = state.statements.all_with_key(it => it.author, (consultation, rider.id)).keys()
+  prove every id: Text {
+    posted.has((consultation, id)) == (state.statements.row((consultation, id))?.author == rider.id)
+  }
+
+  entries = state.live_entries(consultation, census)
+  prove every id: Text {
+    if state.has_live(consultation, id) {
+      any entry in entries { entry.id == id }
+    }
+  }
+
+  entries.filter(entry => not votes.has(entry.id) and not posted.has((consultation, entry.id)))
+}
+
+// The terms of the claims.
+
+spec fn may_be_offered(state: State, rider: SignedIn<Text>, consultation: Str, id: Str) -> Bool {
+  state.has_live(consultation, id)
+    and state.ballot_box.stored_vote(consultation, rider.id, id) is none
+    and state.statements.row((consultation, id))?.author != rider.id
+}
+
+spec fn has_camp_judged(state: State, rider: SignedIn<Text>, consultation: Str, id: Str) -> Bool {
+  census = state.census(consultation)
+  census.camp_for(state.ballot_box.own_votes(rider, consultation)) is some(at)
+    and census.opinions_of(id).get(at) is some(opinion)
+    and verdict.enough_voted(opinion)
 }
