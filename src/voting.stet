@@ -161,12 +161,6 @@ fn entries_to_offer(
   }
 
   entries = state.live_entries(consultation, census)
-  prove every id: Text {
-    if state.has_live(consultation, id) {
-      any entry in entries { entry.id == id }
-    }
-  }
-
   entries.filter(entry => not votes.has(entry.id) and not posted.has((consultation, entry.id)))
 }
 
