@@ -2,11 +2,12 @@
 
 ## Open questions
 The spec leaves these open. Each has the answer that the program gives today.
+- **Are riders who oppose just one statement a camp?** Only in the main dispute. If three groups of 40 each oppose one statement and 100 others oppose none, one group is a camp, and the other two statements are common ground. Even one with 110 for and 90 against can be, if ten riders stand apart on two others. The alternative is to bar any statement that, say, a fifth of a camp opposes, which is stricter than the spec's "most of them agree".
 - **How small is a tiny camp?** Fewer than 10 riders. They join the camps that vote most like them, so their votes still count.
 - **How many votes are enough?** A tenth of the camp, but at least 5 and at most 30.
 - **Is a pass a vote?** Yes. It counts toward "enough", and "most of them agree" means more than half of all the votes, passes included. A pass is never a disagreement.
-- **What if there's only one camp?** It may hide an opposition that's too small to report, so a statement also needs fewer than 5 votes against it. Beside two or more camps, a tiny one has no such protection, and can be outvoted in the camp that it joins.
-- **Who is a rider?** Anyone who signs up. Nothing checks that one person has only one account.
+- **What if there's only one camp?** It may hide an opposition that's too small to report, so a statement also needs fewer than 5 votes against it, even out of 500. Beside two or more camps, a tiny one has no such protection, and can be outvoted in the camp that it joins.
+- **Who is a rider?** Anyone who signs up. Nothing checks that one person has only one account, and one address may make 600 an hour. Ten accounts that cast two odd votes each and leave are a camp that judges nothing else, which empties the front page. A hundred can use up a consultation's 2,000 statements. Planners can't remove an account or an abusive statement. The alternative is to sign up with a fare card or an invitation.
 - **Should results be live?** They are. So a planner who knows just when someone voted can work out the vote and the camp by comparing two reports, however large the camps are. Anyone can learn some of that from the front page's percentages, and a rider from the feed's order. Publishing only at the end would stop that, but a consultation has no end today.
 
 ## Rules that must always hold
@@ -22,12 +23,12 @@ The spec leaves these open. Each has the answer that the program gives today.
 
 ## Other rules
 - Everyone who has voted on a live statement is in a camp, even with a single vote. Camps belong to one consultation, and have no names that last from one recount to the next.
-- The main dispute is reported as a division, even if the riders differ on just that statement, provided that each side can be a camp of ten. A dispute counts for more if its minority is larger, or stands apart on other statements too. Any other camp needs a pattern of its own.
+- The main dispute is reported as a division, even if the riders differ on just that statement, provided that each side can be a camp of ten. A dispute counts for more if its minority is larger, or stands apart on other statements too. Any other camp needs a pattern of its own, and the search stops at about 40 camps.
 - A statement isn't ranked until every camp has judged it. Support is rounded down to a hundredth of a percent, and a tie goes to the older statement.
 - A statement is live as soon as it's posted.
 - What a planner posted or voted as a rider stands.
 - When an original is screened out too, its duplicates move to the statement that stays. They don't move back if it's restored.
 - A duplicate's votes are neither counted nor moved to the original. They count again if it's restored.
-- A rider's feed goes by the camp closest to their votes now. After what that camp hasn't judged come the other statements that they haven't voted on. A rider with no camp gets the sharpest divisions first.
+- A rider's feed goes by the camp closest to their votes now, which for a borderline rider may not be the one that counted them. After what that camp hasn't judged come the other statements that they haven't voted on. A rider with no camp gets the sharpest divisions first.
 - A rider may post 20 statements in a consultation, which may have 2,000 live ones. A title has at most 200 characters.
 - Nothing is ever deleted: no account, statement or vote.

@@ -47,13 +47,13 @@ There are no camps, and so no common ground, until ten riders have voted.
 
 A camp has *judged* a statement once its `quorum` has voted on it: a tenth of the camp, but at least 5 and at most 30. `support_percent` is the share of votes that agree in the least keen camp. A *division* has one camp mostly for and another mostly against, and `gap_percent` is the distance between their support.
 
-Votes are recounted in the background, and `is_up_to_date` is false until the results have caught up. That takes about a second, or up to about ten for a million votes.
+Votes are recounted in the background, and `is_up_to_date` is false until the results have caught up. That takes about a second. A million votes take from a few seconds, with two clear camps, to a minute or more with many or blurred ones. A release that changes the search recounts every consultation as it starts.
 
 ## What's hidden
 
 Nobody else can tell which ballot is yours, or which statements you wrote, from what the service sends. If you and another rider had cast each other's votes, everyone else would get the same replies.
 
-The totals aren't hidden, and they're live. So someone who knows from elsewhere just when you voted can compare the results before and after. A planner's two reports can differ by your vote alone, even among hundreds of riders, and then they show the vote and your camp. The front page's percentages and the feed's order give away less, but not nothing. Someone who knows your camp also knows your vote wherever that camp was unanimous. The data folder has everyone's votes and statements by account.
+The totals aren't hidden, and they're live. So someone who knows from elsewhere just when you voted can compare the results before and after. A planner's two reports can differ by your vote alone, even among hundreds of riders, and then they show the vote and your camp. The front page's percentages and the feed's order give away less, but not nothing. Someone who knows your camp also knows your vote wherever that camp was unanimous. The data folder has everyone's votes and statements by account. The log has the account id behind each post and vote, in order, so whoever reads it can match statements to accounts. Keep both from planners.
 
 ## What's proved, and what isn't
 
@@ -65,7 +65,7 @@ The proofs are for every input. They trust Stet's store, and say nothing of a ca
 - Only a planner opens a consultation, or screens out or restores a statement. Nobody removes a statement, or alters its words or its author.
 - No change leaves a duplicate naming a statement that isn't live.
 
-These are also checked at each change. They take the caller and the role from sign-in, which is only tested.
+These are also checked at each change. They take the caller and the role from sign-in. That's only tested, and so is which roles count as a planner's.
 
 **From the stored votes to the camps:**
 - A recount has one ballot for each rider who has voted on a live statement, with exactly that rider's votes on the live statements.
@@ -81,7 +81,7 @@ The job that reads the votes, counts them and saves the count is proved a step a
 - The report has the same common ground. Every live statement is either ranked or awaiting votes, and it's a division if and only if one camp is mostly for it and another mostly against.
 - No list has a statement twice, and each statement has its own words, support, gap and tallies. The ranking and the common ground are in order of support in the least keen camp, and the divisions in order of their widest gap.
 - The report breaks down a camp's votes on a statement only once the camp has judged it, which takes at least five.
-- The feed offers only live statements that the rider hasn't voted on. Given a rider's camp, what it hasn't judged is put before what it has.
+- The feed offers only other people's live statements that the rider hasn't voted on, and leaves one out only if the batch is full. Given a rider's camp, each is rightly marked as judged or not, and all that the camp hasn't judged comes before anything that it has.
 - None of today's GET routes depends on anyone else's stored votes, except through the recount and whether it's up to date. That includes their refusals, but not their timing.
 
 These stop at the record that a handler returns. That a handler passes the right caller and consultation, and the percentages and JSON that it sends, are only tested.
@@ -89,12 +89,12 @@ These stop at the record that a handler returns. That a handler passes the right
 **Checked at each change, but not proved:** the two quotas of statements.
 
 **Only tested:**
-- That the camps found are good ones. That's a search, and can miss a faint split.
-- Placing a rider in a camp for their feed, and the rest of the feed's order. Also that the feed has all that they could vote on, and none of their own statements.
+- That the camps found are good ones. Every proof above would hold for any way of grouping the riders in tens or more. The search is tested on planted camps, and can miss a small or faint one, whose riders can then be outvoted.
+- Placing a rider in a camp for their feed, and the rest of the feed's order.
 - That a tie goes to the older statement.
 - Who may call each route, and that fair requests are accepted. Votes, screening and changes of role are compared with a plain model.
 - That no route, whether it reads or writes, shows whose ballot is whose or who wrote a statement. Those tests have two camps, and find new routes by themselves.
 - That votes survive crashes.
-- That the server, as it starts, mends any duplicate that an earlier release left naming another duplicate.
+- That the server, as it starts, mends any duplicate that an earlier release left naming another duplicate, and recounts the camps that an earlier search found.
 
 NOTES.md has the rules, and the choices that were made where SPEC.md is silent.
