@@ -1,0 +1,76 @@
+// Whole consultations, from their stored votes to the front page and the report. Hundreds of riders
+// would take too long to sign up, so these put the votes straight into a State.
+import server/saved_state
+import ./census { Census }
+import ./results { EntryView, Report }
+import ./samples { ballot_of }
+import ./state { Consultation, State, Statement }
+import ./tally { Tally }
+
+// A number of riders who vote alike. samples.tests says how a pattern is written.
+type Bloc = (Size, Text)
+
+// The statements are S1, S2 and so on. The front page has to have the report's common ground.
+fn report_on(blocs: [Bloc]) -> Report {
+  var state = State {}
+  state.consultations.insert("route", Consultation { title: "Route 12" })
+  ids = List.filled_by(blocs[0].1.size, at => at.zero_pad(3))
+  for at, id in ids {
+    state.statements.insert(("route", id), Statement { author: "author", text: "S{at + 1}" })
+  }
+
+  for rider, pattern in blocs.flat_map(((size, pattern)) => List.filled(size, pattern)) {
+    tx = saved_state.fake_tx("rider{rider}", Moment.epoch())
+    for mark in ballot_of(pattern) {
+      state.ballot_box.cast(tx, "route", ids[mark.statement], mark.vote)
+    }
+  }
+
+  state.censuses.put("route", Census(ids, state.ballot_box.anonymous_ballots("route", ids)))
+  report = results.report(state, "route")
+  expect results.front_page(state, "route").common_ground.map(headline => headline.text)
+    == texts(report.common_ground)
+  report
+}
+
+fn texts(section: [EntryView]) -> List<Text> { section.map(entry => entry.text) }
+
+fn camp_sizes(report: Report) -> List<Int> { report.camps.map(camp => camp.riders) }
+
+const two_camps: List<Bloc> = [(240, "+++---++++"), (160, "---+++++++")]
+
+test "ten riders who look in and leave aren't a camp, and their votes still count" {
+  (pattern, on_s7) = each(
+    ("......00..", Tally { agree: 400, pass: 10 }),
+    ("......--..", Tally { agree: 400, disagree: 10 }),
+  )
+  report = report_on(two_camps + [(10, pattern)])
+  expect report.camps.size == 2 and camp_sizes(report).sum() == 410
+  expect texts(report.common_ground) == ["S9", "S10", "S7", "S8"]
+  expect texts(report.divisions).sorted() == ["S1", "S2", "S3", "S4", "S5", "S6"]
+  expect report.awaiting_votes.is_empty()
+
+  tallies = report.common_ground[2].camps.filter_map(camp => camp.tally)
+  expect tallies[0].plus(tallies[1]) == on_s7
+}
+
+test "a camp needs five riders who aren't passers-by" {
+  five = report_on(two_camps + [(5, "+.....--++"), (5, "......--++")])
+  expect camp_sizes(five) == [240, 160, 10]
+  expect texts(five.common_ground) == ["S9", "S10"]
+
+  four = report_on(two_camps + [(4, "+.....--++"), (6, "......--++")])
+  expect four.camps.size == 2
+  expect texts(four.common_ground) == ["S9", "S10", "S7", "S8"]
+}
+
+test "a rider with seven votes is no passer-by, however many the others have" {
+  regulars = two_camps.map(((size, pattern)) => (size, pattern + "+".repeat(10)))
+  seven = report_on(regulars + [(10, "......--+++++.......")])
+  expect camp_sizes(seven) == [240, 160, 10]
+  expect texts(seven.common_ground) == ["S9", "S10", "S11", "S12", "S13"]
+
+  six = report_on(regulars + [(10, "......--++++........")])
+  expect six.camps.size == 2
+  expect texts(six.common_ground) == List.filled_by(12, at => "S{at + 9}") + ["S7", "S8"]
+}
