@@ -34,7 +34,8 @@ pub fn find_camps(ballots: [Ballot], statement_count: Size) -> List<Camp> {
     every mark: Mark { times_counted(result, mark) == times_cast(ballots, mark) }
   }
 
-  // A rider's votes are tallied in the camp whose size counts that rider.
+  // A rider's votes are tallied in the camp whose size counts that rider, and each camp has five
+  // riders who aren't passers-by.
   claim if ballots.size >= 10 { are_camps_of(result, ballots) }
 
   if ballots.size < min_camp_size { return [] }

@@ -205,3 +205,40 @@ test "each stop's riders are a camp, on a short route or a long one" {
     route_change(List.filled_by(each(1, 5, 12, 20), at => Size(10 + at % 3)), "++")
   )
 }
+
+// Each of these riders has at most four votes, beside a majority who have ten or more.
+data Visitors { size: StopSize, first: Vote, others: [Vote?; 3] }
+
+fn Visitors.pattern(self) -> Text {
+  signs = ["+", "-", "0"]
+  signs[Int(@first)]
+    + @others.map(other => if other is some(vote) { signs[Int(vote)] } else { "." }).join("")
+}
+
+test "passers-by hold up nothing that they haven't seen, however they vote" (
+  crowds: [Visitors; 2],
+  stop: StopSize,
+) {
+  var blocs = route_change([Size(stop)], "++++++")
+  for crowd in crowds { blocs.push((crowd.size, "..{crowd.pattern()}....")) }
+  camps = camps_among(blocs.map(bloc => (bloc.0, bloc.1[..])))
+  for statement in 6..10 { expect is_common_ground(camps, statement) }
+}
+
+test "passers-by don't cost the other riders' main dispute its camp" (
+  crowd: Visitors,
+  against: StopSize,
+) {
+  camps = camps_among([
+    (150, "++++++++++"),
+    (against, "+++++++++-"),
+    (crowd.size, "{crowd.pattern()}......"),
+  ])
+  expect verdict.division(camps.map(camp => camp.opinion(9))) is not none
+}
+
+test "passers-by who side with a stop's riders don't cost them their camp" {
+  camps = camps_among([(200, "++++++++++"), (12, "-+++++++++"), (each(10, 30), "-00.......")])
+  expect verdict.division(camps.map(camp => camp.opinion(0))) is not none
+  expect is_common_ground(camps, 9)
+}

@@ -1,6 +1,7 @@
 // Camps as they're counted from the ballots. The proofs keep track of who is in each one, so that a
 // rider can't count toward one camp's size and another's votes.
 import ./camp { Ballot, Camp, Mark, riders_in, Scorer, tallied, times_cast, times_counted }
+import ./turnout { regulars_among }
 
 // A camp, and its members' ballots. Only proofs have `members`, so it takes no memory.
 pub type Group { pub readonly camp: Camp, pub readonly members: ProofOnly<List<Ballot>> }
@@ -112,9 +113,10 @@ pub spec fn shares_out(groups: [Group], ballots: [Ballot]) -> Bool {
 }
 
 // The riders can be shared out among the camps so that each camp's size and tallies are exactly its
-// own members'.
+// own members', and at least five of those aren't passers-by.
 pub spec fn are_camps_of(camps: [Camp], ballots: [Ballot]) -> Bool {
   any groups: List<Group> {
     shares_out(groups, ballots) and camps == groups.map(group => group.camp)
+      and every group in groups { regulars_among(group.members, ballots) >= 5 }
   }
 }
