@@ -3,27 +3,24 @@
 ## Open questions
 The spec leaves these open. Each has the answer that the program gives today.
 - **Are riders who oppose just one statement a camp?** Only in the main dispute. If three groups of 40 each oppose one statement and 100 others oppose none, one group is a camp, and the other two statements are common ground. Even one with 110 for and 90 against can be, if ten riders stand apart on two others. The alternative is to bar any statement that, say, a fifth of a camp opposes, which is stricter than the spec's "most of them agree".
-- **How small is a tiny camp?** Fewer than 10 riders. They join the camps that vote most like them, so their votes still count.
-- **How many votes are enough?** A tenth of the camp, but at least 5 and at most 30.
-- **Is a pass a vote?** Yes. It counts toward "enough", and "most of them agree" means more than half of all the votes, passes included. A pass is never a disagreement.
 - **What if there's only one camp?** It may hide an opposition that's too small to report, so a statement also needs fewer than 5 votes against it, even out of 500. Beside two or more camps, a tiny one has no such protection, and can be outvoted in the camp that it joins.
-- **Who is a rider?** Anyone who signs up. Nothing checks that one person has only one account, and one address may make 600 an hour. Ten accounts that cast two odd votes each and leave are a camp that judges nothing else, which empties the front page. A hundred can use up a consultation's 2,000 statements. Planners can't remove an account or an abusive statement. The alternative is to sign up with a fare card or an invitation.
-- **Should results be live?** They are. So a planner who knows just when someone voted can work out the vote and the camp by comparing two reports, however large the camps are. Anyone can learn some of that from the front page's percentages, and a rider from the feed's order. Publishing only at the end would stop that, but a consultation has no end today.
 
 ## Rules that must always hold
 1. Nothing is called common ground unless enough people in my camp, and in every other, have voted on it, and most of them agree.
 2. A statement is ranked by the camp that likes it least, however large the other camps are.
 3. A statement that I haven't seen never counts as one that I disagree with.
 4. The same votes always give the same camps, whoever cast them and in whatever order.
-5. No tiny camp is reported by itself, and no reply to anyone else depends on which ballot is mine: if another rider and I had cast each other's votes, everyone else would be sent just the same. Nor does any depend on which statements I wrote. What my votes add to the totals isn't hidden (see the last open question).
+5. No tiny camp is reported by itself, and no reply to anyone else depends on which ballot is mine: if another rider and I had cast each other's votes, everyone else would be sent just the same. Nor does any depend on which statements I wrote. What my votes add to the totals isn't hidden, as README.md explains.
 6. My vote counts once, only I can change it, and it isn't lost once it's accepted.
 7. Only a planner can screen out my statement, and nobody can change its words.
 8. A duplicate always names a live original.
 9. Nobody votes on their own statement or on a duplicate, and planners don't post or vote.
+10. No camp is reported unless at least five of its riders aren't passers-by, and a passer-by's votes still count, once each.
 
 ## Other rules
+- A pass is a vote. It counts toward the quorum, and "most of them agree" means more than half of all the votes, passes included. A pass is never a disagreement.
 - Everyone who has voted on a live statement is in a camp, even with a single vote. Camps belong to one consultation, and have no names that last from one recount to the next.
-- The main dispute is reported as a division, even if the riders differ on just that statement, provided that each side can be a camp of ten. A dispute counts for more if its minority is larger, or stands apart on other statements too. Any other camp needs a pattern of its own, and the search stops at about 40 camps.
+- The main dispute is reported as a division, even if the riders differ on just that statement, provided that each side has the riders that a camp needs. A dispute counts for more if its minority is larger, or stands apart on other statements too. Any other camp needs a pattern of its own, and the search stops at about 40 camps.
 - A statement isn't ranked until every camp has judged it. Support is rounded down to a hundredth of a percent, and a tie goes to the older statement.
 - A statement is live as soon as it's posted.
 - What a planner posted or voted as a rider stands.

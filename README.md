@@ -45,9 +45,16 @@ There are no camps, and so no common ground, until ten riders have voted.
 | `GET …/report` | Planner | The `camps`, `common_ground`, `divisions`, full `ranking`, and what's `awaiting_votes` |
 | `GET /healthz` | Anyone | Says that the server is up |
 
+A *camp* needs ten riders, at least five of whom aren't passers-by. A *passer-by* has voted on fewer than seven live statements, and also on fewer than half as many as the median voter has. A voter is anyone with a vote on a live statement, a pass is a vote, and of two middle values the median is the lower. A group that falls short joins the camp that votes most like it, and its riders and votes count there.
+
 A camp has *judged* a statement once its `quorum` has voted on it: a tenth of the camp, but at least 5 and at most 30. `support_percent` is the share of votes that agree in the least keen camp. A *division* has one camp mostly for and another mostly against, and `gap_percent` is the distance between their support.
 
 Votes are recounted in the background, and `is_up_to_date` is false until the results have caught up. That takes about a second. A million votes take from a few seconds, with two clear camps, to a minute or more with many or blurred ones. A release that changes the search recounts every consultation as it starts.
+
+## Limits
+
+- **Riders who leave can still hold up the front page.** Votes can't show who will come back. Ten riders who vote a little more than passers-by and then leave can be a camp that judges nothing else. So can a crowd of passers-by, if five other riders vote like them. Passers-by also raise the quorum of the camp that they join: 91 of them beside ten other riders make it 11.
+- **Sign-up is open.** Nothing checks that one person has only one account, and one address may make 600 an hour. Ten accounts can hold up the front page, and a hundred can use up a consultation's 2,000 statements. Planners can't remove an account or an abusive statement.
 
 ## What's hidden
 
@@ -72,7 +79,7 @@ These are also checked at each change. They take the caller and the role from si
 - Once ten riders have voted, each is in exactly one camp, and a camp's size and tallies are those of its own members. Before that there are no camps.
 - A statement's tallies add up to exactly the votes that were stored on it. So an unseen statement never counts as a disagreement.
 - The same votes on the same statements give the same camps, whoever cast them and in whatever order.
-- No saved camp has fewer than ten riders.
+- No saved camp has fewer than ten riders, and each camp of a recount has at least five who aren't passers-by.
 
 The job that reads the votes, counts them and saves the count is proved a step at a time. That it runs those steps after every change, and after a crash, is only tested.
 
@@ -89,7 +96,7 @@ These stop at the record that a handler returns. That a handler passes the right
 **Checked at each change, but not proved:** the two quotas of statements.
 
 **Only tested:**
-- That the camps found are good ones. Every proof above would hold for any way of grouping the riders in tens or more. The search is tested on planted camps, and can miss a small or faint one, whose riders can then be outvoted.
+- That the camps found are good ones. Every proof above would hold for any way of grouping the riders that gives each camp its ten and its five. The search is tested on planted camps, and can miss a small or faint one, whose riders can then be outvoted.
 - Placing a rider in a camp for their feed, and the rest of the feed's order.
 - That a tie goes to the older statement.
 - Who may call each route, and that fair requests are accepted. Votes, screening and changes of role are compared with a plain model.

@@ -6,13 +6,14 @@
 // main dispute.
 import random
 import ./camp { Ballot, Camp, Mark, min_camp_size, riders_in, Scorer, times_cast, times_counted }
-import ./group { are_camps_of, merge_tiny_camps, shares_out, tally_groups }
+import ./group { are_camps_of, each_has_regulars, merge_tiny_camps, shares_out, tally_groups }
 import ./information
 import ./tally { Tally, Vote }
+import ./turnout { min_regulars }
 import ./verdict
 
 // Raise this whenever the same votes may give other camps, so that the saved ones are recounted.
-pub const version = 1
+pub const version = 2
 
 // This bounds a recount's work. Each improvement adds at most one camp.
 const max_improvements = 40
@@ -41,13 +42,16 @@ pub fn find_camps(ballots: [Ballot], statement_count: Size) -> List<Camp> {
   if ballots.size < min_camp_size { return [] }
 
   sorted = in_standard_order(ballots)
-  grouping = Search(sorted, statement_count).best_grouping()
+  regular_votes = turnout.votes_to_be_regular(sorted)
+  grouping = Search(sorted, statement_count, regular_votes).best_grouping()
 
   // Count afresh, so that the claims rest on nothing that the search does.
   var groups = tally_groups(sorted, grouping.camp_of, grouping.camps.size, statement_count)
-  merge_tiny_camps(edit groups)
+  merge_tiny_camps(edit groups, regular_votes)
   groups.sort_by(group => -group.camp.size)
   prove shares_out(groups, ballots)
+  proof turnout.order_makes_no_passer_by(sorted, ballots)
+  proof each_has_regulars(groups, ballots, regular_votes)
   groups.map(group => group.camp)
 }
 
@@ -84,14 +88,14 @@ proof fn keys_tell_ballots_apart(a: Ballot, b: Ballot) {
   claim a == b or sort_key(a) < sort_key(b) or sort_key(b) < sort_key(a)
 }
 
-// A rider is a position in `ballots`.
-type Search { ballots: List<Ballot>, everyone: Camp, scorer: Scorer }
+// A rider is a position in `ballots`, and is a regular if they have at least `regular_votes`.
+type Search { ballots: List<Ballot>, everyone: Camp, scorer: Scorer, regular_votes: Size }
 
-fn Search.new(take ballots: List<Ballot>, statement_count: Size) -> Search {
+fn Search.new(take ballots: List<Ballot>, statement_count: Size, regular_votes: Size) -> Search {
   var everyone = Camp.empty(statement_count)
   for ballot in ballots { everyone.add(ballot) }
   scorer = Scorer([everyone], logs_up_to: ballots.size)
-  Search { ballots, everyone, scorer }
+  Search { ballots, everyone, scorer, regular_votes }
 }
 
 // `camp_of` has the position of each rider's camp.
@@ -144,14 +148,17 @@ fn Search.improve(self, grouping: Grouping, at: Size, edit rng: random.Rng) -> G
 fn Search.split_on_dispute(self, take grouping: Grouping) -> Grouping {
   disputed = most_contested(@everyone, tally => min(tally.agree, tally.disagree))
   for (_, statement) in disputed.map(each => (-@weight_of_dispute(each), each)).sorted() {
-    if grouping.is_divided_on(statement) { break }
+    if @is_divided_on(grouping, statement) { break }
 
-    // Split only the camp that has most of them, so as not to break up a small one.
+    // Split only the camp that has most of them, so as not to break up a small one. But skip one
+    // whose leavers would be short of regulars.
     minority = @minority_on(statement)
-    home = positions(grouping.camps.size)
-      .max_by(at => minority.count(rider => grouping.camp_of[rider] == at))
-    divided = @split(copy grouping, minority.filter(rider => grouping.camp_of[rider] == home))
-    if divided.is_divided_on(statement) { return divided }
+    by_camp = positions(grouping.camps.size)
+      .map(at => minority.filter(rider => grouping.camp_of[rider] == at))
+    leavers = by_camp.max_by(riders => (@has_enough_regulars(riders), riders.size))
+      else panic("a grouping has a camp")
+    divided = @split(copy grouping, leavers)
+    if @is_divided_on(divided, statement) { return divided }
   }
 
   grouping
@@ -286,8 +293,15 @@ fn Search.place(self, edit grouping: Grouping, rider: Size, evidence: [Mark]) {
 // A real pattern lowers this, and a needless camp raises it.
 fn Grouping.cost(self) -> F64 { information.of_camps(@camps) }
 
-// Whether two camps that are large enough to report are opposed on the statement.
-fn Grouping.is_divided_on(self, statement: Size) -> Bool {
-  opinions = @camps.map(camp => camp.opinion(statement))
-  verdict.division(opinions.filter(opinion => opinion.camp_size >= min_camp_size)) is not none
+// Whether two camps that have enough riders and regulars to report are opposed on the statement.
+fn Search.is_divided_on(self, grouping: Grouping, statement: Size) -> Bool {
+  reported = positions(grouping.camps.size).filter(at => {
+    not grouping.camps[at].is_tiny() and @has_enough_regulars(grouping.members_of(at))
+  })
+
+  verdict.division(reported.map(at => grouping.camps[at].opinion(statement))) is not none
+}
+
+fn Search.has_enough_regulars(self, riders: [Size]) -> Bool {
+  riders.count(rider => @ballots[rider].size >= @regular_votes) >= min_regulars
 }

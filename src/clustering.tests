@@ -215,14 +215,24 @@ fn Visitors.pattern(self) -> Text {
     + @others.map(other => if other is some(vote) { signs[Int(vote)] } else { "." }).join("")
 }
 
-test "passers-by hold up nothing that they haven't seen, however they vote" (
+test "passers-by hold up nothing that they haven't seen, unless they're nine tenths of a camp" (
   crowds: [Visitors; 2],
   stop: StopSize,
 ) {
   var blocs = route_change([Size(stop)], "++++++")
   for crowd in crowds { blocs.push((crowd.size, "..{crowd.pattern()}....")) }
   camps = camps_among(blocs.map(bloc => (bloc.0, bloc.1[..])))
-  for statement in 6..10 { expect is_common_ground(camps, statement) }
+  expect camps.map(camp => camp.tallies[0].disagree).sorted() == [0, Size(stop)]
+  has_quorum = camps.all(camp => camp.size <= 10 * camp.tallies[0].total())
+  for statement in 6..10 { expect is_common_ground(camps, statement) == has_quorum }
+}
+
+// README.md gives this as a limit.
+test "passers-by count toward the quorum of the camp that they join" {
+  crowd: Size = each(90, 91)
+  camps = camps_among([(150, "+-+-++++++"), (10, "-+-+++++++"), (crowd, "..-+0.....")])
+  expect camps.map(camp => camp.size) == [150, 10 + crowd]
+  expect is_common_ground(camps, 9) == (crowd == 90)
 }
 
 test "passers-by don't cost the other riders' main dispute its camp" (
@@ -241,4 +251,13 @@ test "passers-by who side with a stop's riders don't cost them their camp" {
   camps = camps_among([(200, "++++++++++"), (12, "-+++++++++"), (each(10, 30), "-00.......")])
   expect verdict.division(camps.map(camp => camp.opinion(0))) is not none
   expect is_common_ground(camps, 9)
+}
+
+test "thirty riders who pass a few times and leave don't empty a noisy consultation's front page" {
+  seed = u64(each(1..=8))
+  var rng = random.new(seed)
+  var ballots = with_noise(route_change([80, 50], "+".repeat(12)), seed)
+  for _ in 0..30 { ballots.push(ballot_of("0".repeat(2 + rng.below(3)))) }
+  camps = find_camps(ballots, 20)
+  for statement in 8..20 { expect is_common_ground(camps, statement) }
 }

@@ -1,23 +1,29 @@
 // Camps as they're counted from the ballots. The proofs keep track of who is in each one, so that a
 // rider can't count toward one camp's size and another's votes.
 import ./camp { Ballot, Camp, Mark, riders_in, Scorer, tallied, times_cast, times_counted }
-import ./turnout { regulars_among }
+import ./turnout { min_regulars, regulars_among }
 
 // A camp, and its members' ballots. Only proofs have `members`, so it takes no memory.
-pub type Group { pub readonly camp: Camp, pub readonly members: ProofOnly<List<Ballot>> }
+pub type Group {
+  pub readonly camp: Camp,
+  pub readonly members: ProofOnly<List<Ballot>>,
+  ballot_sizes: List<Size>,
+}
   claim @camp.size == @members.size
+  claim @ballot_sizes == @members.map(ballot => ballot.size)
   // A proof's lists can be any size, but these are real ballots.
   claim every ballot in @members { ballot.size <= 1 << 48 }
   claim every mark: Mark { tallied(@camp, mark) == times_cast(@members, mark) }
 
 fn Group.empty(statement_count: Size) -> Group {
-  Group { camp: Camp.empty(statement_count), members: proof_only([]) }
+  Group { camp: Camp.empty(statement_count), members: proof_only([]), ballot_sizes: [] }
 }
 
 fn Group.add(edit self, ballot: Ballot) {
   claim identical(@members, old @members + [ballot])
 
   @camp.add(ballot)
+  @ballot_sizes.push(ballot.size)
   @members = proof_only(@members + [ballot])
 }
 
@@ -25,7 +31,12 @@ fn Group.absorb(edit self, other: Group) {
   claim identical(@members, old @members + other.members)
 
   @camp.absorb(other.camp)
+  @ballot_sizes.extend(other.ballot_sizes)
   @members = proof_only(@members + other.members)
+}
+
+fn Group.falls_short(self, regular_votes: Size) -> Bool {
+  @camp.is_tiny() or @ballot_sizes.count(size => size >= regular_votes) < min_regulars
 }
 
 // Adds each ballot to the group at the position that `camp_of` gives it.
@@ -47,9 +58,13 @@ pub fn tally_groups(
   groups
 }
 
-// Merges each tiny camp into the one that votes most like it, so that its votes still count.
-pub fn merge_tiny_camps(edit groups: List<Group>) {
-  claim groups.size <= 1 or every group in groups { group.camp.size >= 10 }
+// Merges each camp that has too few riders or regulars into the one that votes most like it, so
+// that its votes still count. A regular has at least `regular_votes`.
+pub fn merge_tiny_camps(edit groups: List<Group>, regular_votes: Size) {
+  claim groups.size <= 1 or every group in groups {
+    group.camp.size >= 10 and group.members.count(ballot => ballot.size >= regular_votes) >= 5
+  }
+
   claim every ballot: Ballot {
     times_placed(groups, ballot) == times_placed(old groups, ballot)
   }
@@ -58,11 +73,35 @@ pub fn merge_tiny_camps(edit groups: List<Group>) {
   claim every mark: Mark { votes_placed(groups, mark) == votes_placed(old groups, mark) }
 
   scorer = Scorer(groups.map(group => group.camp))
-  while groups.size > 1 and groups.find_where(group => group.camp.is_tiny()) is some(at) {
+  while groups.size > 1
+      and groups.find_where(group => group.falls_short(regular_votes)) is some(at) {
     tiny = groups.remove(at)
     host = groups.find_min_by(group => group.camp.surprise_at(tiny.camp, scorer))
       else panic("another camp is left")
     groups[host].absorb(tiny)
+  }
+}
+
+// A lone group has every rider, and so all the regulars.
+pub proof fn each_has_regulars(groups: [Group], ballots: [Ballot], regular_votes: Size) {
+  require shares_out(groups, ballots), regulars_among(ballots, ballots) >= 5
+  require every votes: Size {
+    (votes < regular_votes) == turnout.is_passer_by(votes, ballots)
+  }
+
+  require groups.size <= 1 or every group in groups {
+    group.members.count(ballot => ballot.size >= regular_votes) >= 5
+  }
+
+  claim every group in groups { regulars_among(group.members, ballots) >= 5 }
+
+  if groups.size == 1 {
+    prove is_permutation(groups[0].members, ballots)
+    prove regulars_among(groups[0].members, ballots) == regulars_among(ballots, ballots)
+  } else {
+    prove every group in groups { regulars_among(group.members, ballots) >= 5 } by {
+      turnout.counts_regulars(group.members, ballots, regular_votes)
+    }
   }
 }
 
@@ -116,7 +155,8 @@ pub spec fn shares_out(groups: [Group], ballots: [Ballot]) -> Bool {
 // own members', and at least five of those aren't passers-by.
 pub spec fn are_camps_of(camps: [Camp], ballots: [Ballot]) -> Bool {
   any groups: List<Group> {
-    shares_out(groups, ballots) and camps == groups.map(group => group.camp)
+    shares_out(groups, ballots)
+      and camps == groups.map(group => group.camp)
       and every group in groups { regulars_among(group.members, ballots) >= 5 }
   }
 }

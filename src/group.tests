@@ -9,7 +9,7 @@ test "a camp of nine joins the one most like it, and a camp of ten stands" {
   }
 
   var groups = tally_groups(ballots, camp_of, 3, 3)
-  merge_tiny_camps(edit groups)
+  merge_tiny_camps(edit groups, regular_votes: 2)
   expect groups.map(group => group.camp.size) == [90, 19]
   expect groups[1].camp.tallies[2] == Tally { agree: 9, disagree: 10 }
 }

@@ -1,6 +1,88 @@
 // Tells passers-by, who cast a few votes and may never come back, from the *regulars*.
 import ./camp { Ballot }
 
+// A rider with this many votes is a regular, however many the others have.
+const ample_votes = 7
+
+// How many of a camp's riders have to be regulars.
+pub const min_regulars = 5
+
+// Returns the fewest votes that make a rider a regular. `ballots` has every voter's.
+pub fn votes_to_be_regular(ballots: [Ballot]) -> Size {
+  require ballots.size > 0
+  claim every votes: Size { (votes < result) == is_passer_by(votes, ballots) }
+
+  // So any ten voters can be a camp, if there are no others.
+  claim 2 * regulars_among(ballots, ballots) > ballots.size
+
+  counts = ballots.map(ballot => ballot.size).sorted()
+  median = counts[(counts.size - 1) / 2]
+  needed = min(median.ceil_div(2), ample_votes)
+  prove every votes: Size { (votes < needed) == is_passer_by(votes, ballots) } by {
+    most_are_above(ballots, counts, 2 * votes)
+  }
+
+  proof most_are_above(ballots, counts, needed - 1)
+  proof counts_regulars(ballots, ballots, needed)
+  needed
+}
+
+// The lower median is above a limit just when more than half of the ballots are.
+proof fn most_are_above(ballots: [Ballot], counts: [Int], limit: Int) {
+  require counts.size > 0, counts.is_sorted()
+  require is_permutation(counts, ballots.map(ballot => ballot.size))
+
+  claim (counts[(counts.size - 1) / 2] > limit)
+    == (2 * ballots.count(ballot => ballot.size > limit) > ballots.size)
+
+  middle = (counts.size - 1) / 2
+  cut = if counts[middle] > limit { middle } else { middle + 1 }
+  prove counts == counts[..cut] + counts[cut..]
+  count_join(counts[..cut], counts[cut..], count => count > limit)
+  if counts[middle] > limit {
+    prove counts[cut..].count(count => count > limit) == counts.size - cut
+  } else {
+    prove counts[..cut].count(count => count > limit) == 0
+  }
+
+  sizes = ballots.map(ballot => ballot.size)
+  prove counts.count(count => count > limit) == sizes.count(count => count > limit)
+  prove sizes.count(count => count > limit) == ballots.count(ballot => ballot.size > limit)
+}
+
+pub proof fn counts_regulars(members: [Ballot], ballots: [Ballot], needed: Size) {
+  require every votes: Size { (votes < needed) == is_passer_by(votes, ballots) }
+  require every member in members { member.size <= 1 << 48 }
+
+  claim regulars_among(members, ballots) == members.count(member => member.size >= needed)
+
+  count_same(
+    members,
+    member => not is_passer_by(member.size, ballots),
+    member => member.size >= needed,
+  )
+}
+
+pub proof fn order_makes_no_passer_by(ballots: [Ballot], shuffled: [Ballot]) {
+  require is_permutation(ballots, shuffled)
+
+  claim every votes: Int {
+    is_passer_by(votes, ballots) == is_passer_by(votes, shuffled)
+  }
+
+  claim regulars_among(ballots, ballots) == regulars_among(shuffled, shuffled)
+
+  prove every votes: Int {
+    is_passer_by(votes, ballots) == is_passer_by(votes, shuffled)
+  }
+
+  count_same(
+    ballots,
+    member => not is_passer_by(member.size, ballots),
+    member => not is_passer_by(member.size, shuffled),
+  )
+}
+
 // The terms of the claims.
 
 // Whether a rider with this many votes is a passer-by, if `ballots` has every voter's. The lower
