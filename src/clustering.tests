@@ -261,3 +261,9 @@ test "thirty riders who pass a few times and leave don't empty a noisy consultat
   camps = find_camps(ballots, 20)
   for statement in 8..20 { expect is_common_ground(camps, statement) }
 }
+
+test "passers-by who want a stop closed don't outvote its riders in their own camp" {
+  camps = camps_among([(150, "+-+-++++++"), (10, "-+-+++++++"), (45, "..+.00....")])
+  expect camps.map(camp => camp.size) == [195, 10]
+  expect not is_common_ground(camps, 2)
+}
