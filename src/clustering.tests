@@ -267,3 +267,27 @@ test "passers-by who want a stop closed don't outvote its riders in their own ca
   expect camps.map(camp => camp.size) == [195, 10]
   expect not is_common_ground(camps, 2)
 }
+
+test "passers-by join the camp that they side with, whichever is the larger" (
+  size: StopSize,
+  stop: StopSize,
+  want_speed: Bool,
+  others: [Vote?; 3],
+) {
+  crowd = Visitors { size, first: if want_speed { :disagree } else { :agree }, others }
+  camps =
+    camps_among([(150, "+-+-++++++"), (stop, "-+-+++++++"), (size, "...{crowd.pattern()}...")])
+  expect camps.map(camp => camp.size)
+    == if want_speed { [150 + size, stop] } else { [150, stop + size] }
+}
+
+test "a few outliers don't make a camp of passers-by who are nothing like them" {
+  outliers: Size = each(5, 9)
+  camps = camps_among([
+    (240, "+++---++++"),
+    (160, "---+++++++"),
+    (outliers, "000000..00"),
+    (30, "......--.."),
+  ])
+  expect camps.size == 2 and is_common_ground(camps, 9)
+}
