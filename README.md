@@ -53,7 +53,7 @@ Votes are recounted in the background, and `is_up_to_date` is false until the re
 
 ## Limits
 
-- **Riders who leave can still hold up the front page.** Votes can't show who will come back. Ten riders who vote a little more than passers-by and then leave can be a camp that judges nothing else. So can a crowd of passers-by, if five other riders vote like them. Passers-by also raise the quorum of the camp that they join: 91 of them beside ten other riders make it 11.
+- **Riders who leave can still hold up the front page.** Votes can't show who will come back. Ten riders who vote a little more than passers-by and then leave can be a camp that judges nothing else. So can a crowd of passers-by, if the search puts five other riders with them, who may just not have seen the same statements. Passers-by also raise the quorum of the camp that they join: 91 of them beside ten other riders make it 11.
 - **Sign-up is open.** Nothing checks that one person has only one account, and one address may make 600 an hour. Ten accounts can hold up the front page, and a hundred can use up a consultation's 2,000 statements. Planners can't remove an account or an abusive statement.
 
 ## What's hidden

@@ -122,6 +122,20 @@ pub fn Camp.surprise_at(self, other: Camp, scorer: Scorer) -> F64 {
   surprise
 }
 
+// How many of `other`'s votes a member of this camp would be expected to match. Unlike a surprise,
+// this doesn't depend on the camp's size.
+pub fn Camp.likeness_to(self, other: Camp) -> F64 {
+  var matches = 0.0
+  for statement, tally in @tallies {
+    if tally.total() == 0 { continue }
+    for vote in Vote.all {
+      matches += F64(other.tallies[statement].count(vote) * tally.count(vote)) / F64(tally.total())
+    }
+  }
+
+  matches
+}
+
 pub fn Camp.absorb(edit self, other: Camp) {
   require other.tallies.size == @tallies.size
   claim @size == old @size + other.size

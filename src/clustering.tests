@@ -286,8 +286,15 @@ test "a few outliers don't make a camp of passers-by who are nothing like them" 
   camps = camps_among([
     (240, "+++---++++"),
     (160, "---+++++++"),
-    (outliers, "000000..00"),
+    (outliers, "000000++00"),
     (30, "......--.."),
   ])
   expect camps.size == 2 and is_common_ground(camps, 9)
+}
+
+// README.md gives this as a limit.
+test "five outliers who haven't seen what passers-by voted on can make a camp of them" {
+  camps =
+    camps_among([(240, "+++---++++"), (160, "---+++++++"), (5, "000000..00"), (30, "......--..")])
+  expect camps.map(camp => camp.size) == [240, 160, 35]
 }

@@ -73,13 +73,29 @@ pub fn merge_tiny_camps(edit groups: List<Group>, regular_votes: Size) {
   claim every mark: Mark { votes_placed(groups, mark) == votes_placed(old groups, mark) }
 
   scorer = Scorer(groups.map(group => group.camp))
-  while groups.size > 1
-      and groups.find_where(group => group.falls_short(regular_votes)) is some(at) {
-    tiny = groups.remove(at)
-    host = groups.find_min_by(group => group.camp.surprise_at(tiny.camp, scorer))
-      else panic("another camp is left")
-    groups[host].absorb(tiny)
+  while groups.size > 1 and next_to_merge(groups, regular_votes) is some(at) {
+    guest = groups.remove(at)
+    host = host_for(guest.camp, groups, scorer, regular_votes) else panic("another camp is left")
+    groups[host].absorb(guest)
   }
+}
+
+// Crowds of passers-by go first, or a few outliers could join one and make a camp of it.
+fn next_to_merge(groups: [Group], regular_votes: Size) -> Size? {
+  groups.find_where(group => group.falls_short(regular_votes) and not group.camp.is_tiny())
+    else groups.find_where(group => group.camp.is_tiny())
+}
+
+// An odd vote surprises a small camp least. A crowd could outvote that camp's own riders, so it
+// goes by likeness instead, and in a tie to the larger camp.
+fn host_for(guest: Camp, groups: [Group], scorer: Scorer, regular_votes: Size) -> Size? {
+  if guest.is_tiny() {
+    return groups.find_min_by(group => group.camp.surprise_at(guest, scorer))
+  }
+
+  groups.find_max_by(group => {
+    (not group.falls_short(regular_votes), group.camp.likeness_to(guest), group.camp.size)
+  })
 }
 
 // A lone group has every rider, and so all the regulars.
