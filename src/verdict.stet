@@ -133,6 +133,22 @@ pub proof fn no_camp_is_outvoted(opinions: [Opinion], camp: Opinion) {
   claim not is_common_ground(opinions)
 }
 
+// Nor can the rest of their own camp speak for five opponents who cast a fifth of its votes.
+pub proof fn no_fifth_is_outvoted(opinions: [Opinion], camp: Opinion) {
+  require opinions.has(camp)
+  require camp.tally.disagree >= 5, 4 * camp.tally.disagree >= camp.tally.agree + camp.tally.pass
+
+  claim not is_common_ground(opinions)
+}
+
+// However the riders are grouped, common ground has few opponents in all: at most a fifth of its
+// votes, and four more for each camp.
+pub proof fn common_ground_has_few_opponents(opinions: [Opinion]) {
+  claim if is_common_ground(opinions) {
+    5 * opinions.sum(each => each.tally.disagree) <= opinions.sum(each => votes_cast(each) + 20)
+  }
+}
+
 // A camp's support depends on its votes alone, and not on how many of it haven't seen the
 // statement.
 pub proof fn silence_costs_no_support(tally: Tally, camp_size: Size, other_size: Size) {
