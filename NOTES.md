@@ -1,8 +1,7 @@
 # Notes
 
 ## Open questions
-The spec leaves these open. Each has the answer that the program gives today.
-- **Are riders who oppose just one statement a camp?** Only in the main dispute. If three groups of 40 each oppose one statement and 100 others oppose none, one group is a camp, and the other two statements are common ground. Even one with 110 for and 90 against can be, if ten riders stand apart on two others. The alternative is to bar any statement that, say, a fifth of a camp opposes, which is stricter than the spec's "most of them agree".
+- **Should a larger camp need more than five riders who aren't passers-by?** It doesn't. Where riders see only some of the statements, the search often puts five or six of them with a crowd of passers-by whose statements they missed. That camp then holds up most of the front page until its feed brings it a quorum.
 - **What if there's only one camp?** It may hide an opposition that's too small to report, so a statement also needs fewer than 5 votes against it, even out of 500. Beside two or more camps, a tiny one has no such protection, and can be outvoted in the camp that it joins.
 
 ## Rules that must always hold
@@ -16,6 +15,7 @@ The spec leaves these open. Each has the answer that the program gives today.
 8. A duplicate always names a live original.
 9. Nobody votes on their own statement or on a duplicate, and planners don't post or vote.
 10. No camp is reported unless at least five of its riders aren't passers-by, and a passer-by's votes still count, once each.
+11. Nothing is common ground when five or more in my camp disagree with it, and they cast at least a fifth of my camp's votes on it.
 
 ## Other rules
 - A pass is a vote. It counts toward the quorum, and "most of them agree" means more than half of all the votes, passes included. A pass is never a disagreement.

@@ -49,11 +49,14 @@ A *camp* needs ten riders, at least five of whom aren't passers-by. A *passer-by
 
 A camp has *judged* a statement once its `quorum` has voted on it: a tenth of the camp, but at least 5 and at most 30. `support_percent` is the share of votes that agree in the least keen camp. A *division* has one camp mostly for and another mostly against, and `gap_percent` is the distance between their support.
 
+A statement is *common ground* if every camp has judged it, most of each camp's votes agree, and no camp bars it. A camp *bars* it if at least five of its votes on it disagree, and those are at least a fifth of them, passes included. A barred statement keeps its support and its place in the ranking, and being barred doesn't make it a division.
+
 Votes are recounted in the background, and `is_up_to_date` is false until the results have caught up. That takes about a second. A million votes take from a few seconds, with two clear camps, to a minute or more with many or blurred ones. A release that changes the search recounts every consultation as it starts.
 
 ## Limits
 
 - **Riders who leave can still hold up the front page.** Votes can't show who will come back. Ten riders who vote a little more than passers-by and then leave can be a camp that judges nothing else. So can a crowd of passers-by, if the search puts five other riders with them, who may just not have seen the same statements. Passers-by also raise the quorum of the camp that they join: 91 of them beside ten other riders make it 11.
+- **Opponents can still be outvoted,** if they cast under a fifth of their camp's votes on a statement, or there are fewer than five of them in it.
 - **Sign-up is open.** Nothing checks that one person has only one account, and one address may make 600 an hour. Ten accounts can hold up the front page, and a hundred can use up a consultation's 2,000 statements. Planners can't remove an account or an abusive statement.
 
 ## What's hidden
@@ -84,7 +87,7 @@ These are also checked at each change. They take the caller and the role from si
 The job that reads the votes, counts them and saves the count is proved a step at a time. That it runs those steps after every change, and after a crash, is only tested.
 
 **From the last saved recount to the replies:**
-- The front page has a live statement if and only if there are camps, every one has judged it, and most of each camp's votes agree. A lone camp must also have fewer than five votes against it.
+- The front page has a live statement if and only if there are camps, every one has judged it, most of each camp's votes agree, and no camp bars it.
 - The report has the same common ground. Every live statement is either ranked or awaiting votes, and it's a division if and only if one camp is mostly for it and another mostly against.
 - No list has a statement twice, and each statement has its own words, support, gap and tallies. The ranking and the common ground are in order of support in the least keen camp, and the divisions in order of their widest gap.
 - The report breaks down a camp's votes on a statement only once the camp has judged it, which takes at least five.

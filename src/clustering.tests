@@ -176,8 +176,11 @@ fn is_common_ground(camps: [Camp], statement: Size) -> Bool {
 }
 
 test "ten riders who pass on something else don't make a dispute common ground" {
-  against: Size = each(9, 90)
-  expect not is_common_ground(camps_among([(100, "+++"), (against, "-++"), (10, "+0+")]), 0)
+  against: Size = each(9, 10, 90)
+  camps = camps_among([(100, "+++"), (against, "-++"), (10, "+0+")])
+
+  // Nine are too few for a camp, and under a fifth of the one that they join.
+  expect is_common_ground(camps, 0) == (against == 9)
 }
 
 test "ten riders who pass once and leave don't empty the front page" {

@@ -21,7 +21,11 @@ const sample: List<Entry> = [
 test "the least keen camp decides the rank, and a tie goes to the older statement" {
   expect ranking(sample).map(ranked => "{ranked.entry.id} {ranked.support}")
     == ["shelters 7000", "signs 6000", "lights 6000", "fares 3000", "express 1000"]
-  expect common_ground(sample).map(ranked => ranked.entry.id) == ["shelters", "signs", "lights"]
+}
+
+test "the common ground is in the same order, without what a fifth of a camp opposes" {
+  entries = sample + [entry_of("maps", (90, 10), (6, 4)), entry_of("ramps", (81, 19), (8, 2))]
+  expect common_ground(entries).map(ranked => ranked.entry.id) == ["ramps", "signs", "maps"]
 }
 
 test "the sharpest division is first" {

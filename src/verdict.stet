@@ -9,6 +9,7 @@ pub type Share = Int where 0 <= it <= 10_000
 
 const min_quorum = 5
 const max_quorum = 30
+const min_opponents = 5
 
 // How many of a camp have to vote on a statement before the camp has judged it.
 pub fn quorum(camp_size: Size) -> Int { camp_size.ceil_div(10).clamp(min_quorum, max_quorum) }
@@ -18,6 +19,11 @@ pub fn Opinion.has_quorum(self) -> Bool { @tally.total() >= quorum(@camp_size) }
 fn Opinion.is_for(self) -> Bool { @has_quorum() and 2 * @tally.agree > @tally.total() }
 
 fn Opinion.is_against(self) -> Bool { @has_quorum() and 2 * @tally.disagree > @tally.total() }
+
+// A camp that's mostly for a statement may still hold opponents who aren't a camp of their own.
+fn Opinion.bars_common_ground(self) -> Bool {
+  @tally.disagree >= min_opponents and 5 * @tally.disagree >= @tally.total()
+}
 
 // The share of the camp's votes that agree. Without a quorum it's none, and not 0, so that silence
 // can't be taken for disagreement.
@@ -31,9 +37,8 @@ pub fn Opinion.support(self) -> Share? {
 pub fn is_common_ground(opinions: [Opinion]) -> Bool {
   claim result == all_camps_agree(opinions)
 
-  // A lone camp may have taken in an opposition that was too small to report.
-  if opinions is [only] and only.tally.disagree >= min_quorum { return false }
-  not opinions.is_empty() and opinions.all(opinion => opinion.is_for())
+  not opinions.is_empty()
+    and opinions.all(opinion => opinion.is_for() and not opinion.bars_common_ground())
 }
 
 // The statement's support in the camp that likes it least, or none until every camp has a quorum.
@@ -82,13 +87,16 @@ spec fn most_disagree(opinion: Opinion) -> Bool {
   enough_voted(opinion) and opinion.tally.disagree > opinion.tally.agree + opinion.tally.pass
 }
 
+spec fn few_disagree(opinion: Opinion) -> Bool {
+  opinion.tally.disagree < 5 or 5 * opinion.tally.disagree < votes_cast(opinion)
+}
+
 pub spec fn all_camps_judged(opinions: [Opinion]) -> Bool {
   opinions.size > 0 and every each in opinions { enough_voted(each) }
 }
 
 pub spec fn all_camps_agree(opinions: [Opinion]) -> Bool {
-  (opinions.size >= 2 or (opinions.size == 1 and opinions[0].tally.disagree < 5))
-    and every each in opinions { most_agree(each) }
+  opinions.size > 0 and every each in opinions { most_agree(each) and few_disagree(each) }
 }
 
 pub spec fn camps_are_opposed(opinions: [Opinion]) -> Bool {

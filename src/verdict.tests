@@ -15,9 +15,15 @@ test "common ground needs a quorum and a majority in every camp" {
   expect not is_common_ground([])
 }
 
-test "in a lone camp, five who disagree stop a majority from being common ground" {
-  expect is_common_ground([camp(22, agree: 18, disagree: 4)])
-  expect not is_common_ground([camp(22, agree: 17, disagree: 5)])
+test "in any camp, five who disagree and cast a fifth of its votes bar common ground" {
+  others = List.filled(each(0, 1, 2), camp(900, agree: 900))
+  expect is_common_ground(others + [camp(22, agree: 18, disagree: 4)])
+  expect not is_common_ground(others + [camp(22, agree: 17, disagree: 5)])
+  expect not is_common_ground(others + [camp(200, agree: 20, disagree: 5)])
+
+  // A pass is among the votes, and isn't a disagreement.
+  expect is_common_ground(others + [camp(200, agree: 20, disagree: 5, pass: 1)])
+  expect is_common_ground(others + [camp(22, agree: 12, disagree: 4, pass: 4)])
 }
 
 test "support is that of the least keen camp, among those who voted" {
