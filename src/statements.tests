@@ -1,5 +1,5 @@
 import tasks
-import server/scenarios { anonymous }
+import server/scenarios { anonymous, TestClient }
 import ./scenes { log_in, mark_duplicate, open_consultation, post_statement, sign_up, with_server }
 
 with scenarios
@@ -112,6 +112,29 @@ test "a duplicate's original is live, even if both are screened out at the same 
       expect listed.text_at("statements.0.duplicate_of") == ids[2]
     } else {
       expect statuses[0] == 409 and not listed.json_at("statements.0").contains("duplicate_of")
+    }
+  })
+}
+
+test "a statement or a title that shows nothing is refused, just as an empty one is" {
+  with_server(() => {
+    planner = log_in("lead")
+    routes: List<(TestClient, Text, Text)> = [
+      (sign_up("ann"), "{open_consultation(planner)}/statements", "text"),
+      (planner, "/consultations", "title"),
+    ]
+    for (client, route, field) in routes {
+      empty = client.post(route, json.object().put(field, "").finish())
+      expect empty.text_at("message").contains(field)
+      for blank in ["\u{200b}", "\u{feff} \u{2060}", "\u{7}", "\u{3164}", "\u{301}"] {
+        reply = client.post(route, json.object().put(field, blank).finish())
+        expect reply.status() == 400 and reply.body == empty.body
+      }
+
+      for shown in ["?", "🚌", "バス", "a\u{200b}b", " ½ "] {
+        reply = client.post(route, json.object().put(field, shown).finish())
+        expect reply.status() == 201 and reply.text_at(field) == shown
+      }
     }
   })
 }
