@@ -8,6 +8,7 @@ import ./ballot_box { BallotBox }
 import ./census { Census }
 import ./findings { Entry }
 import ./recount { Revision }
+import ./wording { shows_something }
 
 pub type Title = Text
   where it.char_count() <= 200 and not unicode.trim(it).is_empty(), "must have 1 to 200 characters"
@@ -196,6 +197,17 @@ pub State is saved_state.Stored {
       words_stand,
     )
     proved require kept_words_stand
+
+    // The stored types can't require this, since an earlier release saved some blanks.
+    new_words_show = consultations.all_changes(before.consultations, (_, earlier, later) => {
+      earlier is not none or (later is some(opened) and shows_something(opened.title))
+    })
+      and statements.all_changes(before.statements, (_, earlier, later) => {
+        earlier is not none or (later is some(posted) and shows_something(posted.text))
+      })
+
+    kept_words_show = tx.keeps_rule("a new statement or title shows something", new_words_show)
+    proved require kept_words_show
 
     // A link can be broken from either end, so it takes two rules.
     originals_are_live = statements.all_changes(before.statements, ((consultation, _), _, now) => {

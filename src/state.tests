@@ -46,6 +46,15 @@ test "a statement keeps its author's words" {
   expect not is_allowed(user, state => state.statements.remove(("route", "first")))
 }
 
+test "a new statement or title shows something" {
+  text = each("?", "\u{200b}")
+  expect is_allowed("pat", state => state.consultations.insert("new", Consultation { title: text }))
+    == (text == "?")
+  expect is_allowed("bo", state => {
+    state.statements.insert(("route", "new"), Statement { author: "bo", text })
+  }) == (text == "?")
+}
+
 test "only a planner screens out a statement" {
   user = each("pat", "ann")
   expect is_allowed(user, state => link(edit state, "first", "original")) == (user == "pat")
