@@ -73,6 +73,7 @@ The proofs are for every input. They trust Stet's store, and say nothing of a ca
 - Only you can cast or change your vote, and no vote is removed.
 - Nobody votes on their own statement or on a duplicate, and planners don't post or vote.
 - Only a planner opens a consultation, or screens out or restores a statement. Nobody removes a statement, or alters its words or its author.
+- Every new statement or title has a character that shows. Which characters those are is only tested.
 - No change leaves a duplicate naming a statement that isn't live.
 
 These are also checked at each change. They take the caller and the role from sign-in. That's only tested, and so is which roles count as a planner's.

@@ -5,6 +5,7 @@ import server/verbs { Verbs }
 import ./access
 import ./paging { WantedPage }
 import ./state { Consultation, database, State, Title }
+import ./wording { shows_something }
 
 pub fn add_routes(edit router: http.Router<Text>) {
   router.read("GET /consultations", list)
@@ -28,7 +29,8 @@ pub fn list_page(state: State, wanted: WantedPage) -> ConsultationPage {
   ConsultationPage { consultations: page.items, next: page.next }
 }
 
-data NewConsultation is Json { title: Title }
+type NewTitle = Title where shows_something(it), "must have 1 to 200 characters"
+data NewConsultation is Json { title: NewTitle }
 
 fn create(planner: Staff<Text>, request: Request, new: NewConsultation) -> Response {
   database.write(request, planner, (state, tx) => {

@@ -6,6 +6,7 @@ import server/verbs { Verbs }
 import ./access
 import ./paging { WantedPage }
 import ./state { database, State, Statement, StatementText }
+import ./wording { shows_something }
 
 pub fn add_routes(edit router: http.Router<Text>) {
   router.read("GET /consultations/:consultation/statements", list)
@@ -34,7 +35,8 @@ pub fn list_page(state: State, consultation: Str, wanted: WantedPage) -> Stateme
   StatementPage { statements: page.items, next: page.next }
 }
 
-data NewStatement is Json { text: StatementText }
+type NewText = StatementText where shows_something(it), "must have 1 to 280 characters"
+data NewStatement is Json { text: NewText }
 
 fn post(rider: SignedIn<Text>, request: Request, consultation: Str, new: NewStatement) -> Response {
   database.write(request, rider, (state, tx) => {
