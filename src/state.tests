@@ -23,8 +23,11 @@ fn link(edit state: State, id: Str, original: Str) {
 
 // Returns whether the rules let `user_id` make this edit to the sample. Pat is a planner.
 fn is_allowed(user_id: Str, make_edit: fn(edit State)) -> Bool {
+  is_allowed_in(sample_state(), user_id, make_edit)
+}
+
+fn is_allowed_in(before: State, user_id: Str, make_edit: fn(edit State)) -> Bool {
   role = if user_id == "pat" { access.planner_role } else { access.rider_role }
-  before = sample_state()
   var after = copy before, tx = saved_state.fake_tx(user_id, Moment.epoch(), role)
   make_edit(edit after)
   saved_state.run_rules(before, after, edit tx)
@@ -77,6 +80,20 @@ test "only a planner moves or restores a duplicate whose original is live" {
   expect is_allowed(user, state => {
     expect state.statements.update(("route", "repeat"), row => row.duplicate_of = none)
   }) == (user == "pat")
+}
+
+// An earlier release could leave a duplicate naming another.
+fn state_with_chain() -> State {
+  var state = sample_state()
+  add_statement(edit state, "stray", "ann")
+  link(edit state, "stray", "repeat")
+  state
+}
+
+test "a planner can move a duplicate whose original isn't live, and a rider can't" {
+  (user, target) = (each("pat", "bo"), each("original", "first"))
+  expect is_allowed_in(state_with_chain(), user, state => link(edit state, "stray", target))
+    == (user == "pat")
 }
 
 test "a chain of duplicates from an earlier release is mended, within the rules" {
