@@ -96,6 +96,20 @@ test "a planner can move a duplicate whose original isn't live, and a rider can'
     == (user == "pat")
 }
 
+// The user is "" in a job or a public route.
+test "nobody but a planner changes any statement's original, whatever it was and becomes" {
+  ids = ["first", "original", "repeat", "stray"]
+  (user, id, target) = (each("ann", "bo", ""), each(ids), ids.get(each(0..=4)))
+  before = state_with_chain()
+  expect is_allowed_in(before, user, state => {
+    expect state.statements.update(("route", id), row => row.duplicate_of = target)
+  }) == (before.statement("route", id).duplicate_of == target)
+}
+
+test "a rider's change can't do the server's mending" {
+  expect not is_allowed_in(state_with_chain(), "bo", state => state.mend_old_duplicates())
+}
+
 test "a chain of duplicates from an earlier release is mended, within the rules" {
   var before = sample_state(), tx = saved_state.fake_tx("", Moment.epoch())
   for id in ["a", "z"] { add_statement(edit before, id, "ann") }
