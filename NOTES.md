@@ -12,7 +12,7 @@
 5. No tiny camp is reported by itself, and no reply to anyone else depends on which ballot is mine: if another rider and I had cast each other's votes, everyone else would be sent just the same. Nor does any depend on which statements I wrote. What my votes add to the totals isn't hidden, as README.md explains.
 6. My vote counts once, only I can change it, and it isn't lost once it's accepted.
 7. Only a planner can screen out my statement, and nobody can change its words.
-8. A duplicate always names a live original.
+8. A duplicate always names a live original, and no rider can change which. Only a planner can, or the server as it starts, where an earlier release left one naming another duplicate.
 9. Nobody votes on their own statement or on a duplicate, and planners don't post or vote.
 10. No camp is reported unless at least five of its riders aren't passers-by, and a passer-by's votes still count, once each.
 11. Nothing is common ground when five or more in my camp disagree with it, and they cast at least a fifth of my camp's votes on it.

@@ -75,6 +75,7 @@ The proofs are for every input. They trust Stet's store, and say nothing of a ca
 - Only a planner opens a consultation, or screens out or restores a statement. Nobody removes a statement, or alters its words or its author.
 - Every new statement or title has a character that shows. Which characters those are is only tested.
 - No change leaves a duplicate naming a statement that isn't live.
+- Only a planner changes which original a duplicate names, apart from the server's mending of those whose original isn't live. Only `main`'s module can ask for that, and never for a signed-in caller.
 
 These are also checked at each change. They take the caller and the role from sign-in. That's only tested, and so is which roles count as a planner's.
 

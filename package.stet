@@ -10,3 +10,5 @@ limits src/main.stet
   only src/recount may use src/ballot_box.BallotBox.anonymous_ballots, src/census.Census.new
   only src/state may use src/ballot_box.BallotBox.all_changes
   nobody may use saved_state.Tx.skip_proof
+  // This is the one way to change a duplicate's original without being a planner.
+  only src/main may use src/state.State.mend_old_duplicates

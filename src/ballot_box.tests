@@ -4,7 +4,7 @@ import ./state { State }
 
 // This is here, and not in state.tests, since no other module could remove a vote.
 test "the rules refuse to remove a vote, even for its rider" {
-  var before = State {}, tx = saved_state.fake_tx("bo", Moment.epoch())
+  var before = State(), tx = saved_state.fake_tx("bo", Moment.epoch())
   before.ballot_box.cast(tx, "route", "first", :agree)
   var after = copy before
   after.ballot_box.votes.remove(("route", "bo", "first"))

@@ -12,7 +12,7 @@ type Bloc = (Size, Text)
 
 // The statements are S1, S2 and so on. The front page has to have the report's common ground.
 fn report_on(blocs: [Bloc]) -> Report {
-  var state = State {}
+  var state = State()
   state.consultations.insert("route", Consultation { title: "Route 12" })
   ids = List.filled_by(blocs[0].1.size, at => at.zero_pad(3))
   for at, id in ids {

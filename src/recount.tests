@@ -21,7 +21,7 @@ test "a recount that's cut short by a power loss is made after the restart" with
 }
 
 test "votes share a waiting recount, but one that comes during the count gets another" {
-  var state = State {}, tx = saved_state.fake_tx("ann", Moment.epoch())
+  var state = State(), tx = saved_state.fake_tx("ann", Moment.epoch())
   for _ in 0..2 { request(edit state, edit tx, "route") }
   expect Recounts {}.count_for(tx, "route") == 1
 
@@ -85,7 +85,7 @@ test "a quick recount follows each consultation's last change within a second or
 }
 
 test "an earlier release's camps are out of date, and get one recount" {
-  var state = State {}, tx = saved_state.fake_tx("", Moment.epoch())
+  var state = State(), tx = saved_state.fake_tx("", Moment.epoch())
   state.revisions.put("route", Revision { latest: 7, counted: 7, search: each(0, 1) })
   expect not is_up_to_date(state, "route")
   request_for_outdated(edit state, edit tx)

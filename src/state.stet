@@ -46,9 +46,13 @@ pub type State {
   // These two are by consultation.
   pub censuses: store.Table<Text, Census> = store.Table(),
   pub revisions: store.Table<Text, Revision> = store.Table(),
+  // Only `mend_old_duplicates` adds to this, which is how the rules know its change from any other.
+  duplicates_mended: Int = 0,
 }
 
 pub State is store.Tables
+
+pub fn State.new() -> State { State {} }
 
 // These lookups fail with 404.
 pub fn State.consultation(self, id: Str) -> Consultation { error.found(@consultations.get(id)) }
@@ -102,6 +106,7 @@ pub fn State.mend_old_duplicates(edit self) {
     }
 
     _ = @statements.update((consultation, id), row => row.duplicate_of = original)
+    @duplicates_mended += 1
   }
 }
 
@@ -172,8 +177,10 @@ pub State is saved_state.Stored {
 
   fn rules(before: State, after: State, edit tx: Tx) {
     // A new table won't compile until it's listed here.
-    State { consultations, statements, ballot_box, censuses: _, revisions: _ } = after
+    State { consultations, statements, ballot_box, censuses: _, revisions: _, duplicates_mended } =
+      after
     by_planner = access.is_planner(tx.role)
+    by_mending = tx.user_id == "" and duplicates_mended > before.duplicates_mended
 
     run_by_planners = consultations.all_changes(before.consultations, (_, _, _) => by_planner)
     kept_run_by_planners = tx.keeps_rule("only a planner changes a consultation", run_by_planners)
@@ -184,7 +191,8 @@ pub State is saved_state.Stored {
       ((consultation, _), earlier, later) => match (earlier, later) {
         (none, some(posted)) => posted.author == tx.user_id and posted.is_live()
         (some(was), some(now)) => {
-          is_mended = not now.is_live()
+          is_mended = by_mending
+            and not now.is_live()
             and was.duplicate_of is some(original)
             and not before.is_live(consultation, original)
           (by_planner or is_mended) and now.text == was.text and now.author == was.author
