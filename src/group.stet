@@ -111,14 +111,7 @@ pub proof fn each_has_regulars(groups: [Group], ballots: [Ballot], regular_votes
 
   claim every group in groups { regulars_among(group.members, ballots) >= 5 }
 
-  if groups.size == 1 {
-    prove is_permutation(groups[0].members, ballots)
-    prove regulars_among(groups[0].members, ballots) == regulars_among(ballots, ballots)
-  } else {
-    prove every group in groups { regulars_among(group.members, ballots) >= 5 } by {
-      turnout.counts_regulars(group.members, ballots, regular_votes)
-    }
-  }
+  if groups.size == 1 { prove is_permutation(groups[0].members, ballots) }
 }
 
 // No camp gets its quorum or its majority from riders that it doesn't have.

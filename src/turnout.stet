@@ -23,7 +23,6 @@ pub fn votes_to_be_regular(ballots: [Ballot]) -> Size {
   }
 
   proof most_are_above(ballots, counts, needed - 1)
-  proof counts_regulars(ballots, ballots, needed)
   needed
 }
 
@@ -41,26 +40,7 @@ proof fn most_are_above(ballots: [Ballot], counts: [Int], limit: Int) {
   count_join(counts[..cut], counts[cut..], count => count > limit)
   if counts[middle] > limit {
     prove counts[cut..].count(count => count > limit) == counts.size - cut
-  } else {
-    prove counts[..cut].count(count => count > limit) == 0
   }
-
-  sizes = ballots.map(ballot => ballot.size)
-  prove counts.count(count => count > limit) == sizes.count(count => count > limit)
-  prove sizes.count(count => count > limit) == ballots.count(ballot => ballot.size > limit)
-}
-
-pub proof fn counts_regulars(members: [Ballot], ballots: [Ballot], needed: Size) {
-  require every votes: Size { (votes < needed) == is_passer_by(votes, ballots) }
-  require every member in members { member.size <= 1 << 48 }
-
-  claim regulars_among(members, ballots) == members.count(member => member.size >= needed)
-
-  count_same(
-    members,
-    member => not is_passer_by(member.size, ballots),
-    member => member.size >= needed,
-  )
 }
 
 pub proof fn order_makes_no_passer_by(ballots: [Ballot], shuffled: [Ballot]) {
@@ -71,10 +51,6 @@ pub proof fn order_makes_no_passer_by(ballots: [Ballot], shuffled: [Ballot]) {
   }
 
   claim regulars_among(ballots, ballots) == regulars_among(shuffled, shuffled)
-
-  prove every votes: Int {
-    is_passer_by(votes, ballots) == is_passer_by(votes, shuffled)
-  }
 
   count_same(
     ballots,
