@@ -75,7 +75,7 @@ The proofs are for every input. They trust Stet's store, and say nothing of a ca
 - Only a planner opens a consultation, or screens out or restores a statement. Nobody removes a statement, or alters its words or its author.
 - Every new statement or title has a character that shows. Which characters those are is only tested.
 - No change leaves a duplicate naming a statement that isn't live.
-- Only a planner changes which original a duplicate names, apart from the server's mending of those whose original isn't live. Only `main`'s module can ask for that, and never for a signed-in caller.
+- Only a planner changes which original a duplicate names, apart from the server's mending of those whose original isn't live. The rules refuse that to anyone who is signed in, and package.stet lets only src/main.stet call it.
 
 These are also checked at each change. They take the caller and the role from sign-in. That's only tested, and so is which roles count as a planner's.
 
@@ -102,6 +102,7 @@ These stop at the record that a handler returns. That a handler passes the right
 
 **Only tested:**
 - That the camps found are good ones. Every proof above would hold for any way of grouping the riders that gives each camp its ten and its five. The search is tested on planted camps, and can miss a small or faint one, whose riders can then be outvoted.
+- Which camp a group that falls short joins.
 - Placing a rider in a camp for their feed, and the rest of the feed's order.
 - That a tie goes to the older statement.
 - Who may call each route, and that fair requests are accepted. Votes, screening and changes of role are compared with a plain model.

@@ -50,7 +50,7 @@ pub fn find_camps(ballots: [Ballot], statement_count: Size) -> List<Camp> {
   merge_tiny_camps(edit groups, regular_votes)
   groups.sort_by(group => -group.camp.size)
   prove shares_out(groups, ballots)
-  proof turnout.order_makes_no_passer_by(sorted, ballots)
+  proof turnout.order_changes_no_passer_by(sorted, ballots)
   proof each_has_regulars(groups, ballots, regular_votes)
   groups.map(group => group.camp)
 }

@@ -43,7 +43,7 @@ proof fn most_are_above(ballots: [Ballot], counts: [Int], limit: Int) {
   }
 }
 
-pub proof fn order_makes_no_passer_by(ballots: [Ballot], shuffled: [Ballot]) {
+pub proof fn order_changes_no_passer_by(ballots: [Ballot], shuffled: [Ballot]) {
   require is_permutation(ballots, shuffled)
 
   claim every votes: Int {
