@@ -2,7 +2,6 @@
 
 ## Open questions
 - **Should a larger camp need more than five riders who aren't passers-by?** It doesn't. Where riders see only some of the statements, the search often puts five or six of them with a crowd of passers-by whose statements they missed. That camp then holds up most of the front page until its feed brings it a quorum.
-- **What if there's only one camp?** It may hide an opposition that's too small to report, so a statement also needs fewer than 5 votes against it, even out of 500. Beside two or more camps, a tiny one has no such protection, and can be outvoted in the camp that it joins.
 
 ## Rules that must always hold
 1. Nothing is called common ground unless enough people in my camp, and in every other, have voted on it, and most of them agree.
