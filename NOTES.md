@@ -1,7 +1,7 @@
 # Notes
 
 ## Open questions
-- **Should a larger camp need more than five riders who aren't passers-by?** It doesn't. Where riders see only some of the statements, the search often puts five or six of them with a crowd of passers-by whose statements they missed. That camp then holds up most of the front page until its feed brings it a quorum.
+None.
 
 ## Rules that must always hold
 1. Nothing is called common ground unless enough people in my camp, and in every other, have voted on it, and most of them agree.
@@ -13,8 +13,12 @@
 7. Only a planner can screen out my statement, and nobody can change its words.
 8. A duplicate always names a live original, and no rider can change which. Only a planner can, or the server as it starts, where an earlier release left one naming another duplicate.
 9. Nobody votes on their own statement or on a duplicate, and planners don't post or vote.
-10. No camp is reported unless at least five of its riders aren't passers-by, and a passer-by's votes still count, once each.
+10. No camp is reported unless at least five of its riders aren't passers-by, and a passer-by's votes still count, once each. Five are enough for a camp of any size.
 11. Nothing is common ground when five or more in my camp disagree with it, and they cast at least a fifth of my camp's votes on it.
+12. Nobody posts or votes while a consultation is closed, and its result counts every accepted vote on its live statements.
+13. Once a result is published, nothing changes it, or the front page or the report. That includes a later release that would count differently.
+14. My camp is said to stand for or against a statement only if it has judged it, and most of its votes say so.
+15. Only a planner closes, reopens or publishes a consultation, and closing is never backdated.
 
 ## Other rules
 - A pass is a vote. It counts toward the quorum, and "most of them agree" means more than half of all the votes, passes included. A pass is never a disagreement.
@@ -29,4 +33,7 @@
 - A duplicate's votes are neither counted nor moved to the original. They count again if it's restored.
 - A rider's feed goes by the camp closest to their votes now, which for a borderline rider may not be the one that counted them. After what that camp hasn't judged come the other statements that they haven't voted on. A rider with no camp gets the sharpest divisions first.
 - A rider may post 20 statements in a consultation, which may have 2,000 live ones. A title has at most 200 characters.
+- Refusals for sign-in, role, malformed input or an unknown id in the path come before a stage's refusal, and all others after it. So once a result is published, screening out gets `published` even if its `of` names no statement.
+- A closing time follows RFC 3339's grammar, so it has a `T`, seconds, and `Z` or an offset such as `+02:00`. It's kept to the microsecond, and takes effect as its millisecond begins.
+- Whether the closing time has come goes by the server's clock. If that's set back past it, the consultation is open until it comes again, unless it's published.
 - Nothing is ever deleted: no account, statement or vote.
