@@ -1,5 +1,5 @@
 // Puts a consultation's statements in order. Sorts are stable, so in a tie the older one is first.
-import ./verdict { Opinion, Share }
+import ./verdict { Opinion, Share, Side }
 
 // A statement, and what each camp thinks of it.
 pub data Entry { id: Text, text: Text, opinions: List<Opinion> }
@@ -61,6 +61,16 @@ pub fn divisions(entries: [Entry]) -> List<Division> {
   entries
     .filter_map(entry => Division { entry, gap: try verdict.division(entry.opinions) })
     .sorted_by(division => -division.gap)
+}
+
+pub data Stand { entry: Entry, margin: Int }
+
+// Returns the divisions on which the camp at this position is mostly on `side`, starting with the
+// one that most sets it apart.
+pub fn stands(entries: [Entry], camp: Size, side: Side) -> List<Stand> {
+  entries
+    .filter_map(entry => Stand { entry, margin: try verdict.margin(entry.opinions, camp, side) })
+    .sorted_by(stand => -stand.margin)
 }
 
 // Returns the statements that can't be ranked until more people vote.

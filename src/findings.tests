@@ -36,3 +36,15 @@ test "the sharpest division is first" {
 test "a statement that one camp hasn't seen waits, and isn't ranked last" {
   expect awaiting_votes(sample).map(entry => entry.id) == ["benches"]
 }
+
+test "of two stands with the same margin, the older is first, though it's the milder division" {
+  keen = Opinion { camp_size: 10, tally: Tally { agree: 10 } }
+  var entries: List<Entry> = [
+    entry_of("mild", (90, 10), (4, 6)),
+    entry_of("sharp", (90, 10), (0, 9)),
+  ]
+  for edit entry in entries { entry.opinions.push(keen) }
+  expect divisions(entries).map(division => division.entry.id) == ["sharp", "mild"]
+  expect stands(entries, 0, :in_favor).map(stand => "{stand.entry.id} {stand.margin}")
+    == ["mild -1000", "sharp -1000"]
+}

@@ -106,3 +106,13 @@ test "in a lone camp too, it takes five opponents who cast a fifth of the votes"
   expect report.camps.size == 1
   expect texts(report.common_ground).join(" ") == if is_barred { "S2" } else { "S2 S1" }
 }
+
+test "each camp stands for and against the three divisions that most set it apart" {
+  report =
+    report_on([(45, "++--+++-++"), (5, "++--0++-++"), (30, "+-+----++."), (20, "---+--.0+.")])
+  expect camp_sizes(report) == [50, 30, 20]
+  expect report.camps.map(camp => camp.stands_for.map(stand => stand.text).join(" "))
+    == ["S2 S6 S7", "S3 S8 S1", "S4"]
+  expect report.camps.map(camp => camp.stands_against.map(stand => stand.text).join(" "))
+    == ["S3 S4 S8", "S7 S2 S4", "S1 S2 S3"]
+}

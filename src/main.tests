@@ -4,7 +4,7 @@ import server/request_search
 import server/scenarios { anonymous, Reply, set_disk_fault, start, TestClient }
 import server/two_worlds
 import ./scenes {
-  divide, divided_consultation, log_in, open_consultation, post_statement, sample_texts,
+  camps_in, divide, divided_consultation, log_in, open_consultation, post_statement, sample_texts,
   mark_duplicate, Sample, sample_consultation, send_ballot, send_vote, sign_up, wait_for_recount,
   with_server,
 }
@@ -65,8 +65,10 @@ test "where there are camps, no route shows anyone else which rider cast which b
       () => vote_apart(sample, for_stops: bo, for_speed: ann),
     )
     wait_for_recount(sample.path)
-    expect planner.get("{sample.path}/report").json_at("camps")
-      == `[{"riders":13,"quorum":5},{"riders":11,"quorum":5}]`
+    expect camps_in(planner.get("{sample.path}/report")) == [
+      "13/5 for [Run express] against [Keep my stop]",
+      "11/5 for [Keep my stop] against [Run express]",
+    ]
   })
 }
 

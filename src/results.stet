@@ -8,7 +8,7 @@ import ./findings { Entry, Ranked }
 import ./recount
 import ./state { database, State }
 import ./tally { Tally }
-import ./verdict { Opinion, Share }
+import ./verdict { Opinion, Share, Side }
 
 pub fn add_routes(edit router: http.Router<Text>) {
   router.read("GET /consultations/:consultation", show_front_page)
@@ -79,7 +79,15 @@ pub fn front_page(state: State, consultation: Str) -> FrontPage {
   FrontPage { title, is_up_to_date: recount.is_up_to_date(state, consultation), common_ground }
 }
 
-pub data CampView { riders: Int, quorum: Int }
+pub data StandView { id: Text, text: Text }
+
+pub data CampView {
+  riders: Int,
+  quorum: Int,
+  stands_for: List<StandView>,
+  stands_against: List<StandView>,
+}
+
 pub data OpinionView { votes: Int, tally: Tally? }
 
 // `camps` is in the same order as the report's.
@@ -130,9 +138,11 @@ pub fn report(state: State, consultation: Str) -> Report {
   entries = state.live_entries(consultation, census)
   shown = Report {
     is_up_to_date: recount.is_up_to_date(state, consultation),
-    camps: census.camps.map(camp => CampView {
-      riders: camp.size,
-      quorum: verdict.quorum(camp.size),
+    camps: List.filled_by(census.camps.size, at => CampView {
+      riders: census.camps[at].size,
+      quorum: verdict.quorum(census.camps[at].size),
+      stands_for: describe_stands(entries, at, :in_favor),
+      stands_against: describe_stands(entries, at, :against),
     }),
     common_ground: describe_section(entries, :common_ground),
     divisions: describe_section(entries, :divisions),
@@ -146,6 +156,14 @@ pub fn report(state: State, consultation: Str) -> Report {
   proof section_is_right(state, consultation, entries, shown.ranking, :ranking)
   proof section_is_right(state, consultation, entries, shown.awaiting_votes, :awaiting_votes)
   shown
+}
+
+const max_stands = 3
+
+fn describe_stands(entries: [Entry], camp: Size, side: Side) -> List<StandView> {
+  findings.stands(entries, camp, side)
+    .first_items(max_stands)
+    .map(stand => StandView { id: stand.entry.id, text: stand.entry.text })
 }
 
 type Section = common_ground | divisions | ranking | awaiting_votes

@@ -1,7 +1,8 @@
+import json
 import tasks
 import server/scenarios { anonymous }
 import ./scenes {
-  divided_consultation, divided_patterns, log_in, mark_duplicate, open_consultation,
+  camps_in, divided_consultation, divided_patterns, log_in, mark_duplicate, open_consultation,
   sample_consultation, send_ballot, sign_up, texts_at, wait_for_recount, with_server,
 }
 
@@ -41,7 +42,15 @@ test "a duplicate leaves the front page at once, and has its votes back if it's 
 test "planners get the camps, the ranking, the common ground and the divisions" {
   with_server(() => {
     report = log_in("lead").get("{divided_consultation().path}/report")
-    expect report.json_at("camps") == `[{"riders":12,"quorum":5},{"riders":10,"quorum":5}]`
+    expect camps_in(report) == [
+      "12/5 for [Run express] against [Keep my stop]",
+      "10/5 for [Keep my stop] against [Run express]",
+    ]
+    expect report.json_at("camps.0.stands_for.0")
+      == json.object()
+        .put("id", report.text_at("divisions.0.id"))
+        .put("text", "Run express")
+        .finish()
     expect texts_at(report, "ranking") == ["Lights", "Shelters", "Run express", "Keep my stop"]
     expect texts_at(report, "common_ground") == ["Lights", "Shelters"]
     expect report.json_at("common_ground.1.camps.1")
@@ -91,7 +100,8 @@ test "a camp that shrinks to nine is no longer reported, but its votes still cou
     send_ballot(sample.riders[12], sample, "+-")
     wait_for_recount(sample.path)
     report = log_in("lead").get("{sample.path}/report")
-    expect report.json_at("camps") == `[{"riders":22,"quorum":5}]`
+    expect report.json_at("camps")
+      == `[{"riders":22,"quorum":5,"stands_for":[],"stands_against":[]}]`
     expect report.text_at("ranking.3.text") == "Run express"
     expect report.json_at("ranking.3.camps.0.tally") == `{"agree":13,"disagree":9,"pass":0}`
     expect not texts_at(report, "common_ground").has("Run express")

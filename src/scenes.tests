@@ -44,6 +44,16 @@ pub fn texts_at(reply: Reply, list: Str) -> List<Text> {
   List.filled_by(reply.int_at("{list}.size"), at => reply.text_at("{list}.{at}.text"))
 }
 
+// Returns each camp in a report as "riders/quorum for […] against […]".
+pub fn camps_in(reply: Reply) -> List<Text> {
+  List.filled_by(reply.int_at("camps.size"), at => {
+    (riders, quorum) = (reply.int_at("camps.{at}.riders"), reply.int_at("camps.{at}.quorum"))
+    stands_for = texts_at(reply, "camps.{at}.stands_for").join(", ")
+    stands_against = texts_at(reply, "camps.{at}.stands_against").join(", ")
+    "{riders}/{quorum} for [{stands_for}] against [{stands_against}]"
+  })
+}
+
 pub data Sample { path: Text, ids: List<Text>, riders: List<TestClient> }
 
 pub const sample_texts: List<Text> = [

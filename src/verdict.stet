@@ -64,6 +64,21 @@ pub fn division(opinions: [Opinion]) -> Share? {
   highest - lowest
 }
 
+pub type Side = in_favor | against
+
+// If the statement is a division, and the camp at this position is mostly on `side`, returns how
+// much further it goes that way than any other camp that has judged it. That may be 0 or less.
+pub fn margin(opinions: [Opinion], camp: Size, side: Side) -> Int? {
+  if division(opinions) is none { return none }
+  own = opinions[camp]
+  support = try own.support()
+  others = (opinions[..camp] + opinions[camp + 1..]).filter_map(each => each.support())
+  match side {
+    :in_favor => if own.is_for() { support - (try others.max()) } else { none }
+    :against => if own.is_against() { (try others.min()) - support } else { none }
+  }
+}
+
 // The terms of the claims, which share no helper with the code.
 
 spec fn votes_cast(opinion: Opinion) -> Int {

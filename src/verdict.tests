@@ -47,3 +47,24 @@ test "silence and passes divide nobody" {
     expect division([camp(10, agree: 10), other]) is none
   }
 }
+
+test "a camp's margin is over the nearest other camp that has judged the statement" {
+  opinions = [camp(10, 9, 1), camp(10, 7, 3), camp(10, 2, 8), camp(10, 4), camp(10, 1, 9)]
+  expect List.filled_by(5, at => margin(opinions, at, :in_favor))
+    == [some(2_000), some(-2_000), none, none, none]
+  expect List.filled_by(5, at => margin(opinions, at, :against))
+    == [none, none, some(-1_000), none, some(1_000)]
+}
+
+test "a camp that's undecided takes no side, but the others are compared with it" {
+  opinions = [camp(10, agree: 10), camp(10, 2, 8), each(camp(10, 5, 5), camp(10, 5, pass: 5))]
+  expect margin(opinions, 2, each(Side.all)) is none
+  expect margin(opinions, 0, :in_favor) == 5_000
+  expect margin([camp(10, agree: 10), camp(10, 2, 8), camp(10, pass: 10)], 1, :against) == -2_000
+}
+
+test "a camp takes a side only on a division" {
+  expect margin([camp(10, agree: 10)], 0, :in_favor) is none
+  expect margin([camp(10, agree: 10), camp(10, 5, 5)], 0, :in_favor) is none
+  expect margin([camp(10, disagree: 10), camp(10, agree: 4)], 0, :against) is none
+}
