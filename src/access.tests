@@ -26,6 +26,8 @@ test "each route admits just the callers that README.md names" with scenarios {
       ("PUT", "{statement}/vote", `{"vote":"pass"}`, [401, 204, 403, 403]),
       ("GET", "{path}/my-votes", "", [401, 200, 200, 200]),
       ("GET", "{path}/report", "", [401, 403, 200, 200]),
+      ("DELETE", "{path}/closing", "", [401, 403, 204, 204]),
+      ("PUT", "{path}/closing", `{"closes_at":"2020-01-01T00:00:00Z"}`, [401, 403, 204, 204]),
     ]
 
     for (method, route, body, statuses) in routes {

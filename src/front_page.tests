@@ -28,7 +28,8 @@ fn report_on(blocs: [Bloc]) -> Report {
 
   state.censuses.put("route", Census(ids, state.ballot_box.anonymous_ballots("route", ids)))
   report = results.report(state, "route")
-  expect results.front_page(state, "route").common_ground.map(headline => headline.text)
+  expect results.front_page(state, "route", Moment.epoch()).common_ground
+      .map(headline => headline.text)
     == texts(report.common_ground)
   report
 }

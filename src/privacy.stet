@@ -28,12 +28,13 @@ fn outcome_of(
   get: Get,
   consultation: Str,
   wanted: WantedPage,
+  now: Moment,
 ) -> Outcome {
   {
     match get {
-      :consultations => Outcome.consultations(consultations.list_page(state, wanted))
+      :consultations => Outcome.consultations(consultations.list_page(state, wanted, now))
       :statements => :statements(statements.list_page(state, consultation, wanted))
-      :front_page => :front_page(results.front_page(state, consultation))
+      :front_page => :front_page(results.front_page(state, consultation, now))
       :report => :report(results.report(state, consultation))
       :my_votes => :my_votes(voting.own_votes(state, viewer, consultation))
       :next => :next(voting.next_batch(state, viewer, consultation, wanted.limit))
@@ -52,6 +53,7 @@ pub fn others_votes_change_no_reply(
   get: Get,
   consultation: Str,
   wanted: WantedPage,
+  now: Moment,
 ) -> ProofOnly<Bool> fails nothing {
   proved require every id: Text {
     state.ballot_box.stored_vote(consultation, viewer.id, id)
@@ -61,8 +63,8 @@ pub fn others_votes_change_no_reply(
   claim result
 
   proof ballot_box.own_votes_ignore_others(state.ballot_box, other_votes, viewer, consultation)
-  before = outcome_of(state, viewer, get, consultation, wanted)
+  before = outcome_of(state, viewer, get, consultation, wanted, now)
   state.ballot_box = copy other_votes
-  after = outcome_of(state, viewer, get, consultation, wanted)
+  after = outcome_of(state, viewer, get, consultation, wanted, now)
   proof_only(identical(before, after))
 }

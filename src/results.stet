@@ -6,7 +6,8 @@ import server/http { Anyone, Request, Staff }
 import server/verbs { Verbs }
 import ./findings { Entry, Ranked }
 import ./recount
-import ./state { database, State }
+import ./stage { Stage }
+import ./state { Consultation, database, State }
 import ./tally { Tally }
 import ./verdict { Opinion, Share, Side }
 
@@ -18,13 +19,21 @@ pub fn add_routes(edit router: http.Router<Text>) {
 fn percent(share: Share) -> F64 { F64(share) / 100.0 }
 
 pub data Headline { id: Text, text: Text, support_percent: F64 }
-pub data FrontPage is Json { title: Text, is_up_to_date: Bool, common_ground: List<Headline> }
 
-fn show_front_page(_: Anyone, request: Request, consultation: Str) -> FrontPage {
-  database.read(request, state => front_page(state, consultation))
+pub data FrontPage is Json {
+  title: Text,
+  stage: Stage,
+  closes_at: Moment?,
+  is_up_to_date: Bool,
+  common_ground: List<Headline>,
 }
 
-pub fn front_page(state: State, consultation: Str) -> FrontPage {
+fn show_front_page(_: Anyone, request: Request, consultation: Str) -> FrontPage {
+  now = Clock.now()
+  database.read(request, state => front_page(state, consultation, now))
+}
+
+pub fn front_page(state: State, consultation: Str, now: Moment) -> FrontPage {
   claim fails == (state.consultations.row(consultation) is none)
   claim if succeeds {
     result.is_up_to_date == recount.is_up_to_date(state, consultation)
@@ -55,7 +64,7 @@ pub fn front_page(state: State, consultation: Str) -> FrontPage {
     )
   }
 
-  title = state.consultation(consultation).title
+  Consultation { title, closes_at } = state.consultation(consultation)
   entries = state.live_entries(consultation, state.census(consultation))
   found = findings.common_ground(entries)
   proof keeps_rank_order(found)
@@ -76,7 +85,13 @@ pub fn front_page(state: State, consultation: Str) -> FrontPage {
     common_ground.map(headline => headline.id),
     found.map(ranked => ranked.entry).map(entry => entry.id),
   )
-  FrontPage { title, is_up_to_date: recount.is_up_to_date(state, consultation), common_ground }
+  FrontPage {
+    title,
+    stage: state.stage(consultation, now),
+    closes_at,
+    is_up_to_date: recount.is_up_to_date(state, consultation),
+    common_ground,
+  }
 }
 
 pub data StandView { id: Text, text: Text }

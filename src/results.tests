@@ -11,7 +11,7 @@ with scenarios
 test "a new consultation's front page is empty" {
   with_server(() => {
     expect anonymous().get(open_consultation(log_in("lead"))).body
-      == `{"title":"Route 12","is_up_to_date":true,"common_ground":[]}`
+      == `{"title":"Route 12","stage":"open","is_up_to_date":true,"common_ground":[]}`
     expect anonymous().get("/consultations/missing").status() == 404
   })
 }

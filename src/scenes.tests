@@ -22,6 +22,14 @@ pub fn open_consultation(planner: TestClient) -> Text {
   "/consultations/{id}"
 }
 
+pub fn set_closing(client: TestClient, path: Str, closes_at: Str) -> Reply {
+  client.put("{path}/closing", json.object().put("closes_at", closes_at).finish())
+}
+
+pub fn close(planner: TestClient, path: Str) {
+  expect set_closing(planner, path, "2020-01-01T00:00:00Z").status() == 204
+}
+
 // Returns the new statement's id.
 pub fn post_statement(rider: TestClient, path: Str, text: Str) -> Text {
   rider.post("{path}/statements", json.object().put("text", text).finish()).text_at("id")

@@ -8,12 +8,13 @@ import ./ballot_box { BallotBox }
 import ./census { Census }
 import ./findings { Entry }
 import ./recount { Revision }
+import ./stage { has_come, Stage }
 import ./wording { shows_something }
 
 pub type Title = Text
   where it.char_count() <= 200 and not unicode.trim(it).is_empty(), "must have 1 to 200 characters"
 
-pub data Consultation { title: Title }
+pub data Consultation { title: Title, closes_at: Moment? = none }
 
 pub type StatementText = Text
   where it.char_count() <= 280 and not unicode.trim(it).is_empty(), "must have 1 to 280 characters"
@@ -59,6 +60,11 @@ pub fn State.consultation(self, id: Str) -> Consultation { error.found(@consulta
 
 pub fn State.statement(self, consultation: Str, id: Str) -> Statement {
   error.found(@statements.get((consultation, id)))
+}
+
+// This goes by the clock, so a consultation closes on time even if the server is down then.
+pub fn State.stage(self, consultation: Str, now: Moment) -> Stage {
+  if has_come(@consultations.get(consultation)?.closes_at, now) { :closed } else { :open }
 }
 
 pub fn State.is_live(self, consultation: Str, id: Str) -> Bool {
@@ -185,6 +191,14 @@ pub State is saved_state.Stored {
     run_by_planners = consultations.all_changes(before.consultations, (_, _, _) => by_planner)
     kept_run_by_planners = tx.keeps_rule("only a planner changes a consultation", run_by_planners)
     proved require kept_run_by_planners
+
+    not_backdated = consultations.all_changes(before.consultations, (_, earlier, later) => {
+      closes_at = later?.closes_at else return true
+      closes_at >= tx.now or earlier?.closes_at == closes_at
+    })
+
+    kept_not_backdated = tx.keeps_rule("closing isn't backdated", not_backdated)
+    proved require kept_not_backdated
 
     words_stand = statements.all_changes(
       before.statements,

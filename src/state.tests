@@ -40,6 +40,16 @@ test "only a planner changes a consultation" {
   expect is_allowed(user, state => state.consultations.insert("new", added)) == (user == "pat")
 }
 
+fn set_closing(edit state: State, closes_at: Moment?) {
+  expect state.consultations.update("route", row => row.closes_at = closes_at)
+}
+
+test "only a planner sets a closing time, and never one in the past" {
+  (user, delay) = (each("pat", "ann", ""), each(-1ms, 0s, 1h))
+  expect is_allowed(user, state => set_closing(edit state, Moment.epoch() + delay))
+    == (user == "pat" and delay >= 0s)
+}
+
 test "a statement keeps its author's words" {
   expect is_allowed("bo", state => add_statement(edit state, "second", "bo"))
   expect not is_allowed("bo", state => add_statement(edit state, "second", "ann"))

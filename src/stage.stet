@@ -1,0 +1,33 @@
+// A consultation's stages, and the time at which it closes.
+import time
+
+pub type Stage = open | closed
+
+// A change knows the time only to the millisecond, so without the rounding it could take a vote
+// just after the closing time.
+pub fn has_come(closes_at: Moment?, now: Moment) -> Bool {
+  closes_at is some(moment) and moment.round_down(1ms) <= now
+}
+
+// Returns the closing time to save when a planner asks for `wanted`, which can't be backdated.
+pub fn closing_time(wanted: Moment?, current: Moment?, now: Moment) -> Moment? {
+  if not has_come(wanted, now) { wanted } else if has_come(current, now) { current } else { now }
+}
+
+// A time as a planner sends it.
+pub data SentTime { moment: Moment }
+
+pub SentTime is Shown {
+  fn text(self) -> Text { time.format(@moment) }
+}
+
+pub SentTime is FromText {
+  misfit = "must be an RFC 3339 time with an offset, such as 2027-06-01T17:00:00+02:00"
+
+  // `time.parse` takes more than RFC 3339 does: a space for the T, and offsets like +02 or +0200.
+  fn read(text: Str) -> SentTime? {
+    moment = try time.parse(text)
+    has_whole_offset = text[text.size - 1] is 'Z' | 'z' or text[text.size - 6] is '+' | '-'
+    if has_whole_offset and not text.has(' ') { SentTime { moment } } else { none }
+  }
+}
