@@ -4,11 +4,9 @@ import server/saved_state
 import ./census { Census }
 import ./results { EntryView, Report }
 import ./samples { ballot_of }
+import ./scenes { Bloc }
 import ./state { Consultation, State, Statement }
 import ./tally { Tally }
-
-// A number of riders who vote alike. samples.tests says how a pattern is written.
-type Bloc = (Size, Text)
 
 // The statements are S1, S2 and so on. The front page has to have the report's common ground.
 fn report_on(blocs: [Bloc]) -> Report {

@@ -37,7 +37,7 @@ fn outcome_of(
       :front_page => :front_page(results.front_page(state, consultation, now))
       :report => :report(results.report(state, consultation))
       :my_votes => :my_votes(voting.own_votes(state, viewer, consultation))
-      :next => :next(voting.next_batch(state, viewer, consultation, wanted.limit))
+      :next => :next(voting.next_batch(state, viewer, consultation, wanted.limit, now))
     }
   } catch refusal {
     :refused(refusal)

@@ -47,6 +47,9 @@ pub fn wait_for_recount(path: Str) {
   expect becomes_true(1m, () => anonymous().get(path).json_at("is_up_to_date") == "true")
 }
 
+// Returns a reply's status and error code, as in "409 closed".
+pub fn refusal(reply: Reply) -> Text { "{reply.status()} {reply.text_at("error")}" }
+
 // Returns the text of each statement in one of a reply's lists.
 pub fn texts_at(reply: Reply, list: Str) -> List<Text> {
   List.filled_by(reply.int_at("{list}.size"), at => reply.text_at("{list}.{at}.text"))
@@ -81,23 +84,34 @@ pub fn send_ballot(rider: TestClient, sample: Sample, pattern: Str) {
   }
 }
 
+// A number of riders who vote alike, and their pattern.
+pub type Bloc = (Size, Text)
+
+pub const the_hundred: List<Bloc> = [(60, "+++---++++"), (40, "---+++++++")]
+
+// Opens a consultation whose statements are S1, S2 and so on, and has the blocs vote on them.
+pub fn voted_on(blocs: [Bloc]) -> Sample {
+  (path, author) = (open_consultation(log_in("lead")), sign_up("author"))
+  ids = List.filled_by(blocs[0].1.size, at => post_statement(author, path, "S{at + 1}"))
+  cast_ballots(Sample { path, ids, riders: [] }, patterns_of(blocs))
+}
+
+fn patterns_of(blocs: [Bloc]) -> List<Text> {
+  blocs.flat_map(((size, pattern)) => List.filled(size, pattern))
+}
+
 // Twelve riders want speed, and ten want their stop. None of the ten has seen "Benches".
 pub fn divided_patterns() -> List<Text> {
-  blocs: List<(Size, Text)> = [
-    (12, "+-+++"),
-    (6, "-+++."),
-    (2, "-++.."),
-    (1, "-+-.."),
-    (1, "-+0.."),
-  ]
-  blocs.flat_map(((size, pattern)) => List.filled(size, pattern))
+  patterns_of([(12, "+-+++"), (6, "-+++."), (2, "-++.."), (1, "-+-.."), (1, "-+0..")])
 }
 
 // Returns a sample in which those votes have been cast and counted.
 pub fn divided_consultation() -> Sample { divide(sample_consultation(sign_up("author"))) }
 
-pub fn divide(take sample: Sample) -> Sample {
-  for number, pattern in divided_patterns() {
+pub fn divide(take sample: Sample) -> Sample { cast_ballots(sample, divided_patterns()) }
+
+fn cast_ballots(take sample: Sample, patterns: [Text]) -> Sample {
+  for number, pattern in patterns {
     rider = sign_up("rider{number}")
     send_ballot(rider, sample, pattern)
     sample.riders.push(rider)

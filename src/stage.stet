@@ -1,7 +1,14 @@
 // A consultation's stages, and the time at which it closes.
+import error
 import time
 
 pub type Stage = open | closed
+
+pub fn Stage.require_open(self) {
+  if self is not :open {
+    fail error.conflict("this consultation has closed", code: "closed")
+  }
+}
 
 // A change knows the time only to the millisecond, so without the rounding it could take a vote
 // just after the closing time.

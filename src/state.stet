@@ -269,6 +269,16 @@ pub State is saved_state.Stored {
     kept_only_riders_speak = tx.keeps_rule("a planner doesn't post or vote", only_riders_speak)
     proved require kept_only_riders_speak
 
+    only_while_open = ballot_box.all_changes(before.ballot_box, vote => {
+      before.stage(vote.consultation, tx.now) is :open
+    })
+      and statements.all_changes(before.statements, ((consultation, _), earlier, _) => {
+        earlier is not none or before.stage(consultation, tx.now) is :open
+      })
+
+    kept_only_while_open = tx.keeps_rule("nobody posts or votes once it's closed", only_while_open)
+    proved require kept_only_while_open
+
     // An honest request can break a quota, so these have messages, which are sent with a 409.
     author_has_room = statements.all_changes(before.statements, ((consultation, _), _, _) => {
       statements.count_by(it => it.author, (consultation, tx.user_id)) <= 20

@@ -171,3 +171,19 @@ test "a planner doesn't post or vote" {
   expect not may_vote("pat", "route", "first")
   expect not is_allowed("pat", state => add_statement(edit state, "second", "pat"))
 }
+
+test "nobody posts or votes once it's closed" {
+  (delay, as_bo) = (each(-1h, 0s, 1ms), saved_state.fake_tx("bo", Moment.epoch()))
+  var before = sample_state()
+  before.ballot_box.cast(as_bo, "route", "first", :agree)
+  set_closing(edit before, Moment.epoch() + delay)
+
+  is_open = delay > 0s
+  expect is_allowed_in(before, "bo", state => add_statement(edit state, "second", "bo")) == is_open
+  for id in ["first", "original"] {
+    expect is_allowed_in(before, "bo", state => state.ballot_box.cast(as_bo, "route", id, :pass))
+      == is_open
+  }
+
+  expect is_allowed_in(before, "pat", state => link(edit state, "first", "original"))
+}

@@ -42,6 +42,7 @@ fn post(rider: SignedIn<Text>, request: Request, consultation: Str, new: NewStat
   database.write(request, rider, (state, tx) => {
     access.require_rider(tx.role)
     _ = state.consultation(consultation)
+    state.stage(consultation, tx.now).require_open()
     id = tx.new_id()
     statement = Statement { author: tx.user_id, text: new.text }
     state.statements.insert((consultation, id), statement)

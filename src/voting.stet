@@ -30,6 +30,7 @@ fn cast(
   database.write(request, rider, (state, tx) => {
     access.require_rider(tx.role)
     statement = state.statement(consultation, id)
+    state.stage(consultation, tx.now).require_open()
     if statement.author == tx.user_id {
       fail error.forbidden("you can't vote on your own statement", code: "own_statement")
     }
@@ -65,7 +66,8 @@ fn list_next(
   wanted: WantedBatch,
 ) -> Batch {
   access.require_rider(rider.role)
-  database.read(request, state => next_batch(state, rider, consultation, wanted.limit))
+  now = Clock.now()
+  database.read(request, state => next_batch(state, rider, consultation, wanted.limit, now))
 }
 
 pub fn next_batch(
@@ -73,7 +75,9 @@ pub fn next_batch(
   rider: SignedIn<Text>,
   consultation: Str,
   limit: PageSize,
+  now: Moment,
 ) -> Batch {
+  claim if succeeds and state.stage(consultation, now) is not :open { result.statements.is_empty() }
   claim if succeeds {
     every prompt in result.statements {
       may_be_offered(state, rider, consultation, prompt.id)
@@ -81,8 +85,9 @@ pub fn next_batch(
     }
   }
 
-  // A statement is left out only if the batch is full, and never for one that's less urgent.
-  claim if succeeds {
+  // While it's open, a statement is left out only if the batch is full, and never for one that's
+  // less urgent.
+  claim if succeeds and state.stage(consultation, now) is :open {
     every id: Text {
       if may_be_offered(state, rider, consultation, id)
           and not (any prompt in result.statements { prompt.id == id }) {
@@ -107,6 +112,8 @@ pub fn next_batch(
   }
 
   _ = state.consultation(consultation)
+  if state.stage(consultation, now) is not :open { return Batch { statements: [] } }
+
   census = state.census(consultation)
   candidates = entries_to_offer(state, rider, consultation, census)
   camp = census.camp_for(state.ballot_box.own_votes(rider, consultation))
