@@ -1,6 +1,6 @@
 import json
 import server/scenarios { anonymous }
-import ./scenes { log_in, sample_consultation, sign_up, with_server }
+import ./scenes { log_in, sample_consultation, sign_up, wait_for_recount, with_server }
 
 test "each route admits just the callers that README.md names" with scenarios {
   with_server(() => {
@@ -35,5 +35,13 @@ test "each route admits just the callers that README.md names" with scenarios {
         expect caller.call(method, route, body).status() == statuses[at]
       }
     }
+
+    wait_for_recount(path)
+    for at, caller in callers {
+      expect caller.post("{path}/publish", "").status() == [401, 403, 204, 204][at]
+      expect caller.get("{path}/result").status() == [404, 404, 200, 200][at]
+    }
+
+    for caller in callers { expect caller.get("{path}/result").status() == 200 }
   })
 }

@@ -14,6 +14,7 @@ import ./access
 import ./accounts
 import ./consultations
 import ./privacy
+import ./publishing
 import ./recount
 import ./results
 import ./state { database }
@@ -26,6 +27,7 @@ fn add_routes(edit router: http.Router<Text>) {
   statements.add_routes(edit router)
   voting.add_routes(edit router)
   results.add_routes(edit router)
+  publishing.add_routes(edit router)
   recount.run_in_background(edit router)
   router.health("/healthz", () => true)
 }

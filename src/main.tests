@@ -2,11 +2,11 @@
 import server/access_test { Customer }
 import server/request_search
 import server/scenarios { anonymous, Reply, set_disk_fault, start, TestClient }
-import server/two_worlds
+import server/two_worlds { Worlds }
 import ./scenes {
-  camps_in, divide, divided_consultation, log_in, open_consultation, post_statement, sample_texts,
-  mark_duplicate, Sample, sample_consultation, send_ballot, send_vote, sign_up, wait_for_recount,
-  with_server,
+  camps_in, close, divide, divided_consultation, log_in, open_consultation, post_statement,
+  sample_texts, mark_duplicate, Sample, sample_consultation, send_ballot, send_vote, sign_up,
+  wait_for_recount, with_server,
 }
 
 with scenarios
@@ -33,17 +33,29 @@ test "the server starts on a full disk, though it looks for old duplicates to me
   })
 }
 
+// A consultation that has a secret in it, and those who mustn't learn that.
+type Secret { path: Text, outsiders: List<TestClient> }
+
+// `two_worlds` tries the other writes by itself, but can't make up this one.
+fn Secret.try_to_publish(self) {
+  for outsider in @outsiders { _ = outsider.post("{@path}/publish", "") }
+}
+
+fn lone_vote(edit worlds: Worlds) -> Secret {
+  (author, ann, planner) = (sign_up("author"), sign_up("ann"), log_in("lead"))
+  sample = sample_consultation(author)
+  outsiders: List<TestClient> = [author, planner, anonymous()]
+  _ = worlds.secretly(
+    owner: ann,
+    outsiders,
+    () => send_vote(ann, sample.path, sample.ids[0], "disagree"),
+  )
+  wait_for_recount(sample.path)
+  Secret { path: sample.path, outsiders }
+}
+
 test "no route shows anyone else, even a planner, that a lone rider has voted" {
-  two_worlds.run(with_server, worlds => {
-    (author, ann, planner) = (sign_up("author"), sign_up("ann"), log_in("lead"))
-    sample = sample_consultation(author)
-    _ = worlds.secretly(
-      owner: ann,
-      outsiders: [author, planner, anonymous()],
-      () => send_vote(ann, sample.path, sample.ids[0], "disagree"),
-    )
-    wait_for_recount(sample.path)
-  })
+  two_worlds.run(with_server, worlds => lone_vote(edit worlds).try_to_publish())
 }
 
 // These two ballots are in different camps, and the first has its camp's only vote on "Benches".
@@ -53,23 +65,28 @@ fn vote_apart(sample: Sample, for_stops: TestClient, for_speed: TestClient) -> R
   send_vote(for_stops, sample.path, sample.ids[4], "disagree")
 }
 
+fn swapped_ballots(edit worlds: Worlds) -> Secret {
+  (sample, planner) = (divided_consultation(), log_in("lead"))
+  (ann, bo) = (sign_up("ann"), sign_up("bo"))
+  outsiders: List<TestClient> = [planner, log_in("author"), sample.riders[21], anonymous()]
+  _ = worlds.secretly_either(
+    owner: ann,
+    outsiders,
+    () => vote_apart(sample, for_stops: ann, for_speed: bo),
+    () => vote_apart(sample, for_stops: bo, for_speed: ann),
+  )
+  wait_for_recount(sample.path)
+  expect camps_in(planner.get("{sample.path}/report")) == [
+    "13/5 for [Run express] against [Keep my stop]",
+    "11/5 for [Keep my stop] against [Run express]",
+  ]
+
+  Secret { path: sample.path, outsiders }
+}
+
 test "where there are camps, no route shows anyone else which rider cast which ballot" {
   set_time_limit(5m)
-  two_worlds.run(with_server, worlds => {
-    (sample, planner) = (divided_consultation(), log_in("lead"))
-    (ann, bo) = (sign_up("ann"), sign_up("bo"))
-    _ = worlds.secretly_either(
-      owner: ann,
-      outsiders: [planner, log_in("author"), sample.riders[21], anonymous()],
-      () => vote_apart(sample, for_stops: ann, for_speed: bo),
-      () => vote_apart(sample, for_stops: bo, for_speed: ann),
-    )
-    wait_for_recount(sample.path)
-    expect camps_in(planner.get("{sample.path}/report")) == [
-      "13/5 for [Run express] against [Keep my stop]",
-      "11/5 for [Keep my stop] against [Run express]",
-    ]
-  })
+  two_worlds.run(with_server, worlds => swapped_ballots(edit worlds).try_to_publish())
 }
 
 // Posts the sample's statements and one more, and returns the list of them all.
@@ -79,23 +96,60 @@ fn post_all(author: TestClient, path: Str) -> Reply {
 }
 
 // The statements end up as common ground, as divisions, awaiting votes and as a duplicate.
+fn swapped_authors(edit worlds: Worlds) -> Secret {
+  (ann, bo, cy, planner) = (sign_up("ann"), sign_up("bo"), sign_up("cy"), log_in("lead"))
+  path = open_consultation(planner)
+  outsiders: List<TestClient> = [planner, cy, anonymous()]
+  listed = worlds.secretly_either(
+    owner: ann,
+    outsiders,
+    () => post_all(ann, path),
+    () => post_all(bo, path),
+  )
+
+  ids = List.filled_by(6, at => listed.text_at("statements.{at}.id"))
+  expect mark_duplicate(planner, path, ids[5], ids[2]).status() == 204
+  sample = divide(Sample { path, ids, riders: [] })
+  send_ballot(cy, sample, "-")
+  wait_for_recount(path)
+  expect planner.get("{path}/report").int_at("camps.size") == 2
+  _ = ann.get("{path}/next")  // Only her feed shows her the secret, and closing empties it.
+  Secret { path, outsiders }
+}
+
 test "no route shows anyone else who wrote a statement" {
   set_time_limit(5m)
-  two_worlds.run(with_server, worlds => {
-    (ann, bo, cy, planner) = (sign_up("ann"), sign_up("bo"), sign_up("cy"), log_in("lead"))
-    path = open_consultation(planner)
-    listed = worlds.secretly_either(
-      owner: ann,
-      outsiders: [planner, cy, anonymous()],
-      () => post_all(ann, path),
-      () => post_all(bo, path),
-    )
+  two_worlds.run(with_server, worlds => swapped_authors(edit worlds).try_to_publish())
+}
 
-    ids = List.filled_by(6, at => listed.text_at("statements.{at}.id"))
-    expect mark_duplicate(planner, path, ids[5], ids[2]).status() == 204
-    sample = divide(Sample { path, ids, riders: [] })
-    send_ballot(cy, sample, "-")
-    wait_for_recount(path)
-    expect planner.get("{path}/report").int_at("camps.size") == 2
+// The tests above try these, each of which takes two more worlds for each outsider.
+const writes: [Str] = [
+  "POST /join",
+  "POST /login",
+  "POST /logout",
+  "PUT /planners/:name",
+  "DELETE /planners/:name",
+  "POST /consultations",
+  "POST /consultations/:consultation/statements",
+  "PUT /consultations/:consultation/closing",
+  "DELETE /consultations/:consultation/closing",
+  "PUT /consultations/:consultation/statements/:id/duplicate",
+  "DELETE /consultations/:consultation/statements/:id/duplicate",
+  "PUT /consultations/:consultation/statements/:id/vote",
+]
+
+test "a published result gives away none of those secrets" {
+  set_time_limit(5m)
+  which = each(0..3)
+  two_worlds.run(with_server, except: writes, worlds => {
+    secret = match which {
+      0 => lone_vote(edit worlds)
+      1 => swapped_ballots(edit worlds)
+      else => swapped_authors(edit worlds)
+    }
+
+    close(log_in("lead"), secret.path)
+    secret.try_to_publish()
+    expect anonymous().get("{secret.path}/result").status() == 200
   })
 }

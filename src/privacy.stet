@@ -5,19 +5,21 @@ import server/http { SignedIn }
 import ./ballot_box { BallotBox }
 import ./consultations
 import ./paging { WantedPage }
+import ./publishing
 import ./results
 import ./state { State }
 import ./statements
 import ./voting
 
 // Every GET route that reads the stored data. Add a case for each new one.
-pub type Get = consultations | statements | front_page | report | my_votes | next
+pub type Get = consultations | statements | front_page | report | result | my_votes | next
 
 type Outcome =
   | consultations(consultations.ConsultationPage)
   | statements(statements.StatementPage)
   | front_page(results.FrontPage)
   | report(results.Report)
+  | result(publishing.PublicResult)
   | my_votes(voting.OwnVotes)
   | next(voting.Batch)
   | refused(error.Error)
@@ -36,6 +38,7 @@ fn outcome_of(
       :statements => :statements(statements.list_page(state, consultation, wanted))
       :front_page => :front_page(results.front_page(state, consultation, now))
       :report => :report(results.report(state, consultation))
+      :result => :result(publishing.public_result(state, consultation))
       :my_votes => :my_votes(voting.own_votes(state, viewer, consultation))
       :next => :next(voting.next_batch(state, viewer, consultation, wanted.limit, now))
     }

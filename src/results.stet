@@ -34,6 +34,11 @@ fn show_front_page(_: Anyone, request: Request, consultation: Str) -> FrontPage 
 }
 
 pub fn front_page(state: State, consultation: Str, now: Moment) -> FrontPage {
+  state.publications.read(consultation, published => published.front_page)
+    else front_page_from_recount(state, consultation, now)
+}
+
+pub fn front_page_from_recount(state: State, consultation: Str, now: Moment) -> FrontPage {
   claim fails == (state.consultations.row(consultation) is none)
   claim if succeeds {
     result.is_up_to_date == recount.is_up_to_date(state, consultation)
@@ -128,6 +133,11 @@ fn show_report(_: Staff<Text>, request: Request, consultation: Str) -> Report {
 }
 
 pub fn report(state: State, consultation: Str) -> Report {
+  state.publications.read(consultation, published => published.report)
+    else report_from_recount(state, consultation)
+}
+
+pub fn report_from_recount(state: State, consultation: Str) -> Report {
   claim fails == (state.consultations.row(consultation) is none)
   claim if succeeds {
     result.is_up_to_date == recount.is_up_to_date(state, consultation)

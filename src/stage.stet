@@ -2,7 +2,7 @@
 import error
 import time
 
-pub type Stage = open | closed
+pub type Stage = open | closed | published
 
 pub fn Stage.require_open(self) {
   if self is not :open {

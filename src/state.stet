@@ -7,6 +7,7 @@ import ./access
 import ./ballot_box { BallotBox }
 import ./census { Census }
 import ./findings { Entry }
+import ./publishing { Publication }
 import ./recount { Revision }
 import ./stage { has_come, Stage }
 import ./wording { shows_something }
@@ -44,9 +45,10 @@ pub type State {
   pub statements: store.Table<(Text, Text), Statement, store.InMemory, StatementIndexes> =
     store.Table(),
   pub ballot_box: BallotBox = BallotBox(),
-  // These two are by consultation.
+  // These three are by consultation.
   pub censuses: store.Table<Text, Census> = store.Table(),
   pub revisions: store.Table<Text, Revision> = store.Table(),
+  pub publications: store.Table<Text, Publication> = store.Table(),
   // Only `mend_old_duplicates` adds to this, which is how the rules know its change from any other.
   duplicates_mended: Int = 0,
 }
@@ -64,6 +66,7 @@ pub fn State.statement(self, consultation: Str, id: Str) -> Statement {
 
 // This goes by the clock, so a consultation closes on time even if the server is down then.
 pub fn State.stage(self, consultation: Str, now: Moment) -> Stage {
+  if @publications.has(consultation) { return :published }
   if has_come(@consultations.get(consultation)?.closes_at, now) { :closed } else { :open }
 }
 
@@ -183,8 +186,16 @@ pub State is saved_state.Stored {
 
   fn rules(before: State, after: State, edit tx: Tx) {
     // A new table won't compile until it's listed here.
-    State { consultations, statements, ballot_box, censuses: _, revisions: _, duplicates_mended } =
-      after
+    State {
+      consultations,
+      statements,
+      ballot_box,
+      censuses: _,
+      revisions: _,
+      publications,
+      duplicates_mended,
+    } = after
+
     by_planner = access.is_planner(tx.role)
     by_mending = tx.user_id == "" and duplicates_mended > before.duplicates_mended
 
@@ -278,6 +289,18 @@ pub State is saved_state.Stored {
 
     kept_only_while_open = tx.keeps_rule("nobody posts or votes once it's closed", only_while_open)
     proved require kept_only_while_open
+
+    published_when_ready = publications.all_changes(before.publications, (consultation, _, _) => {
+      by_planner
+        and before.stage(consultation, tx.now) is :closed
+        and recount.is_up_to_date(after, consultation)
+    })
+
+    kept_published_when_ready = tx.keeps_rule(
+      "a planner publishes a result once, when it's closed and counted",
+      published_when_ready,
+    )
+    proved require kept_published_when_ready
 
     // An honest request can break a quota, so these have messages, which are sent with a 409.
     author_has_room = statements.all_changes(before.statements, ((consultation, _), _, _) => {

@@ -187,3 +187,47 @@ test "nobody posts or votes once it's closed" {
 
   expect is_allowed_in(before, "pat", state => link(edit state, "first", "original"))
 }
+
+fn closed_state() -> State {
+  var state = sample_state()
+  set_closing(edit state, Moment.epoch())
+  state
+}
+
+fn published_state() -> State {
+  var state = closed_state()
+  publishing.publish_once(edit state, "route", Moment.epoch())
+  state
+}
+
+fn add_publication(edit state: State) {
+  state.publications.put(
+    "route",
+    published_state().publications.get("route") else panic("it's there"),
+  )
+}
+
+test "only a planner publishes a result, and only when it's closed and counted" {
+  user = each("pat", "ann", "")
+  expect is_allowed_in(closed_state(), user, state => add_publication(edit state))
+    == (user == "pat")
+  expect not is_allowed("pat", state => add_publication(edit state))
+
+  var counting = closed_state(), tx = saved_state.fake_tx("", Moment.epoch())
+  recount.request(edit counting, edit tx, "route")
+  expect not is_allowed_in(counting, "pat", state => add_publication(edit state))
+
+  // Nor can the same change screen out a statement.
+  expect not is_allowed_in(closed_state(), "pat", state => {
+    add_publication(edit state)
+    link(edit state, "first", "original")
+  })
+}
+
+test "nobody changes or removes a published result" {
+  user = each("pat", "ann", "")
+  expect not is_allowed_in(published_state(), user, state => state.publications.remove("route"))
+  expect not is_allowed_in(published_state(), user, state => {
+    expect state.publications.update("route", row => row.result.unranked = 0)
+  })
+}

@@ -1,0 +1,83 @@
+// The routes by which a planner publishes a closed consultation's result, and anyone reads it.
+import error
+import json { Json }
+import server/http { Anyone, Request, Response, Staff }
+import server/verbs { Verbs }
+import ./access
+import ./recount
+import ./results { CampView, EntryView, FrontPage, Report }
+import ./state { database, State }
+
+pub fn add_routes(edit router: http.Router<Text>) {
+  router.write("POST /consultations/:consultation/publish", publish)
+  router.read("GET /consultations/:consultation/result", show_result)
+}
+
+pub data PublicResult is Json {
+  title: Text,
+  closes_at: Moment,
+  published_at: Moment,
+  voters: Int?,
+  statements: Int,
+  unranked: Int,
+  camps: List<CampView>,
+  common_ground: List<EntryView>,
+  divisions: List<EntryView>,
+}
+
+// The replies themselves are saved, and not just the census, because a later release may draw other
+// verdicts from the same tallies.
+pub data Publication { front_page: FrontPage, report: Report, result: PublicResult }
+
+fn publish(planner: Staff<Text>, request: Request, consultation: Str) -> Response {
+  database.write(request, planner, (state, tx) => {
+    access.require_planner(tx.role)
+    publish_once(edit state, consultation, tx.now)
+    http.empty(204)
+  })
+}
+
+pub fn publish_once(edit state: State, consultation: Str, now: Moment) {
+  _ = state.consultation(consultation)
+  match state.stage(consultation, now) {
+    :open => fail error.conflict("this consultation is still open", code: "not_closed")
+    :published => {}
+    :closed => {
+      if not recount.is_up_to_date(state, consultation) {
+        fail error.conflict("the votes are still being counted", code: "counting")
+      }
+
+      state.publications.insert(consultation, publication_of(state, consultation, now))
+    }
+  }
+}
+
+fn publication_of(state: State, consultation: Str, now: Moment) -> Publication {
+  front_page = results.front_page_from_recount(state, consultation, now)
+  report = results.report_from_recount(state, consultation)
+  Publication {
+    front_page: FrontPage { ..front_page, stage: :published },
+    report,
+    result: PublicResult {
+      title: front_page.title,
+      closes_at: front_page.closes_at else panic("a closed consultation has a closing time"),
+      published_at: now,
+      voters: if report.camps.is_empty() { none } else { report.camps.sum(camp => camp.riders) },
+      statements: report.ranking.size + report.awaiting_votes.size,
+      unranked: report.awaiting_votes.size,
+      camps: report.camps,
+      common_ground: report.common_ground,
+      divisions: report.divisions,
+    },
+  }
+}
+
+fn show_result(_: Anyone, request: Request, consultation: Str) -> PublicResult {
+  database.read(request, state => public_result(state, consultation))
+}
+
+pub fn public_result(state: State, consultation: Str) -> PublicResult {
+  _ = state.consultation(consultation)
+  state.publications.read(consultation, published => published.result)
+    else fail error.new(404, "the result hasn't been published", code: "not_published")
+}
