@@ -69,6 +69,7 @@ fn change_closing(planner: Staff<Text>, request: Request, id: Str, wanted: Momen
   database.write(request, planner, (state, tx) => {
     access.require_planner(tx.role)
     consultation = state.consultation(id)
+    state.stage(id, tx.now).require_unpublished()
     closes_at = closing_time(wanted, consultation.closes_at, tx.now)
     state.consultations.put(id, Consultation { ..consultation, closes_at })
     http.empty(204)

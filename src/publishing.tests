@@ -1,7 +1,7 @@
-import server/scenarios { anonymous, Reply, wait }
+import server/scenarios { anonymous, move_clock, power_loss, Reply, start, wait }
 import ./scenes {
-  camps_in, close, log_in, mark_duplicate, open_consultation, refusal, Sample, set_closing,
-  texts_at, the_hundred, voted_on, wait_for_recount, with_server,
+  camps_in, close, log_in, mark_duplicate, open_consultation, refusal, published_replies, Sample,
+  send_vote, set_closing, sign_up, texts_at, the_hundred, voted_on, wait_for_recount, with_server,
 }
 
 with scenarios
@@ -125,5 +125,56 @@ test "one that's closed from the start can be published at once" {
     path = "/consultations/{planner.post("/consultations", body).text_at("id")}"
     expect planner.post("{path}/publish", "").status() == 204
     expect anonymous().get("{path}/result").int_at("statements") == 0
+  })
+}
+
+test "publishing is final, even after a restart or with the clock set back" {
+  with_server(() => {
+    (sample, planner, ann) = (voted_on(the_hundred), log_in("lead"), sign_up("ann"))
+    (path, first) = (sample.path, sample.ids[0])
+    _ = published_result(sample)
+    published = published_replies(path)
+
+    for shift in [1h, -2h] {
+      move_clock(shift)
+      for reply in [
+        mark_duplicate(planner, path, first, sample.ids[1]),
+        planner.delete("{path}/statements/{first}/duplicate"),
+        set_closing(planner, path, "2099-06-01T15:00:00Z"),
+        set_closing(planner, path, "2020-01-01T00:00:00Z"),
+        planner.delete("{path}/closing"),
+      ] {
+        expect refusal(reply) == "409 published"
+      }
+
+      expect refusal(send_vote(ann, path, first, "agree")) == "409 closed"
+      expect refusal(ann.post("{path}/statements", `{"text":"Roofs"}`)) == "409 closed"
+      expect ann.get("{path}/next").body == `{"statements":[]}`
+      expect planner.post("{path}/publish", "").status() == 204
+      expect published_replies(path) == published
+
+      power_loss()
+      start([])
+      expect published_replies(path) == published
+    }
+  })
+}
+
+test "only sign-in, role, malformed input and an unknown id come before being published" {
+  with_server(() => {
+    (sample, planner) = (voted_on([(1, "++")]), log_in("lead"))
+    (path, first, rider) = (sample.path, sample.ids[0], sample.riders[0])
+    _ = published_result(sample)
+
+    expect mark_duplicate(anonymous(), path, first, sample.ids[1]).status() == 401
+    expect mark_duplicate(rider, path, first, sample.ids[1]).status() == 403
+    expect rider.delete("{path}/closing").status() == 403
+    expect planner.put("{path}/statements/{first}/duplicate", `{}`).status() == 400
+    expect set_closing(planner, path, "soon").status() == 400
+    expect mark_duplicate(planner, path, "missing", first).status() == 404
+    expect planner.delete("{path}/statements/missing/duplicate").status() == 404
+
+    expect refusal(mark_duplicate(planner, path, first, "missing")) == "409 published"
+    expect refusal(mark_duplicate(planner, path, first, first)) == "409 published"
   })
 }

@@ -47,6 +47,17 @@ pub fn wait_for_recount(path: Str) {
   expect becomes_true(1m, () => anonymous().get(path).json_at("is_up_to_date") == "true")
 }
 
+// Returns what publishing fixes: the result, the front page and the report.
+pub fn published_replies(path: Str) -> List<Text> {
+  replies = [
+    anonymous().get("{path}/result"),
+    anonymous().get(path),
+    log_in("lead").get("{path}/report"),
+  ]
+  expect replies.all(reply => reply.status() == 200)
+  replies.map(reply => reply.body)
+}
+
 // Returns a reply's status and error code, as in "409 closed".
 pub fn refusal(reply: Reply) -> Text { "{reply.status()} {reply.text_at("error")}" }
 

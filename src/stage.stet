@@ -10,6 +10,12 @@ pub fn Stage.require_open(self) {
   }
 }
 
+pub fn Stage.require_unpublished(self) {
+  if self is :published {
+    fail error.conflict("this consultation's result has been published", code: "published")
+  }
+}
+
 // A change knows the time only to the millisecond, so without the rounding it could take a vote
 // just after the closing time.
 pub fn has_come(closes_at: Moment?, now: Moment) -> Bool {

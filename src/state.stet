@@ -302,6 +302,17 @@ pub State is saved_state.Stored {
     )
     proved require kept_published_when_ready
 
+    // The server's mending only gives a duplicate another original, which no result shows.
+    published_is_final = consultations.all_changes(before.consultations, (id, _, _) => {
+      not publications.has(id)
+    })
+      and statements.all_changes(before.statements, ((consultation, _), _, _) => {
+        by_mending or not publications.has(consultation)
+      })
+
+    kept_published_final = tx.keeps_rule("a published consultation is final", published_is_final)
+    proved require kept_published_final
+
     // An honest request can break a quota, so these have messages, which are sent with a 409.
     author_has_room = statements.all_changes(before.statements, ((consultation, _), _, _) => {
       statements.count_by(it => it.author, (consultation, tx.user_id)) <= 20

@@ -231,3 +231,20 @@ test "nobody changes or removes a published result" {
     expect state.publications.update("route", row => row.result.unranked = 0)
   })
 }
+
+test "a published consultation isn't reopened, and nothing in it is screened out or restored" {
+  before = published_state()
+  expect not is_allowed_in(before, "pat", state => set_closing(edit state, none))
+  expect not is_allowed_in(before, "pat", state => link(edit state, "first", "original"))
+  expect not is_allowed_in(before, "pat", state => link(edit state, "repeat", "first"))
+  expect not is_allowed_in(before, "pat", state => {
+    expect state.statements.update(("route", "repeat"), row => row.duplicate_of = none)
+  })
+}
+
+// A full disk can put the mending off until after the result is published.
+test "the server can still mend a published consultation's old duplicates" {
+  var before = state_with_chain()
+  add_publication(edit before)
+  expect is_allowed_in(before, "", state => state.mend_old_duplicates())
+}

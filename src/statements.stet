@@ -62,6 +62,7 @@ fn screen_out(
   database.write(request, planner, (state, tx) => {
     access.require_planner(tx.role)
     statement = state.statement(consultation, id)
+    state.stage(consultation, tx.now).require_unpublished()
     original = error.check_field(
       "of",
       state.statements.get((consultation, duplicate.of)),
@@ -86,6 +87,7 @@ fn restore(planner: Staff<Text>, request: Request, consultation: Str, id: Str) -
   database.write(request, planner, (state, tx) => {
     access.require_planner(tx.role)
     statement = state.statement(consultation, id)
+    state.stage(consultation, tx.now).require_unpublished()
     state.statements.put((consultation, id), Statement { ..statement, duplicate_of: none })
     http.empty(204)
   })
