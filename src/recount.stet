@@ -42,9 +42,10 @@ pub fn request(edit state: State, edit tx: Tx, consultation: Str) {
 }
 
 // Another release's search may have found other camps, and its results mustn't stay until the next
-// vote.
+// vote. Those that are published stay for good.
 pub fn request_for_outdated(edit state: State, edit tx: Tx) {
   for consultation in state.revisions.all().keys() {
+    if state.publications.has(consultation) { continue }
     if revision_of(state, consultation).search != clustering.version {
       request(edit state, edit tx, consultation)
     }

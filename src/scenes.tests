@@ -4,9 +4,9 @@ import server/scenarios { Reply, TestClient, anonymous, as_user, becomes_true }
 import ./main
 import ./samples { ballot_of }
 
-pub fn with_server(scene: fn()) {
-  scenarios.run(main.main, settings: ["PLANNER_NAME=lead", "PLANNER_PASSWORD=lead password"], scene)
-}
+pub const lead_planner: List<Text> = ["PLANNER_NAME=lead", "PLANNER_PASSWORD=lead password"]
+
+pub fn with_server(scene: fn()) { scenarios.run(main.main, settings: lead_planner, scene) }
 
 fn enter(path: Str, name: Str) -> TestClient {
   as_user(name).with_login(anonymous().post(path, "name={name}&password={name}+password", :form))

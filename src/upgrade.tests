@@ -1,20 +1,27 @@
-// Starts the server on data that an earlier release could have saved, and today's rules would
-// refuse.
+// Starts the server on data that an earlier release could have saved, some of which today's rules
+// would refuse.
 import server/rules
 import server/saved_state
-import server/scenarios { anonymous }
+import server/scenarios { anonymous, start, stored_rows }
 import server/store
 import ./ballot_box { BallotBox }
+import ./census { Census }
+import ./clustering
 import ./main
 import ./recount { Revision }
-import ./scenes { log_in, mark_duplicate, texts_at, wait_for_recount }
-import ./state { Consultation, Statement, StatementIndexes }
+import ./scenes {
+  close, lead_planner, log_in, mark_duplicate, published_replies, sample_consultation, send_ballot,
+  send_vote, sign_up, texts_at, the_hundred, voted_on, wait_for_recount,
+}
+import ./state { database, Statement, StatementIndexes }
 
 with scenarios
 
+data OldConsultation { title: Text }
+
 // Some of State's tables, without its rules.
 type OldState {
-  pub consultations: store.Table<Text, Consultation> = store.Table(),
+  pub consultations: store.Table<Text, OldConsultation> = store.Table(),
   pub statements: store.Table<(Text, Text), Statement, store.InMemory, StatementIndexes> =
     store.Table(),
   pub ballot_box: BallotBox = BallotBox(),
@@ -35,7 +42,7 @@ fn save_old_data() {
   riders = List.filled_by(10, number => saved_state.fake_tx("rider{number}", Moment.epoch()))
   with saved_state.Store = old_database.open() {
     old_database.change(rules.no_caller(), (state, _) => {
-      state.consultations.insert("route", Consultation { title: "\u{200b}" })
+      state.consultations.insert("route", OldConsultation { title: "\u{200b}" })
       for (id, text) in [("blank", "\u{200b}"), ("c", "Shelters")] {
         state.statements.insert(("route", id), Statement { author: "ann", text })
       }
@@ -49,7 +56,7 @@ fn save_old_data() {
       }
 
       // This one has nothing to mend, and the last release had counted all its votes.
-      state.consultations.insert("quiet", Consultation { title: "Route 7" })
+      state.consultations.insert("quiet", OldConsultation { title: "Route 7" })
       state.statements.insert(("quiet", "c"), Statement { author: "ann", text: "Shelters" })
       for rider in riders { state.ballot_box.cast(rider, "quiet", "c", :agree) }
       state.revisions.put("quiet", Revision { latest: 7, counted: 7, search: 1 })
@@ -63,11 +70,7 @@ fn main_on_old_data() -> u8 {
 }
 
 fn with_old_data(scene: fn()) {
-  scenarios.run(
-    main_on_old_data,
-    settings: ["PLANNER_NAME=lead", "PLANNER_PASSWORD=lead password"],
-    scene,
-  )
+  scenarios.run(main_on_old_data, settings: lead_planner, scene)
 }
 
 const path = "/consultations/route"
@@ -93,5 +96,68 @@ test "the last release's results are recounted, with no new vote" {
   with_old_data(() => {
     wait_for_recount("/consultations/quiet")
     expect texts_at(anonymous().get("/consultations/quiet"), "common_ground") == ["Shelters"]
+  })
+}
+
+test "an old consultation is open, and its result counts the votes from both releases" {
+  with_old_data(() => {
+    (quiet, planner) = ("/consultations/quiet", log_in("lead"))
+    expect anonymous().get("/consultations").json_at("consultations.1")
+      == `{"id":"quiet","title":"Route 7","stage":"open"}`
+    expect send_vote(sign_up("bo"), quiet, "c", "disagree").status() == 204
+
+    close(planner, quiet)
+    wait_for_recount(quiet)
+    expect planner.post("{quiet}/publish", "").status() == 204
+    result = anonymous().get("{quiet}/result")
+    expect result.int_at("voters") == 11
+    expect result.json_at("common_ground.0.camps.0.tally") == `{"agree":10,"disagree":1,"pass":0}`
+  })
+}
+
+test "an old consultation with a blank title can be closed" {
+  with_old_data(() => close(log_in("lead"), path))
+}
+
+// To a later release, every saved census is another search's. Emptying them stands for its drawing
+// other verdicts from them, and shows which ones get a recount.
+fn outdate_censuses() {
+  with saved_state.Store = database.open() {
+    database.change(rules.no_caller(), (state, _) => {
+      for consultation in state.revisions.all().keys() {
+        _ = state.revisions.update(consultation, row => row.search = clustering.version - 1)
+        state.censuses.put(consultation, Census.empty())
+      }
+    })
+  }
+}
+
+fn main_of_either_release() -> u8 {
+  if Env.get("RELEASE") == "later" {
+    outdate_censuses() catch e { panic("the censuses weren't changed: {e}") }
+  }
+
+  main.main()
+}
+
+test "a release whose search has changed recounts all but what's published" {
+  scenarios.run(main_of_either_release, settings: lead_planner, () => {
+    (sample, planner) = (voted_on(the_hundred), log_in("lead"))
+    beside = sample_consultation(log_in("author"))
+    for rider in sample.riders[..10] { send_ballot(rider, beside, "+") }
+    close(planner, sample.path)
+    wait_for_recount(beside.path)
+    expect planner.post("{sample.path}/publish", "").status() == 204
+    published = published_replies(sample.path)
+
+    start(["RELEASE=later"])
+    expect anonymous().get(beside.path).json_at("is_up_to_date") == "false"
+    expect published_replies(sample.path) == published
+
+    wait_for_recount(beside.path)
+    expect texts_at(anonymous().get(beside.path), "common_ground") == ["Run express"]
+    expect stored_rows("censuses").count(row => row.value.contains("tallies")) == 1
+    expect planner.post("{sample.path}/publish", "").status() == 204
+    expect published_replies(sample.path) == published
   })
 }
