@@ -1,10 +1,11 @@
 // Runs generated requests on both the server and a plain model of NOTES.md. The proofs say what can
 // never be saved, and this adds that every fair request is accepted, and then counted.
+import time
 import server/scenarios
-import server/scenarios { kill, Reply, start, TestClient, wait }
+import server/scenarios { kill, move_clock, Reply, start, TestClient, wait }
 import ./scenes {
-  log_in, mark_duplicate, open_consultation, post_statement, send_vote, sign_up, wait_for_recount,
-  with_server,
+  close, log_in, mark_duplicate, open_consultation, post_statement, send_vote, set_closing, sign_up,
+  wait_for_recount, with_server,
 }
 import ./tally { Vote }
 
@@ -22,7 +23,14 @@ type Action =
 
 type Actions = List<Action> where it.size <= 20
 
+// `schedule` sets a closing time that's an hour away.
+type StageAction = close | schedule | skip_two_hours | remove_time | publish
+type Steps = List<(StageAction, Action)> where it.size <= 12
+
+type ModelStage = open | scheduled | closed | published
+
 type Model {
+  stage: ModelStage = :open,
   is_planner: [Bool; 3] = [false; 3],
   duplicate_of: [Pick?; 4] = [none; 4],
   votes: Map<(Int, Pick), Vote> = Map(),  // by rider and statement
@@ -30,20 +38,43 @@ type Model {
 
 fn author_of(statement: Pick) -> Member { statement % 3 }
 
-// These two return the status that the server should send.
+// These return the status that the server should send.
 fn Model.vote(edit self, member: Member, statement: Pick, vote: Vote) -> Int {
-  if @is_planner[member] or author_of(statement) == member { return 403 }
+  if @is_planner[member] { return 403 }
+  if @stage is :closed | :published { return 409 }
+  if author_of(statement) == member { return 403 }
   if @duplicate_of[statement] is not none { return 409 }
   @votes[(member, statement)] = vote
   204
 }
 
 fn Model.screen_out(edit self, statement: Pick, original: Pick) -> Int {
-  if statement == original or @duplicate_of[original] is not none { return 409 }
+  if @stage is :published or statement == original or @duplicate_of[original] is not none {
+    return 409
+  }
+
   for other in 0..4 {
     if other == statement or @duplicate_of[other] == statement { @duplicate_of[other] = original }
   }
 
+  204
+}
+
+fn Model.restore(edit self, statement: Pick) -> Int {
+  if @stage is :published { return 409 }
+  @duplicate_of[statement] = none
+  204
+}
+
+fn Model.set_closing(edit self, stage: ModelStage) -> Int {
+  if @stage is :published { return 409 }
+  @stage = stage
+  204
+}
+
+fn Model.publish(edit self) -> Int {
+  if @stage is :open | :scheduled { return 409 }
+  @stage = :published
   204
 }
 
@@ -77,8 +108,8 @@ fn Server.act(self, edit model: Model, action: Action) {
         == model.screen_out(statement, original)
     }
     :restore(statement) => {
-      expect @lead.delete("{@path}/statements/{@ids[statement]}/duplicate").status() == 204
-      model.duplicate_of[statement] = none
+      expect @lead.delete("{@path}/statements/{@ids[statement]}/duplicate").status()
+        == model.restore(statement)
     }
     :switch_role(member) => {
       route = "/planners/member{member}"
@@ -92,6 +123,33 @@ fn Server.act(self, edit model: Model, action: Action) {
       start([])
     }
   }
+}
+
+fn Server.change_stage(self, edit model: Model, action: StageAction) {
+  match action {
+    :close => {
+      expect set_closing(@lead, @path, "2020-01-01T00:00:00Z").status()
+        == model.set_closing(:closed)
+    }
+    :schedule => {
+      expect set_closing(@lead, @path, time.format(Clock.now() + 1h)).status()
+        == model.set_closing(:scheduled)
+    }
+    :skip_two_hours => {
+      move_clock(2h)
+      if model.stage is :scheduled { model.stage = :closed }
+    }
+    :remove_time => {
+      expect @lead.delete("{@path}/closing").status() == model.set_closing(:open)
+    }
+    :publish => {
+      wait_for_recount(@path)
+      expect @lead.post("{@path}/publish", "").status() == model.publish()
+    }
+  }
+
+  expect @lead.get(@path).text_at("stage")
+    == if model.stage is :scheduled { "open" } else { model.stage.name }
 }
 
 fn Server.expect_stored(self, model: Model) {
@@ -158,6 +216,22 @@ test "the server agrees with a plain model of the votes and the duplicates" (act
       if action is :crash { server.expect_stored(model) }
     }
 
+    server.expect_stored(model)
+    server.expect_counted(model)
+  })
+}
+
+test "the server agrees with a plain model of the stages, and publishes every vote" (steps: Steps)
+    with scenarios {
+  with_server(() => {
+    var model = Model {}
+    server = set_up(edit model)
+    for (stage_action, action) in steps {
+      server.change_stage(edit model, stage_action)
+      server.act(edit model, action)
+    }
+
+    for action in [StageAction.close, :publish] { server.change_stage(edit model, action) }
     server.expect_stored(model)
     server.expect_counted(model)
   })
