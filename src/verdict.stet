@@ -69,14 +69,23 @@ pub type Side = in_favor | against
 // If the statement is a division, and the camp at this position is mostly on `side`, returns how
 // much further it goes that way than any other camp that has judged it. That may be 0 or less.
 pub fn margin(opinions: [Opinion], camp: Size, side: Side) -> Int? {
-  if division(opinions) is none { return none }
   own = opinions[camp]
-  support = try own.support()
-  others = (opinions[..camp] + opinions[camp + 1..]).filter_map(each => each.support())
-  match side {
-    :in_favor => if own.is_for() { support - (try others.max()) } else { none }
-    :against => if own.is_against() { (try others.min()) - support } else { none }
+  takes_side = match side {
+    :in_favor => own.is_for() and opinions.any(each => each.is_against())
+    :against => own.is_against() and opinions.any(each => each.is_for())
   }
+
+  if not takes_side { return none }
+  support = try own.support()
+  var narrowest: Int? = none
+  for at, other in opinions {
+    if at == camp { continue }
+    theirs = other.support() else continue
+    lead = if side is :in_favor { support - theirs } else { theirs - support }
+    narrowest = min(narrowest else lead, lead)
+  }
+
+  narrowest
 }
 
 // The terms of the claims, which share no helper with the code.
