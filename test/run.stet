@@ -9,10 +9,18 @@ data Joined is Json { token: Text }
 data Saved is Json { id: Text }
 data Statement { id: Text, text: Text }
 data Batch is Json { statements: List<Statement> }
-data Camp { riders: Int }
+data Camp { riders: Int, stands_for: List<Statement>, stands_against: List<Statement> }
 
 data Report is Json {
   is_up_to_date: Bool,
+  camps: List<Camp>,
+  common_ground: List<Statement>,
+  divisions: List<Statement>,
+}
+
+data PublicResult is Json {
+  voters: Int,
+  statements: Int,
   camps: List<Camp>,
   common_ground: List<Statement>,
   divisions: List<Statement>,
@@ -78,6 +86,12 @@ fn final_report(planner: web.Client, consultation: Str) -> Report {
   panic("the votes weren't counted")
 }
 
+fn close_and_publish(planner: web.Client, consultation: Str) {
+  closing = web.Request { method: "PUT", body: :json(`{"closes_at":"2020-01-01T00:00:00Z"}`) }
+  _ = planner.request("/consultations/{consultation}/closing", closing)
+  _ = planner.request("/consultations/{consultation}/publish", web.Request { method: "POST" })
+}
+
 fn main() {
   var server = start()
   planner = enter("/login", "lead")
@@ -102,8 +116,29 @@ fn main() {
     panic("the divisions are wrong")
   }
 
+  if report.camps[0].stands_for.count(each => each.text.starts_with("speed")) != 3
+      or report.camps[0].stands_against.count(each => each.text.starts_with("stops")) != 3 {
+    panic("the speed camp's stands are wrong")
+  }
+
   _ = exec.stop(server, :kill, 0s)
   server = start()
   if final_report(planner, id) != report { panic("the report changed in a restart") }
+
+  close_and_publish(planner, id)
+  _ = exec.stop(server, :kill, 0s)
+  server = start()
+  expected = PublicResult {
+    voters: rider_count,
+    statements: rider_count * statements_each,
+    camps: report.camps,
+    common_ground: report.common_ground,
+    divisions: report.divisions,
+  }
+
+  if planner.get_json<PublicResult>("/consultations/{id}/result") != expected {
+    panic("the result isn't what was reported")
+  }
+
   if exec.stop(server, :term, 10s) is not :exited(0) { panic("the server didn't stop cleanly") }
 }
