@@ -38,6 +38,12 @@ fn publish(planner: Staff<Text>, request: Request, consultation: Str) -> Respons
 }
 
 pub fn publish_once(edit state: State, consultation: Str, now: Moment) {
+  claim if succeeds { state.publications.row(consultation) is not none }
+  claim if succeeds and (old state).stage(consultation, now) is :closed {
+    state.publications.row(consultation) is some(saved)
+      and identical(saved, publication_of(old state, consultation, now))
+  }
+
   _ = state.consultation(consultation)
   match state.stage(consultation, now) {
     :open => fail error.conflict("this consultation is still open", code: "not_closed")
@@ -53,6 +59,20 @@ pub fn publish_once(edit state: State, consultation: Str, now: Moment) {
 }
 
 fn publication_of(state: State, consultation: Str, now: Moment) -> Publication {
+  claim if succeeds {
+    identical(result.report, results.report_from_recount(state, consultation))
+      and identical(result.front_page, FrontPage {
+        ..results.front_page_from_recount(state, consultation, now),
+        stage: :published,
+      })
+  }
+
+  claim if succeeds {
+    identical(result.result.camps, result.report.camps)
+      and identical(result.result.common_ground, result.report.common_ground)
+      and identical(result.result.divisions, result.report.divisions)
+  }
+
   front_page = results.front_page_from_recount(state, consultation, now)
   report = results.report_from_recount(state, consultation)
   Publication {
@@ -77,6 +97,13 @@ fn show_result(_: Anyone, request: Request, consultation: Str) -> PublicResult {
 }
 
 pub fn public_result(state: State, consultation: Str) -> PublicResult {
+  claim succeeds
+    == (state.consultations.row(consultation) is not none
+      and state.publications.row(consultation) is not none)
+  claim if succeeds {
+    state.publications.row(consultation) is some(published) and identical(result, published.result)
+  }
+
   _ = state.consultation(consultation)
   state.publications.read(consultation, published => published.result)
     else fail error.new(404, "the result hasn't been published", code: "not_published")

@@ -34,6 +34,14 @@ fn show_front_page(_: Anyone, request: Request, consultation: Str) -> FrontPage 
 }
 
 pub fn front_page(state: State, consultation: Str, now: Moment) -> FrontPage {
+  claim if state.publications.row(consultation) is some(published) {
+    succeeds and identical(result, published.front_page)
+  } else {
+    if front_page_from_recount(state, consultation, now) returns page {
+      succeeds and identical(result, page)
+    }
+  }
+
   state.publications.read(consultation, published => published.front_page)
     else front_page_from_recount(state, consultation, now)
 }
@@ -133,6 +141,14 @@ fn show_report(_: Staff<Text>, request: Request, consultation: Str) -> Report {
 }
 
 pub fn report(state: State, consultation: Str) -> Report {
+  claim if state.publications.row(consultation) is some(published) {
+    succeeds and identical(result, published.report)
+  } else {
+    if report_from_recount(state, consultation) returns current {
+      succeeds and identical(result, current)
+    }
+  }
+
   state.publications.read(consultation, published => published.report)
     else report_from_recount(state, consultation)
 }

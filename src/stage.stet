@@ -24,6 +24,15 @@ pub fn has_come(closes_at: Moment?, now: Moment) -> Bool {
 
 // Returns the closing time to save when a planner asks for `wanted`, which can't be backdated.
 pub fn closing_time(wanted: Moment?, current: Moment?, now: Moment) -> Moment? {
+  // Asking for a time that has passed always closes it, and never moves the time at which it
+  // closed.
+  claim if wanted is some(asked) and asked <= now {
+    has_come(result, now)
+      and if current is some(closed_at) and closed_at <= now { result == current }
+  }
+
+  claim if not has_come(wanted, now) { result == wanted }
+
   if not has_come(wanted, now) { wanted } else if has_come(current, now) { current } else { now }
 }
 

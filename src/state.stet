@@ -66,6 +66,14 @@ pub fn State.statement(self, consultation: Str, id: Str) -> Statement {
 
 // This goes by the clock, so a consultation closes on time even if the server is down then.
 pub fn State.stage(self, consultation: Str, now: Moment) -> Stage {
+  claim (result is :published) == (@publications.row(consultation) is not none)
+  claim if @consultations.row(consultation)?.closes_at is some(closes_at) {
+    (if closes_at <= now { result is not :open })
+      and if closes_at - now >= 1ms { result is not :closed }
+  } else {
+    result is not :closed
+  }
+
   if @publications.has(consultation) { return :published }
   if has_come(@consultations.get(consultation)?.closes_at, now) { :closed } else { :open }
 }
@@ -293,7 +301,7 @@ pub State is saved_state.Stored {
     published_when_ready = publications.all_changes(before.publications, (consultation, _, _) => {
       by_planner
         and before.stage(consultation, tx.now) is :closed
-        and recount.is_up_to_date(after, consultation)
+        and recount.is_up_to_date(before, consultation)
     })
 
     kept_published_when_ready = tx.keeps_rule(
@@ -303,8 +311,8 @@ pub State is saved_state.Stored {
     proved require kept_published_when_ready
 
     // The server's mending only gives a duplicate another original, which no result shows.
-    published_is_final = consultations.all_changes(before.consultations, (id, _, _) => {
-      not publications.has(id)
+    published_is_final = consultations.all_changes(before.consultations, (id, earlier, _) => {
+      earlier is none or not publications.has(id)
     })
       and statements.all_changes(before.statements, ((consultation, _), _, _) => {
         by_mending or not publications.has(consultation)
