@@ -65,12 +65,34 @@ pub fn divisions(entries: [Entry]) -> List<Division> {
 
 pub data Stand { entry: Entry, margin: Int }
 
+pub spec fn are_all_stands(list: [Stand], entries: [Entry], camp: Int, side: Side) -> Bool {
+  is_permutation(
+    list.map(stand => stand.entry),
+    entries.filter(entry => verdict.takes_side(entry.opinions, camp, side)),
+  )
+    and (every stand in list {
+      verdict.is_margin(stand.margin, stand.entry.opinions, camp, side)
+    })
+    and every at in 0..list.size {
+      every earlier in 0..at { list[earlier].margin >= list[at].margin }
+    }
+}
+
 // Returns the divisions on which the camp at this position is mostly on `side`, starting with the
 // one that most sets it apart.
 pub fn stands(entries: [Entry], camp: Size, side: Side) -> List<Stand> {
-  entries
-    .filter_map(entry => Stand { entry, margin: try verdict.margin(entry.opinions, camp, side) })
-    .sorted_by(stand => -stand.margin)
+  claim are_all_stands(result, entries, camp, side)
+
+  taken = entries.filter_map(entry => Stand {
+    entry,
+    margin: try verdict.margin(entry.opinions, camp, side),
+  })
+
+  prove identical(
+    taken.map(stand => stand.entry),
+    entries.filter(entry => verdict.takes_side(entry.opinions, camp, side)),
+  )
+  taken.sorted_by(stand => -stand.margin)
 }
 
 // Returns the statements that can't be ranked until more people vote.

@@ -4,7 +4,7 @@ part proofs/results
 import json { Json }
 import server/http { Anyone, Request, Staff }
 import server/verbs { Verbs }
-import ./findings { Entry, Ranked }
+import ./findings { Entry, Ranked, Stand }
 import ./recount
 import ./stage { Stage }
 import ./state { Consultation, database, State }
@@ -174,6 +174,13 @@ pub fn report_from_recount(state: State, consultation: Str) -> Report {
     result.camps.map(camp => camp.riders) == state.census(consultation).camps.map(camp => camp.size)
   }
 
+  claim if succeeds {
+    every at, camp in result.camps {
+      are_stands(state, consultation, camp.stands_for, at, :in_favor)
+        and are_stands(state, consultation, camp.stands_against, at, :against)
+    }
+  }
+
   _ = state.consultation(consultation)
   census = state.census(consultation)
   entries = state.live_entries(consultation, census)
@@ -196,12 +203,24 @@ pub fn report_from_recount(state: State, consultation: Str) -> Report {
   proof section_is_right(state, consultation, entries, shown.divisions, :divisions)
   proof section_is_right(state, consultation, entries, shown.ranking, :ranking)
   proof section_is_right(state, consultation, entries, shown.awaiting_votes, :awaiting_votes)
+  prove every at, camp in shown.camps {
+    are_stands(state, consultation, camp.stands_for, at, :in_favor)
+      and are_stands(state, consultation, camp.stands_against, at, :against)
+  } by {
+    stands_are_right(state, consultation, entries, camp.stands_for, at, :in_favor)
+    stands_are_right(state, consultation, entries, camp.stands_against, at, :against)
+  }
+
   shown
 }
 
 const max_stands = 3
 
 fn describe_stands(entries: [Entry], camp: Size, side: Side) -> List<StandView> {
+  claim any found: List<Stand> {
+    findings.are_all_stands(found, entries, camp, side) and shows_first_three(result, found)
+  }
+
   findings.stands(entries, camp, side)
     .first_items(max_stands)
     .map(stand => StandView { id: stand.entry.id, text: stand.entry.text })
@@ -322,6 +341,54 @@ spec fn is_section(state: State, consultation: Str, views: [EntryView], section:
       state.text_of(consultation, view.id) == view.text
         and shows_opinions(view, saved_opinions(state, consultation, view.id))
     }
+}
+
+// `views` has the camp's three stands that have the largest margins, in that order, or all of them
+// if it has fewer.
+spec fn are_stands(
+  state: State,
+  consultation: Str,
+  views: [StandView],
+  camp: Int,
+  side: Side,
+) -> Bool {
+  views.size <= 3
+    and views.all_distinct(view => view.id)
+    and (every view in views {
+      is_stand(state, consultation, view.id, camp, side)
+        and state.text_of(consultation, view.id) == view.text
+    })
+    and (every at in 1..views.size {
+      stands_out_as_far(state, consultation, views[at - 1].id, views[at].id, camp, side)
+    })
+    and every id: Text {
+      if is_stand(state, consultation, id, camp, side)
+          and not (any view in views { view.id == id }) {
+        views.size == 3 and stands_out_as_far(state, consultation, views[2].id, id, camp, side)
+      }
+    }
+}
+
+spec fn is_stand(state: State, consultation: Str, id: Str, camp: Int, side: Side) -> Bool {
+  state.has_live(consultation, id)
+    and verdict.takes_side(saved_opinions(state, consultation, id), camp, side)
+}
+
+spec fn stands_out_as_far(
+  state: State,
+  consultation: Str,
+  first: Str,
+  second: Str,
+  camp: Int,
+  side: Side,
+) -> Bool {
+  any wider: Int {
+    verdict.is_margin(wider, saved_opinions(state, consultation, first), camp, side)
+      and any narrower: Int {
+        narrower <= wider
+          and verdict.is_margin(narrower, saved_opinions(state, consultation, second), camp, side)
+      }
+  }
 }
 
 spec fn shows_opinions(view: EntryView, opinions: [Opinion]) -> Bool {

@@ -69,16 +69,25 @@ pub type Side = in_favor | against
 // If the statement is a division, and the camp at this position is mostly on `side`, returns how
 // much further it goes that way than any other camp that has judged it. That may be 0 or less.
 pub fn margin(opinions: [Opinion], camp: Size, side: Side) -> Int? {
+  claim (result is not none) == takes_side(opinions, camp, side)
+  claim if result is some(found) { is_margin(found, opinions, camp, side) }
+
   own = opinions[camp]
-  takes_side = match side {
+  is_on_side = match side {
     :in_favor => own.is_for() and opinions.any(each => each.is_against())
     :against => own.is_against() and opinions.any(each => each.is_for())
   }
 
-  if not takes_side { return none }
+  if not is_on_side { return none }
   support = try own.support()
   var narrowest: Int? = none
   for at, other in opinions {
+    invariant if narrowest is some(found) {
+      is_margin_among(found, own, opinions[..at], camp, side)
+    } else {
+      every earlier in 0..at { earlier == camp or not enough_voted(opinions[earlier]) }
+    }
+
     if at == camp { continue }
     theirs = other.support() else continue
     lead = if side is :in_favor { support - theirs } else { theirs - support }
@@ -149,6 +158,40 @@ pub spec fn is_lowest_share(share: Int, opinions: [Opinion]) -> Bool {
     and any each in opinions { share == agreeing_share(each) }
 }
 
+// The statement is a division that the camp has judged, and most of its votes are on that side.
+pub spec fn takes_side(opinions: [Opinion], camp: Int, side: Side) -> Bool {
+  camps_are_opposed(opinions) and opinions.get(camp) is some(own) and match side {
+    :in_favor => most_agree(own)
+    :against => most_disagree(own)
+  }
+}
+
+pub spec fn is_margin(margin: Int, opinions: [Opinion], camp: Int, side: Side) -> Bool {
+  opinions.get(camp) is some(own) and is_margin_among(margin, own, opinions, camp, side)
+}
+
+spec fn is_margin_among(
+  margin: Int,
+  own: Opinion,
+  opinions: [Opinion],
+  camp: Int,
+  side: Side,
+) -> Bool {
+  (every at, other in opinions {
+    if at != camp and enough_voted(other) { margin <= lead_over(own, other, side) }
+  })
+    and any at, other in opinions {
+      at != camp and enough_voted(other) and margin == lead_over(own, other, side)
+    }
+}
+
+spec fn lead_over(own: Opinion, other: Opinion, side: Side) -> Int {
+  match side {
+    :in_favor => agreeing_share(own) - agreeing_share(other)
+    :against => agreeing_share(other) - agreeing_share(own)
+  }
+}
+
 // No camp likes the first statement less than the least keen camp likes the second.
 pub spec fn is_as_well_supported(first: [Opinion], second: [Opinion]) -> Bool {
   any least in second {
@@ -193,4 +236,16 @@ pub proof fn silence_costs_no_support(tally: Tally, camp_size: Size, other_size:
 // Planners are never told that a statement both unites the camps and divides them.
 pub proof fn common_ground_divides_nobody(opinions: [Opinion]) {
   claim if is_common_ground(opinions) { division(opinions) is none }
+}
+
+// A camp is never said to stand for or against a statement on the word of a handful, or of a
+// minority of those who voted.
+pub proof fn no_words_are_put_in_a_camps_mouth(opinions: [Opinion], camp: Size, side: Side) {
+  require camp < opinions.size
+
+  claim if margin(opinions, camp, side) is not none {
+    tally = opinions[camp].tally
+    said_so = if side is :in_favor { tally.agree } else { tally.disagree }
+    said_so >= 3 and 2 * said_so > tally.agree + tally.disagree + tally.pass
+  }
 }

@@ -90,3 +90,133 @@ proof fn section_is_right(
     lists_entries(state, consultation, entries, listed, section)
   }
 }
+
+spec fn shows_first_three(views: [StandView], found: [Stand]) -> Bool {
+  views.size == min(found.size, 3) and every at, view in views {
+    view.id == found[at].entry.id and view.text == found[at].entry.text
+  }
+}
+
+spec fn are_saved_entries(state: State, consultation: Str, entries: [Entry]) -> Bool {
+  state.are_live_ids(consultation, entries.map(entry => entry.id)) and every entry in entries {
+    state.text_of(consultation, entry.id) == entry.text
+      and entry.opinions == saved_opinions(state, consultation, entry.id)
+  }
+}
+
+proof fn stands_are_right(
+  state: State,
+  consultation: Str,
+  entries: [Entry],
+  views: [StandView],
+  camp: Int,
+  side: Side,
+) {
+  require are_saved_entries(state, consultation, entries)
+  require any found: List<Stand> {
+    findings.are_all_stands(found, entries, camp, side) and shows_first_three(views, found)
+  }
+
+  claim are_stands(state, consultation, views, camp, side)
+
+  prove every found: List<Stand> {
+    if findings.are_all_stands(found, entries, camp, side) and shows_first_three(views, found) {
+      are_stands(state, consultation, views, camp, side)
+    }
+  } by {
+    stands_are_saved(state, consultation, entries, found, camp, side)
+    first_three_are_right(state, consultation, found, views, camp, side)
+  }
+}
+
+spec fn are_saved_stands(
+  state: State,
+  consultation: Str,
+  found: [Stand],
+  camp: Int,
+  side: Side,
+) -> Bool {
+  found.all_distinct(stand => stand.entry.id)
+    and (every stand in found {
+      is_stand(state, consultation, stand.entry.id, camp, side)
+        and state.text_of(consultation, stand.entry.id) == stand.entry.text
+        and verdict.is_margin(
+          stand.margin,
+          saved_opinions(state, consultation, stand.entry.id),
+          camp,
+          side,
+        )
+    })
+    and every id: Text {
+      if is_stand(state, consultation, id, camp, side) {
+        any stand in found { stand.entry.id == id }
+      }
+    }
+}
+
+proof fn stands_are_saved(
+  state: State,
+  consultation: Str,
+  entries: [Entry],
+  found: [Stand],
+  camp: Int,
+  side: Side,
+) {
+  require are_saved_entries(state, consultation, entries),
+    findings.are_all_stands(found, entries, camp, side)
+
+  claim are_saved_stands(state, consultation, found, camp, side)
+
+  listed = found.map(stand => stand.entry)
+  wanted = entries.filter(entry => verdict.takes_side(entry.opinions, camp, side))
+  prove entries.all_distinct(entry => entry.id)
+  prove wanted.all_distinct(entry => entry.id)
+  permutation_distinct(listed, wanted, entry => entry.id)
+  prove every entry in listed {
+    entries.has(entry) and verdict.takes_side(entry.opinions, camp, side)
+  }
+
+  prove every entry in entries {
+    identical(entry.opinions[..], saved_opinions(state, consultation, entry.id))
+  }
+
+  prove every stand in found { entries.has(stand.entry) }
+  prove every entry in entries {
+    if verdict.takes_side(entry.opinions, camp, side) { listed.has(entry) }
+  }
+
+  prove every entry in entries {
+    if verdict.takes_side(entry.opinions, camp, side) {
+      any stand in found { stand.entry.id == entry.id }
+    }
+  }
+}
+
+proof fn first_three_are_right(
+  state: State,
+  consultation: Str,
+  found: [Stand],
+  views: [StandView],
+  camp: Int,
+  side: Side,
+) {
+  require are_saved_stands(state, consultation, found, camp, side), shows_first_three(views, found)
+  require every at in 0..found.size {
+    every earlier in 0..at { found[earlier].margin >= found[at].margin }
+  }
+
+  claim are_stands(state, consultation, views, camp, side)
+
+  prove every at in 0..found.size {
+    every earlier in 0..at {
+      stands_out_as_far(
+        state,
+        consultation,
+        found[earlier].entry.id,
+        found[at].entry.id,
+        camp,
+        side,
+      )
+    }
+  }
+}
