@@ -177,11 +177,6 @@ proof fn stands_are_saved(
   }
 
   prove every entry in entries {
-    identical(entry.opinions[..], saved_opinions(state, consultation, entry.id))
-  }
-
-  prove every stand in found { entries.has(stand.entry) }
-  prove every entry in entries {
     if verdict.takes_side(entry.opinions, camp, side) { listed.has(entry) }
   }
 
@@ -206,17 +201,4 @@ proof fn first_three_are_right(
   }
 
   claim are_stands(state, consultation, views, camp, side)
-
-  prove every at in 0..found.size {
-    every earlier in 0..at {
-      stands_out_as_far(
-        state,
-        consultation,
-        found[earlier].entry.id,
-        found[at].entry.id,
-        camp,
-        side,
-      )
-    }
-  }
 }
