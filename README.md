@@ -1,6 +1,6 @@
 # Common Ground on Bus Routes
 
-An HTTP service for consulting riders on a route change. Riders post short statements, and agree, disagree or pass on each other's. The service finds camps of riders who vote alike, ranks each statement by its support in the camp that likes it least, and gives the front page to the statements that every camp supports.
+An HTTP service for consulting riders on a route change. Riders post short statements, and agree, disagree or pass on each other's. The service finds camps of riders who vote alike, ranks each statement by its support in the camp that likes it least, and gives the front page to the statements that every camp supports. Planners then close the consultation and publish its result.
 
 ## Running it
 
@@ -24,6 +24,37 @@ That adds the lead planner on the first start. `HOST` and `PORT` default to 127.
 
 There are no camps, and so no common ground, until ten riders have voted.
 
+## From opening to publishing
+
+A consultation's `stage` is `open`, `closed` or `published`, and only planners change it. The list of consultations and the front page give the stage, and `closes_at` if there is one.
+
+1. **Open it,** as above. Send a `closes_at` with the title, or set one later. It's an RFC 3339 time with an offset, and comes back in UTC.
+
+       call $lead -X PUT $route/closing --json '{"closes_at":"2099-06-01T17:00:00+02:00"}'
+
+2. **Let it close.** It does so at that instant, even if the server is down then. To close it now, send any time that has passed. That's saved as the time of your request, or changes nothing if it's already closed.
+
+       call $lead -X PUT $route/closing --json '{"closes_at":"2020-01-01T00:00:00Z"}'
+
+   Posts and votes now get 409 `closed`, and the feed is empty, but riders can still read their own votes. To reopen it with all its votes, set a future time, or remove the time with `DELETE $route/closing`.
+
+3. **Check the report.** You can still screen out and restore statements, and the results follow.
+
+       call $lead $route/report
+
+4. **Publish it.** This gets 409 `not_closed` while it's open, and 409 `counting` until the report `is_up_to_date`, so then try again. Publishing twice changes nothing.
+
+       call $lead -X POST $route/publish
+       curl -s $route/result
+
+**Publishing is final.** Screening out, restoring, and setting or removing the closing time then get 409 `published`. The result, the front page and the report stay as they were published, even under a later release that would count differently.
+
+The result gives everyone 404 `not_published` until then. It has:
+- `title`, `closes_at` and `published_at`
+- `voters`, the riders in all the camps, which is left out if there are no camps
+- `statements`, the number that are live, and `unranked`, the number of those that await votes
+- `camps`, `common_ground` and `divisions`, exactly as in the report
+
 ## Routes
 
 `…` stands for `/consultations/:id`. The two lists take `limit` (up to 200) and `from`, which is the last page's `next`. An error is `{"error": code, "message": text}`.
@@ -34,7 +65,8 @@ There are no camps, and so no common ground, until ten riders have voted.
 | `POST /logout` | Signed in | Ends the session |
 | `PUT`, `DELETE /planners/:name` | Lead planner | Appoints or dismisses a planner |
 | `GET /consultations` | Anyone | Lists them, newest first |
-| `POST /consultations` | Planner | Opens one with a `title` |
+| `POST /consultations` | Planner | Opens one with a `title`, and perhaps a `closes_at` |
+| `PUT`, `DELETE …/closing` | Planner | Sets `closes_at`, or removes it |
 | `GET …` | Anyone | The front page: the `common_ground`, best supported first |
 | `GET …/statements` | Anyone | Lists them, oldest first, with duplicates marked |
 | `POST …/statements` | Rider | Posts a `text` of up to 280 characters |
@@ -43,6 +75,8 @@ There are no camps, and so no common ground, until ten riders have voted.
 | `PUT …/statements/:id/vote` | Rider | Casts or changes a `vote`: `agree`, `disagree` or `pass` |
 | `GET …/my-votes` | Signed in | The caller's own votes |
 | `GET …/report` | Planner | The `camps`, `common_ground`, `divisions`, full `ranking`, and what's `awaiting_votes` |
+| `POST …/publish` | Planner | Publishes the result of a closed consultation, for good |
+| `GET …/result` | Anyone | The published result |
 | `GET /healthz` | Anyone | Says that the server is up |
 
 A *camp* needs ten riders, at least five of whom aren't passers-by. A *passer-by* has voted on fewer than seven live statements, and also on fewer than half as many as the median voter has. A voter is anyone with a vote on a live statement, a pass is a vote, and of two middle values the median is the lower. A group that falls short joins the camp that votes most like it, and its riders and votes count there.
@@ -51,19 +85,23 @@ A camp has *judged* a statement once its `quorum` has voted on it: a tenth of th
 
 A statement is *common ground* if every camp has judged it, most of each camp's votes agree, and no camp bars it. A camp *bars* it if at least five of its votes on it disagree, and those are at least a fifth of them, passes included. A barred statement keeps its support and its place in the ranking, and being barred doesn't make it a division.
 
-Votes are recounted in the background, and `is_up_to_date` is false until the results have caught up. That takes about a second. A million votes take from a few seconds, with two clear camps, to a minute or more with many or blurred ones. A release that changes the search recounts every consultation as it starts.
+A camp `stands_for` up to three divisions that it has judged and on which most of its votes agree, and `stands_against` up to three on which most disagree. Those that most set it apart come first. For the first list, that's its support minus the highest in any other camp, and for the second, the lowest in any other camp minus its own. Only camps that have judged the statement are compared. A difference of zero or less still counts, and a tie goes to the older statement.
+
+Votes are recounted in the background, and `is_up_to_date` is false until the results have caught up. That takes about a second. A million votes take from a few seconds, with two clear camps, to a minute or more with many or blurred ones. A release that changes the search recounts every unpublished consultation as it starts.
 
 ## Limits
 
-- **Riders who leave can still hold up the front page.** Votes can't show who will come back. Ten riders who vote a little more than passers-by and then leave can be a camp that judges nothing else. So can a crowd of passers-by, if the search puts five other riders with them, who may just not have seen the same statements. Passers-by also raise the quorum of the camp that they join: 91 of them beside ten other riders make it 11.
+- **Riders who leave can still hold up the front page.** Votes can't show who will come back. Ten riders who vote a little more than passers-by and then leave can be a camp that judges nothing else. So can a crowd of passers-by, if the search puts five other riders with them, who may just not have seen the same statements. Five are enough for a camp of any size. Passers-by also raise the quorum of the camp that they join: 91 of them beside ten other riders make it 11.
 - **Opponents can still be outvoted,** if they cast under a fifth of their camp's votes on a statement, or there are fewer than five of them in it.
 - **Sign-up is open.** Nothing checks that one person has only one account, and one address may make 600 an hour. Ten accounts can hold up the front page, and a hundred can use up a consultation's 2,000 statements. Planners can't remove an account or an abusive statement.
 
 ## What's hidden
 
+Until a result is published, the public sees the titles, stages and closing times, the statements, and the common ground with its support. **Publishing shows everyone part of what only planners saw:** how many riders voted, each camp's size and what it stands for and against, the divisions, and each camp's votes on the common ground and the divisions. Where a camp hasn't judged a division, that's just its number of votes. The full ranking, and the list of what awaits votes, stay with the planners.
+
 Nobody else can tell which ballot is yours, or which statements you wrote, from what the service sends. If you and another rider had cast each other's votes, everyone else would get the same replies.
 
-The totals aren't hidden, and they're live. So someone who knows from elsewhere just when you voted can compare the results before and after. A planner's two reports can differ by your vote alone, even among hundreds of riders, and then they show the vote and your camp. The front page's percentages and the feed's order give away less, but not nothing. Someone who knows your camp also knows your vote wherever that camp was unanimous. The data folder has everyone's votes and statements by account. The log has the account id behind each post and vote, in order, so whoever reads it can match statements to accounts. Keep both from planners.
+The totals aren't hidden, and they're live. So someone who knows from elsewhere just when you voted can compare the results before and after. A planner's two reports can differ by your vote alone, even among hundreds of riders, and then they show the vote and your camp. The front page's percentages and the feed's order give away less, but not nothing. Someone who knows your camp also knows your vote wherever that camp was unanimous, which a published result shows to anyone. The data folder has everyone's votes and statements by account. The log has the account id behind each post and vote, in order, so whoever reads it can match statements to accounts. Keep both from planners.
 
 ## What's proved, and what isn't
 
@@ -72,7 +110,11 @@ The proofs are for every input. They trust Stet's store, and say nothing of a ca
 **What any route or job can save:**
 - Only you can cast or change your vote, and no vote is removed.
 - Nobody votes on their own statement or on a duplicate, and planners don't post or vote.
-- Only a planner opens a consultation, or screens out or restores a statement. Nobody removes a statement, or alters its words or its author.
+- Nobody posts, votes or changes a vote once the closing time has come by the server's clock, or the result is published.
+- No closing time is set in the past.
+- A result is published only by a planner, when the consultation is closed and its recount is marked as up to date.
+- A published result, front page and report are never changed or removed. Nor is that consultation's closing time, and no planner screens out or restores a statement in it.
+- Only a planner opens a consultation, changes its closing time, or screens out or restores a statement. Nobody removes a statement, or alters its words or its author.
 - Every new statement or title has a character that shows. Which characters those are is only tested.
 - No change leaves a duplicate naming a statement that isn't live.
 - Only a planner changes which original a duplicate names, apart from the server's mending of those whose original isn't live. The rules refuse that to anyone who is signed in, and package.stet lets only src/main.stet call it.
@@ -86,17 +128,19 @@ These are also checked at each change. They take the caller and the role from si
 - The same votes on the same statements give the same camps, whoever cast them and in whatever order.
 - No saved camp has fewer than ten riders, and each camp of a recount has at least five who aren't passers-by.
 
-The job that reads the votes, counts them and saves the count is proved a step at a time. That it runs those steps after every change, and after a crash, is only tested.
+The job that reads the votes, counts them and saves the count is proved a step at a time. That it runs those steps after every change, and after a crash, is only tested. So is the link that this gives, that a recount marked as up to date, and so a result, has every accepted vote.
 
-**From the last saved recount to the replies:**
+**From the last saved recount to the replies,** which for a published consultation is the recount that it had then:
 - The front page has a live statement if and only if there are camps, every one has judged it, most of each camp's votes agree, and no camp bars it.
 - The report has the same common ground. Every live statement is either ranked or awaiting votes, and it's a division if and only if one camp is mostly for it and another mostly against.
 - No list has a statement twice, and each statement has its own words, support, gap and tallies. The ranking and the common ground are in order of support in the least keen camp, and the divisions in order of their widest gap.
 - The report breaks down a camp's votes on a statement only once the camp has judged it, which takes at least five.
-- The feed offers only other people's live statements that the rider hasn't voted on, and leaves one out only if the batch is full. Given a rider's camp, each is rightly marked as judged or not, and all that the camp hasn't judged comes before anything that it has.
-- None of today's GET routes depends on anyone else's stored votes, except through the recount and whether it's up to date. That includes their refusals, but not their timing.
+- A camp stands for or against only live divisions that it has judged, and on which most of its votes say so. Each list has the three with the largest differences, in that order, or all of them if there are fewer.
+- Publishing saves the front page and the report as they are at that moment, and a result with the report's camps, common ground and divisions. From then on the replies are just what was saved, and before then there's no result.
+- The feed is empty unless the consultation is open. It offers only other people's live statements that the rider hasn't voted on, and while open leaves one out only if the batch is full. Given a rider's camp, each is rightly marked as judged or not, and all that the camp hasn't judged comes before anything that it has.
+- None of today's GET routes depends on anyone else's stored votes, except through the recount, whether it's up to date, and what was published from it. That includes their refusals, but not their timing.
 
-These stop at the record that a handler returns. That a handler passes the right caller and consultation, and the percentages and JSON that it sends, are only tested.
+These stop at the record that a handler returns. That a handler passes the right caller, consultation and time, and the percentages and JSON that it sends, are only tested.
 
 **Checked at each change, but not proved:** the two quotas of statements.
 
@@ -105,9 +149,11 @@ These stop at the record that a handler returns. That a handler passes the right
 - Which camp a group that falls short joins.
 - Placing a rider in a camp for their feed, and the rest of the feed's order.
 - That a tie goes to the older statement.
-- Who may call each route, and that fair requests are accepted. Votes, screening and changes of role are compared with a plain model.
+- Who may call each route, and that fair requests are accepted. Votes, screening, stages and changes of role are compared with a plain model.
+- Which refusal comes first, and which texts are RFC 3339 times.
+- The result's title, times and three totals.
 - That no route, whether it reads or writes, shows whose ballot is whose or who wrote a statement. Those tests have two camps, and find new routes by themselves.
 - That votes survive crashes.
-- That the server, as it starts, mends any duplicate that an earlier release left naming another duplicate, and recounts the camps that an earlier search found.
+- That the server, as it starts, mends any duplicate that an earlier release left naming another duplicate, and recounts the camps that an earlier search found, unless they're published.
 
 NOTES.md has the rules, and the choices that were made where SPEC.md is silent.
