@@ -37,9 +37,10 @@ pub fn front_page(state: State, consultation: Str, now: Moment) -> FrontPage {
   claim if state.publications.row(consultation) is some(published) {
     succeeds and identical(result, published.front_page)
   } else {
-    if front_page_from_recount(state, consultation, now) returns page {
-      succeeds and identical(result, page)
-    }
+    fails == (state.consultations.row(consultation) is none)
+      and if front_page_from_recount(state, consultation, now) returns page {
+        succeeds and identical(result, page)
+      }
   }
 
   state.publications.read(consultation, published => published.front_page)
@@ -144,9 +145,10 @@ pub fn report(state: State, consultation: Str) -> Report {
   claim if state.publications.row(consultation) is some(published) {
     succeeds and identical(result, published.report)
   } else {
-    if report_from_recount(state, consultation) returns current {
-      succeeds and identical(result, current)
-    }
+    fails == (state.consultations.row(consultation) is none)
+      and if report_from_recount(state, consultation) returns current {
+        succeeds and identical(result, current)
+      }
   }
 
   state.publications.read(consultation, published => published.report)
