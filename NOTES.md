@@ -1,7 +1,8 @@
 # Notes
 
 ## Open questions
-None.
+- **Should a planner be able to take a statement down once the result is published?** That would change the report, and often the result, which rule 13 forbids. So taking down and putting back get 409 `published`, and abuse that's noticed only then stays public.
+- **What should become of a statement's duplicates when it's taken down?** They'd name an original that isn't live, which rule 8 forbids, and restoring them unasked would put copies of the abuse in the feed. So the takedown gets 409 `has_duplicates` until a planner has restored or moved them, even those that are taken down.
 
 ## Rules that must always hold
 1. Nothing is called common ground unless enough people in my camp, and in every other, have voted on it, and most of them agree.
@@ -12,13 +13,15 @@ None.
 6. My vote counts once, only I can change it, and it isn't lost once it's accepted.
 7. Only a planner can screen out my statement, and nobody can change its words.
 8. A duplicate always names a live original, and no rider can change which. Only a planner can, or the server as it starts, where an earlier release left one naming another duplicate.
-9. Nobody votes on their own statement or on a duplicate, and planners don't post or vote.
+9. Nobody votes on their own statement, on a duplicate or on one that's taken down, and planners don't post or vote.
 10. No camp is reported unless at least five of its riders aren't passers-by, and a passer-by's votes still count, once each. Five are enough for a camp of any size.
 11. Nothing is common ground when five or more in my camp disagree with it, and they cast at least a fifth of my camp's votes on it.
 12. Nobody posts or votes while a consultation is closed, and its result counts every accepted vote on its live statements.
 13. Once a result is published, nothing changes it, or the front page or the report. That includes a later release that would count differently.
 14. My camp is said to stand for or against a statement only if it has judged it, and most of its votes say so.
 15. Only a planner closes, reopens or publishes a consultation, and closing is never backdated.
+16. While a statement is taken down, its words are sent to nobody but planners.
+17. Only a planner can take my statement down or put it back, and it comes back with the same words and all its votes.
 
 ## Other rules
 - A pass is a vote. It counts toward the quorum, and "most of them agree" means more than half of all the votes, passes included. A pass is never a disagreement.
@@ -27,12 +30,15 @@ None.
 - The main dispute is reported as a division, even if the riders differ on just that statement, provided that each side has the riders that a camp needs. A dispute counts for more if its minority is larger, or stands apart on other statements too. Any other camp needs a pattern of its own, and the search stops at about 40 camps.
 - A statement isn't ranked until every camp has judged it. Support is rounded down to a hundredth of a percent, and a tie goes to the older statement.
 - A new statement or title needs a letter, number, punctuation mark or symbol (Unicode categories L, N, P and S) that isn't a Default_Ignorable_Code_Point, or it gets the same 400 as an empty one. Accepted text is kept as it was sent. A blank that's already stored stays, and such a statement can be screened out and restored.
-- A statement is live as soon as it's posted.
+- A statement is live as soon as it's posted, and for as long as it's neither a duplicate nor taken down. Screening out and restoring never put it back, and putting it back never restores it.
+- One that's taken down can't be named as an original, which gets 409 `bad_original`.
+- If a rider repeats a post under its `idempotency-key` while the statement is taken down, they get 201 with its entry in the list, which has no words.
+- A report that was published before there were takedowns has no `taken_down`, by rule 13.
 - What a planner posted or voted as a rider stands.
 - When an original is screened out too, its duplicates move to the statement that stays. They don't move back if it's restored.
 - A duplicate's votes are neither counted nor moved to the original. They count again if it's restored.
 - A rider's feed goes by the camp closest to their votes now, which for a borderline rider may not be the one that counted them. After what that camp hasn't judged come the other statements that they haven't voted on. A rider with no camp gets the sharpest divisions first.
-- A rider may post 20 statements in a consultation, which may have 2,000 live ones. A title has at most 200 characters.
+- A rider may post 20 statements in a consultation, counting any that aren't live, and it may have 2,000 live ones. A title has at most 200 characters.
 - Refusals for sign-in, role, malformed input or an unknown id in the path come before a stage's refusal, and all others after it. So once a result is published, screening out gets `published` even if its `of` names no statement.
 - A closing time follows RFC 3339's grammar, so it has a `T`, seconds, and `Z` or an offset such as `+02:00`. It's kept to the microsecond, and takes effect as its millisecond begins.
 - Whether the closing time has come goes by the server's clock. If that's set back past it, the consultation is open until it comes again, unless it's published.
