@@ -22,6 +22,8 @@ test "each route admits just the callers that README.md names" with scenarios {
       ("POST", "{path}/statements", `{"text":"Roofs"}`, [401, 201, 403, 403]),
       ("PUT", "{statement}/duplicate", original, [401, 403, 204, 204]),
       ("DELETE", "{statement}/duplicate", "", [401, 403, 204, 204]),
+      ("PUT", "{statement}/takedown", "", [401, 403, 204, 204]),
+      ("DELETE", "{statement}/takedown", "", [401, 403, 204, 204]),
       ("GET", "{path}/next", "", [401, 200, 403, 403]),
       ("PUT", "{statement}/vote", `{"vote":"pass"}`, [401, 204, 403, 403]),
       ("GET", "{path}/my-votes", "", [401, 200, 200, 200]),

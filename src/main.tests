@@ -135,6 +135,8 @@ const writes: [Str] = [
   "DELETE /consultations/:consultation/closing",
   "PUT /consultations/:consultation/statements/:id/duplicate",
   "DELETE /consultations/:consultation/statements/:id/duplicate",
+  "PUT /consultations/:consultation/statements/:id/takedown",
+  "DELETE /consultations/:consultation/statements/:id/takedown",
   "PUT /consultations/:consultation/statements/:id/vote",
 ]
 

@@ -39,6 +39,14 @@ pub fn mark_duplicate(client: TestClient, path: Str, id: Str, original: Str) -> 
   client.put("{path}/statements/{id}/duplicate", json.object().put("of", original).finish())
 }
 
+pub fn take_down(client: TestClient, path: Str, id: Str) -> Reply {
+  client.put("{path}/statements/{id}/takedown", "")
+}
+
+pub fn put_back(client: TestClient, path: Str, id: Str) -> Reply {
+  client.delete("{path}/statements/{id}/takedown")
+}
+
 pub fn send_vote(rider: TestClient, path: Str, id: Str, vote: Str) -> Reply {
   rider.put("{path}/statements/{id}/vote", json.object().put("vote", vote).finish())
 }

@@ -20,10 +20,15 @@ pub data Consultation { title: Title, closes_at: Moment? = none }
 pub type StatementText = Text
   where it.char_count() <= 280 and not unicode.trim(it).is_empty(), "must have 1 to 280 characters"
 
-pub data Statement { author: Text, text: StatementText, duplicate_of: Text? = none }
+pub data Statement {
+  author: Text,
+  text: StatementText,
+  duplicate_of: Text? = none,
+  is_taken_down: Bool = false,
+}
 
-// A statement is live unless it has been screened out.
-pub fn Statement.is_live(self) -> Bool { @duplicate_of is none }
+// A statement is live unless it has been screened out or taken down.
+pub fn Statement.is_live(self) -> Bool { @duplicate_of is none and not @is_taken_down }
 
 pub data StatementIndexes {
   live: store.Index<Text>,              // by consultation
@@ -143,7 +148,7 @@ pub fn State.live_ids(self, consultation: Str) -> List<Text> {
 
   keys = @statements.all_with_key(it => it.live, consultation).keys()
   prove every key in keys {
-    key.0 == consultation and @statements.row(key) is some(row) and row.duplicate_of is none
+    key.0 == consultation and @statements.row(key) is some(row) and row.is_live()
   }
 
   keys.map(key => key.1)
@@ -160,7 +165,7 @@ pub fn State.live_entries(self, consultation: Str, census: Census) -> List<Entry
   rows = @statements.all_with_key(it => it.live, consultation).to_list()
   prove every (key, _) in rows { @statements.rows_with(it => it.live, consultation).has(key) }
   prove every (key, row) in rows {
-    key.0 == consultation and @statements.row(key) == row and row.duplicate_of is none
+    key.0 == consultation and @statements.row(key) == row and row.is_live()
   }
 
   rows.map((((_, id), statement)) => Entry {
@@ -225,7 +230,7 @@ pub State is saved_state.Stored {
         (none, some(posted)) => posted.author == tx.user_id and posted.is_live()
         (some(was), some(now)) => {
           is_mended = by_mending
-            and not now.is_live()
+            and now.duplicate_of is not none
             and was.duplicate_of is some(original)
             and not before.is_live(consultation, original)
           (by_planner or is_mended) and now.text == was.text and now.author == was.author
@@ -238,6 +243,14 @@ pub State is saved_state.Stored {
       words_stand,
     )
     proved require kept_words_stand
+
+    planners_take_down = statements.all_changes(before.statements, (_, earlier, later) => {
+      by_planner or earlier is none or earlier?.is_taken_down == later?.is_taken_down
+    })
+
+    kept_planners_take_down =
+      tx.keeps_rule("only a planner takes a statement down or puts it back", planners_take_down)
+    proved require kept_planners_take_down
 
     // The stored types can't require this, since an earlier release saved some blanks.
     new_words_show = consultations.all_changes(before.consultations, (_, earlier, later) => {
@@ -259,8 +272,8 @@ pub State is saved_state.Stored {
     proved require kept_originals_live
 
     none_left_behind = statements.all_changes(before.statements, ((consultation, id), _, _) => {
-      is_screened_out = before.is_live(consultation, id) and not after.is_live(consultation, id)
-      not is_screened_out or statements.count_by(it => it.original, (consultation, id)) == 0
+      stops_being_live = before.is_live(consultation, id) and not after.is_live(consultation, id)
+      not stops_being_live or statements.count_by(it => it.original, (consultation, id)) == 0
     })
 
     kept_none_behind = tx.keeps_rule("a statement with duplicates stays live", none_left_behind)
@@ -339,7 +352,7 @@ pub State is saved_state.Stored {
     tx.guard_rule(
       "a consultation's quota of statements",
       consultation_has_room,
-      message: "A consultation can have at most 2,000 statements, apart from duplicates.",
+      message: "A consultation can have at most 2,000 statements, apart from duplicates and takedowns.",
     )
   }
 }
@@ -347,7 +360,9 @@ pub State is saved_state.Stored {
 // The terms of the claims.
 
 pub spec fn State.has_live(self, consultation: Str, id: Str) -> Bool {
-  @statements.row((consultation, id)) is some(row) and row.duplicate_of is none
+  @statements.row((consultation, id)) is some(row)
+    and row.duplicate_of is none
+    and not row.is_taken_down
 }
 
 // The list has each live statement of the consultation once, and no others.

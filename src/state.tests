@@ -73,6 +73,30 @@ test "only a planner screens out a statement" {
   expect is_allowed(user, state => link(edit state, "first", "original")) == (user == "pat")
 }
 
+fn set_taken_down(edit state: State, id: Str, is_taken_down: Bool) {
+  expect state.statements.update(("route", id), row => row.is_taken_down = is_taken_down)
+}
+
+test "only a planner takes a statement down or puts it back" {
+  (user, id, was_down) = (each("pat", "ann", "bo", ""), each("first", "repeat"), each(false, true))
+  var before = sample_state()
+  set_taken_down(edit before, id, was_down)
+  expect is_allowed_in(before, user, state => set_taken_down(edit state, id, not was_down))
+    == (user == "pat")
+}
+
+test "nobody votes on a statement that's taken down, and no duplicate names one" {
+  expect not is_allowed("pat", state => set_taken_down(edit state, "original", true))
+
+  var before = sample_state()
+  set_taken_down(edit before, "first", true)
+  expect not is_allowed_in(before, "pat", state => link(edit state, "repeat", "first"))
+  as_bo = saved_state.fake_tx("bo", Moment.epoch())
+  expect not is_allowed_in(before, "bo", state => {
+    state.ballot_box.cast(as_bo, "route", "first", :agree)
+  })
+}
+
 test "a duplicate names a live original" {
   for original in ["first", "repeat", "missing"] {
     expect not is_allowed("pat", state => link(edit state, "first", original))
@@ -240,6 +264,18 @@ test "a published consultation isn't reopened, and nothing in it is screened out
   expect not is_allowed_in(before, "pat", state => {
     expect state.statements.update(("route", "repeat"), row => row.duplicate_of = none)
   })
+}
+
+test "nothing in a published consultation is taken down or put back" {
+  was_down = each(false, true)
+  var before = closed_state()
+  set_taken_down(edit before, "first", was_down)
+  publishing.publish_once(edit before, "route", Moment.epoch())
+  expect not is_allowed_in(
+    before,
+    "pat",
+    state => set_taken_down(edit state, "first", not was_down),
+  )
 }
 
 // A full disk can put the mending off until after the result is published.

@@ -1,4 +1,4 @@
-// The routes by which riders post statements, and planners screen out duplicates.
+// The routes by which riders post statements, and planners screen them out or take them down.
 import error
 import json { Json }
 import server/http { Anyone, Created, Reply, Request, Response, SignedIn, Staff }
@@ -13,17 +13,24 @@ pub fn add_routes(edit router: http.Router<Text>) {
   router.write("POST /consultations/:consultation/statements", post)
   router.write("PUT /consultations/:consultation/statements/:id/duplicate", screen_out)
   router.write("DELETE /consultations/:consultation/statements/:id/duplicate", restore)
+  router.write("PUT /consultations/:consultation/statements/:id/takedown", take_down)
+  router.write("DELETE /consultations/:consultation/statements/:id/takedown", put_back)
 }
 
 // This leaves out the author, whose statements would show which camp they're in.
-pub data StatementView is Json { id: Text, text: Text, duplicate_of: Text? }
+pub data StatementView is Json { id: Text, text: Text?, duplicate_of: Text?, taken_down: Bool? }
 pub data StatementPage is Json { statements: List<StatementView>, next: Text? }
 
 fn describe(id: Str, statement: Statement) -> StatementView {
-  StatementView { id, text: statement.text, duplicate_of: statement.duplicate_of }
+  StatementView {
+    id,
+    text: if statement.is_taken_down { none } else { statement.text },
+    duplicate_of: statement.duplicate_of,
+    taken_down: if statement.is_taken_down { true } else { none },
+  }
 }
 
-// Duplicates are listed too, so that riders can see what the planners have screened out.
+// Those that aren't live are listed too, so that riders can see where the planners have acted.
 fn list(_: Anyone, request: Request, consultation: Str, wanted: WantedPage) -> StatementPage {
   database.read(request, state => list_page(state, consultation, wanted))
 }
@@ -72,7 +79,7 @@ fn screen_out(
     // This rules out a circle of duplicates, so one wording of each idea always stays.
     if duplicate.of == id or not original.is_live() {
       fail error.conflict(
-        "the original has to be another statement that isn't a duplicate",
+        "the original has to be another statement that isn't a duplicate or taken down",
         code: "bad_original",
       )
     }
@@ -89,6 +96,35 @@ fn restore(planner: Staff<Text>, request: Request, consultation: Str, id: Str) -
     statement = state.statement(consultation, id)
     state.stage(consultation, tx.now).require_unpublished()
     state.statements.put((consultation, id), Statement { ..statement, duplicate_of: none })
+    http.empty(204)
+  })
+}
+
+fn take_down(planner: Staff<Text>, request: Request, consultation: Str, id: Str) -> Response {
+  database.write(request, planner, (state, tx) => {
+    access.require_planner(tx.role)
+    statement = state.statement(consultation, id)
+    state.stage(consultation, tx.now).require_unpublished()
+
+    // A duplicate has to name a live original, and only a planner can say what becomes of these.
+    if state.statements.count_by(it => it.original, (consultation, id)) > 0 {
+      fail error.conflict(
+        "first restore this statement's duplicates, or give them another original",
+        code: "has_duplicates",
+      )
+    }
+
+    state.statements.put((consultation, id), Statement { ..statement, is_taken_down: true })
+    http.empty(204)
+  })
+}
+
+fn put_back(planner: Staff<Text>, request: Request, consultation: Str, id: Str) -> Response {
+  database.write(request, planner, (state, tx) => {
+    access.require_planner(tx.role)
+    statement = state.statement(consultation, id)
+    state.stage(consultation, tx.now).require_unpublished()
+    state.statements.put((consultation, id), Statement { ..statement, is_taken_down: false })
     http.empty(204)
   })
 }

@@ -35,7 +35,11 @@ fn cast(
       fail error.forbidden("you can't vote on your own statement", code: "own_statement")
     }
 
-    if not statement.is_live() {
+    if statement.is_taken_down {
+      fail error.conflict("that statement was taken down", code: "taken_down")
+    }
+
+    if statement.duplicate_of is not none {
       fail error.conflict("that statement was screened out as a duplicate", code: "duplicate")
     }
 

@@ -1,0 +1,190 @@
+import server/scenarios { anonymous, power_loss, Reply, start }
+import ./scenes {
+  camps_in, close, log_in, mark_duplicate, published_replies, put_back, refusal, Sample, send_vote,
+  sign_up, take_down, texts_at, the_hundred, voted_on, wait_for_recount, with_server,
+}
+
+with scenarios
+
+// Returns the public list's entries, with #1 in place of S1's id, and so on.
+fn listed(sample: Sample) -> List<Text> {
+  reply = anonymous().get("{sample.path}/statements")
+  List.filled_by(reply.int_at("statements.size"), position => {
+    var entry = reply.json_at("statements.{position}")
+    for at, id in sample.ids { entry = entry.replace(id, "#{at + 1}") }
+    entry
+  })
+}
+
+fn shared_replies(path: Str) -> List<Text> {
+  [
+    anonymous().get("{path}/statements"),
+    anonymous().get(path),
+    log_in("lead").get("{path}/report"),
+  ].map(reply => reply.body)
+}
+
+test "a statement that's taken down leaves at once, and the recount leaves out its votes" {
+  with_server(() => {
+    (sample, planner, ann) = (voted_on(the_hundred), log_in("lead"), sign_up("ann"))
+    path = sample.path
+    for at in [0, 0, 6, 6] {
+      expect take_down(planner, path, sample.ids[at]).status() == 204
+    }
+
+    expect anonymous().get(path).json_at("is_up_to_date") == "false"
+
+    for when in ["at once", "recounted", "restarted"] {
+      if when == "recounted" { wait_for_recount(path) }
+      if when == "restarted" {
+        power_loss()
+        start([])
+      }
+
+      expect texts_at(anonymous().get(path), "common_ground") == ["S8", "S9", "S10"]
+      expect texts_at(ann.get("{path}/next"), "statements")
+        == ["S2", "S3", "S4", "S5", "S6", "S8", "S9", "S10"]
+      expect listed(sample) == [
+        `{"id":"#1","taken_down":true}`,
+        `{"id":"#2","text":"S2"}`,
+        `{"id":"#3","text":"S3"}`,
+        `{"id":"#4","text":"S4"}`,
+        `{"id":"#5","text":"S5"}`,
+        `{"id":"#6","text":"S6"}`,
+        `{"id":"#7","taken_down":true}`,
+        `{"id":"#8","text":"S8"}`,
+        `{"id":"#9","text":"S9"}`,
+        `{"id":"#10","text":"S10"}`,
+      ]
+
+      report = planner.get("{path}/report")
+      expect camps_in(report)
+        == ["60/6 for [S2, S3] against [S4, S5, S6]", "40/5 for [S4, S5, S6] against [S2, S3]"]
+      expect texts_at(report, "divisions") == ["S2", "S3", "S4", "S5", "S6"]
+      expect report.int_at("ranking.size") == 8 and report.json_at("awaiting_votes") == "[]"
+    }
+  })
+}
+
+test "a statement that's put back has the same words and all its votes" {
+  with_server(() => {
+    (sample, planner) = (voted_on(the_hundred), log_in("lead"))
+    (path, before) = (sample.path, shared_replies(sample.path))
+    for at in [0, 6] {
+      expect take_down(planner, path, sample.ids[at]).status() == 204
+    }
+
+    wait_for_recount(path)
+    for at in [0, 0, 6, 6] {
+      expect put_back(planner, path, sample.ids[at]).status() == 204
+    }
+
+    wait_for_recount(path)
+    expect shared_replies(path) == before
+  })
+}
+
+test "repeating a takedown or a putting back doesn't even ask for a recount" {
+  with_server(() => {
+    (sample, planner) = (voted_on([(10, "++")]), log_in("lead"))
+    expect take_down(planner, sample.path, sample.ids[0]).status() == 204
+    wait_for_recount(sample.path)
+    before = shared_replies(sample.path)
+    expect take_down(planner, sample.path, sample.ids[0]).status() == 204
+    expect put_back(planner, sample.path, sample.ids[1]).status() == 204
+    expect shared_replies(sample.path) == before
+  })
+}
+
+test "nobody votes on a statement that's taken down, but riders still see their votes on it" {
+  with_server(() => {
+    (sample, planner, author) = (voted_on(the_hundred), log_in("lead"), log_in("author"))
+    (path, first) = (sample.path, sample.ids[0])
+    own_votes = sample.riders.map(rider => rider.get("{path}/my-votes").body)
+    for (caller, id, status) in [
+      (sample.riders[0], first, 403),
+      (author, first, 403),
+      (anonymous(), first, 401),
+      (planner, "missing", 404),
+    ] {
+      expect take_down(caller, path, id).status() == status
+      expect put_back(caller, path, id).status() == status
+    }
+
+    expect take_down(planner, path, first).status() == 204
+    expect refusal(send_vote(sign_up("ann"), path, first, "agree")) == "409 taken_down"
+    expect refusal(send_vote(sample.riders[0], path, first, "disagree")) == "409 taken_down"
+    expect refusal(send_vote(author, path, first, "agree")) == "403 own_statement"
+    expect sample.riders.map(rider => rider.get("{path}/my-votes").body) == own_votes
+    expect own_votes.all(body => sample.ids.all(id => body.contains(id)))
+
+    close(planner, path)
+    expect refusal(send_vote(sample.riders[0], path, first, "disagree")) == "409 closed"
+  })
+}
+
+test "a rider whose only vote is on a statement that's taken down isn't in a camp" {
+  with_server(() => {
+    (sample, planner) = (voted_on([(9, "++"), (1, "+.")]), log_in("lead"))
+    path = sample.path
+    before = planner.get("{path}/report")
+    expect camps_in(before) == ["10/5 for [] against []"]
+    expect texts_at(before, "common_ground") == ["S1", "S2"]
+
+    expect take_down(planner, path, sample.ids[0]).status() == 204
+    wait_for_recount(path)
+    report = planner.get("{path}/report")
+    expect report.json_at("camps") == "[]" and texts_at(report, "awaiting_votes") == ["S2"]
+    expect anonymous().get(path).json_at("common_ground") == "[]"
+
+    expect put_back(planner, path, sample.ids[0]).status() == 204
+    wait_for_recount(path)
+    expect planner.get("{path}/report").body == before.body
+  })
+}
+
+test "a statement with duplicates isn't taken down until they've been restored" {
+  with_server(() => {
+    (sample, planner) = (voted_on([(0, "..")]), log_in("lead"))
+    (path, original, repeat) = (sample.path, sample.ids[0], sample.ids[1])
+    expect mark_duplicate(planner, path, repeat, original).status() == 204
+    expect refusal(take_down(planner, path, original)) == "409 has_duplicates"
+    expect take_down(planner, path, repeat).status() == 204
+    expect refusal(take_down(planner, path, original)) == "409 has_duplicates"
+    expect listed(sample)[0] == `{"id":"#1","text":"S1"}`
+
+    expect planner.delete("{path}/statements/{repeat}/duplicate").status() == 204
+    expect take_down(planner, path, original).status() == 204
+    expect refusal(mark_duplicate(planner, path, repeat, original)) == "409 bad_original"
+  })
+}
+
+test "a takedown works after closing, and the result follows, but not after publishing" {
+  with_server(() => {
+    (sample, planner) = (voted_on(the_hundred), log_in("lead"))
+    (path, ids) = (sample.path, sample.ids)
+    close(planner, path)
+    for at in [3, 9] { expect take_down(planner, path, ids[at]).status() == 204 }
+    expect refusal(planner.post("{path}/publish", "")) == "409 counting"
+    wait_for_recount(path)
+    expect planner.post("{path}/publish", "").status() == 204
+
+    published = published_replies(path)
+    for id in [ids[0], ids[3]] {
+      expect refusal(take_down(planner, path, id)) == "409 published"
+      expect refusal(put_back(planner, path, id)) == "409 published"
+    }
+
+    expect take_down(planner, path, "missing").status() == 404
+    expect published_replies(path) == published
+
+    result = anonymous().get("{path}/result")
+    expect ["voters", "statements", "unranked"].map(total => result.int_at(total)) == [100, 8, 0]
+    expect texts_at(result, "common_ground") == ["S7", "S8", "S9"]
+    expect camps_in(result)[0] == "60/6 for [S1, S2, S3] against [S5, S6]"
+    for route in ["{path}/result", path, "{path}/statements"] {
+      reply = anonymous().get(route)
+      expect not reply.contains(`"S4"`) and not reply.contains(`"S10"`)
+    }
+  })
+}
