@@ -1,7 +1,9 @@
+import tasks
 import server/scenarios { anonymous, power_loss, Reply, start }
 import ./scenes {
-  camps_in, close, log_in, mark_duplicate, published_replies, put_back, refusal, Sample, send_vote,
-  sign_up, take_down, texts_at, the_hundred, voted_on, wait_for_recount, with_server,
+  camps_in, close, log_in, mark_duplicate, open_consultation, post_statement, published_replies,
+  put_back, refusal, Sample, send_vote, sign_up, take_down, texts_at, the_hundred, voted_on,
+  wait_for_recount, with_server,
 }
 
 with scenarios
@@ -143,6 +145,29 @@ test "a rider whose only vote is on a statement that's taken down isn't in a cam
   })
 }
 
+test "being a duplicate and being taken down are undone separately" {
+  with_server(() => {
+    (sample, planner, ann) = (voted_on([(0, "..")]), log_in("lead"), sign_up("ann"))
+    (path, original, repeat) = (sample.path, sample.ids[0], sample.ids[1])
+    expect mark_duplicate(planner, path, repeat, original).status() == 204
+    expect take_down(planner, path, repeat).status() == 204
+    expect listed(sample)[1] == `{"id":"#2","duplicate_of":"#1","taken_down":true}`
+    expect refusal(send_vote(ann, path, repeat, "agree")) == "409 taken_down"
+
+    expect put_back(planner, path, repeat).status() == 204
+    expect listed(sample)[1] == `{"id":"#2","text":"S2","duplicate_of":"#1"}`
+    expect refusal(send_vote(ann, path, repeat, "agree")) == "409 duplicate"
+
+    expect take_down(planner, path, repeat).status() == 204
+    expect planner.delete("{path}/statements/{repeat}/duplicate").status() == 204
+    expect listed(sample)[1] == `{"id":"#2","taken_down":true}`
+    expect texts_at(ann.get("{path}/next"), "statements") == ["S1"]
+
+    expect mark_duplicate(planner, path, repeat, original).status() == 204
+    expect listed(sample)[1] == `{"id":"#2","duplicate_of":"#1","taken_down":true}`
+  })
+}
+
 test "a statement with duplicates isn't taken down until they've been restored" {
   with_server(() => {
     (sample, planner) = (voted_on([(0, "..")]), log_in("lead"))
@@ -156,6 +181,49 @@ test "a statement with duplicates isn't taken down until they've been restored" 
     expect planner.delete("{path}/statements/{repeat}/duplicate").status() == 204
     expect take_down(planner, path, original).status() == 204
     expect refusal(mark_duplicate(planner, path, repeat, original)) == "409 bad_original"
+  })
+}
+
+test "a statement isn't both taken down and made an original, if planners try both at once" {
+  with_server(() => {
+    (sample, planner) = (voted_on([(0, "..")]), log_in("lead"))
+    (path, ids) = (sample.path, sample.ids)
+    statuses = simulate(only: [], () => tasks.map_index(2, at => {
+      if at == 0 { return take_down(planner, path, ids[0]).status() }
+      mark_duplicate(planner, path, ids[1], ids[0]).status()
+    }))
+
+    expect statuses.sorted() == [204, 409]
+    expect listed(sample)
+      == if statuses[0] == 204 {
+        [`{"id":"#1","taken_down":true}`, `{"id":"#2","text":"S2"}`]
+      } else {
+        [`{"id":"#1","text":"S1"}`, `{"id":"#2","text":"S2","duplicate_of":"#1"}`]
+      }
+  })
+}
+
+test "a statement that's taken down counts toward its author's 20, but not the 2,000" {
+  set_time_limit(120s)
+  with_server(() => {
+    planner = log_in("lead")
+    (path, authors) = (open_consultation(planner), List.filled_by(100, at => sign_up("rider{at}")))
+    ids = List.filled_by(2_000, at => post_statement(authors[at / 20], path, "S{at + 1}"))
+    expect take_down(planner, path, ids[0]).status() == 204
+    expect authors[0].post("{path}/statements", `{"text":"Roofs"}`).status() == 409
+    expect sign_up("ann").post("{path}/statements", `{"text":"Roofs"}`).status() == 201
+
+    refused = put_back(planner, path, ids[0])
+    expect refused.status() == 409
+    expect listed(Sample { path, ids: [ids[0]], riders: [] })[0] == `{"id":"#1","taken_down":true}`
+
+    // Restoring is refused in the same words, and neither is if the statement won't be live.
+    expect mark_duplicate(planner, path, ids[1], ids[2]).status() == 204
+    expect log_in("ann").post("{path}/statements", `{"text":"Lights"}`).status() == 201
+    expect planner.delete("{path}/statements/{ids[1]}/duplicate").body == refused.body
+    expect take_down(planner, path, ids[1]).status() == 204
+    expect put_back(planner, path, ids[1]).status() == 204
+    expect planner.delete("{path}/statements/{ids[0]}/duplicate").status() == 204
   })
 }
 
