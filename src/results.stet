@@ -128,6 +128,8 @@ pub data EntryView {
   camps: List<OpinionView>,
 }
 
+pub data TakenDownView { id: Text, text: Text }
+
 pub data Report is Json {
   is_up_to_date: Bool,
   camps: List<CampView>,
@@ -135,6 +137,7 @@ pub data Report is Json {
   divisions: List<EntryView>,
   ranking: List<EntryView>,
   awaiting_votes: List<EntryView>,
+  taken_down: List<TakenDownView>?,  // none if it was published before there were takedowns
 }
 
 fn show_report(_: Staff<Text>, request: Request, consultation: Str) -> Report {
@@ -198,6 +201,7 @@ pub fn report_from_recount(state: State, consultation: Str) -> Report {
     divisions: describe_section(entries, :divisions),
     ranking: describe_section(entries, :ranking),
     awaiting_votes: describe_section(entries, :awaiting_votes),
+    taken_down: describe_taken_down(state, consultation),
   }
 
   // The same lemma leads from each section's entries to the saved data.
@@ -214,6 +218,12 @@ pub fn report_from_recount(state: State, consultation: Str) -> Report {
   }
 
   shown
+}
+
+// Returns the statements that are taken down, oldest first. Only planners may be sent these.
+fn describe_taken_down(state: State, consultation: Str) -> List<TakenDownView> {
+  rows = state.statements.all_with_key(it => it.taken_down, consultation).to_list()
+  rows.map((((_, id), statement)) => TakenDownView { id, text: statement.text })
 }
 
 const max_stands = 3

@@ -32,6 +32,7 @@ pub fn Statement.is_live(self) -> Bool { @duplicate_of is none and not @is_taken
 
 pub data StatementIndexes {
   live: store.Index<Text>,              // by consultation
+  taken_down: store.Index<Text>,        // by consultation
   author: store.Index<(Text, Text)>,    // by consultation and author
   original: store.Index<(Text, Text)>,  // the duplicates, by consultation and original
 }
@@ -39,6 +40,7 @@ pub data StatementIndexes {
 pub StatementIndexes is store.Indexes<(Text, Text), Statement> {
   fn add_keys(edit self, key: (Text, Text), statement: Statement) {
     if statement.is_live() { @live.add(key.0) }
+    if statement.is_taken_down { @taken_down.add(key.0) }
     @author.add((key.0, statement.author))
     if statement.duplicate_of is some(id) { @original.add((key.0, id)) }
   }

@@ -1,3 +1,4 @@
+import json
 import tasks
 import server/scenarios { anonymous, power_loss, Reply, start }
 import ./scenes {
@@ -30,7 +31,7 @@ test "a statement that's taken down leaves at once, and the recount leaves out i
   with_server(() => {
     (sample, planner, ann) = (voted_on(the_hundred), log_in("lead"), sign_up("ann"))
     path = sample.path
-    for at in [0, 0, 6, 6] {
+    for at in [6, 6, 0, 0] {
       expect take_down(planner, path, sample.ids[at]).status() == 204
     }
 
@@ -64,6 +65,9 @@ test "a statement that's taken down leaves at once, and the recount leaves out i
         == ["60/6 for [S2, S3] against [S4, S5, S6]", "40/5 for [S4, S5, S6] against [S2, S3]"]
       expect texts_at(report, "divisions") == ["S2", "S3", "S4", "S5", "S6"]
       expect report.int_at("ranking.size") == 8 and report.json_at("awaiting_votes") == "[]"
+      expect texts_at(report, "taken_down") == ["S1", "S7"]
+      expect report.json_at("taken_down.1")
+        == json.object().put("id", sample.ids[6]).put("text", "S7").finish()
     }
   })
 }
@@ -83,6 +87,7 @@ test "a statement that's put back has the same words and all its votes" {
 
     wait_for_recount(path)
     expect shared_replies(path) == before
+    expect planner.get("{path}/report").json_at("taken_down") == "[]"
   })
 }
 
@@ -153,6 +158,8 @@ test "being a duplicate and being taken down are undone separately" {
     expect take_down(planner, path, repeat).status() == 204
     expect listed(sample)[1] == `{"id":"#2","duplicate_of":"#1","taken_down":true}`
     expect refusal(send_vote(ann, path, repeat, "agree")) == "409 taken_down"
+    expect texts_at(planner.get("{path}/report"), "taken_down") == ["S2"]
+    expect planner.get("{open_consultation(planner)}/report").json_at("taken_down") == "[]"
 
     expect put_back(planner, path, repeat).status() == 204
     expect listed(sample)[1] == `{"id":"#2","text":"S2","duplicate_of":"#1"}`
@@ -245,6 +252,7 @@ test "a takedown works after closing, and the result follows, but not after publ
 
     expect take_down(planner, path, "missing").status() == 404
     expect published_replies(path) == published
+    expect texts_at(planner.get("{path}/report"), "taken_down") == ["S4", "S10"]
 
     result = anonymous().get("{path}/result")
     expect ["voters", "statements", "unranked"].map(total => result.int_at(total)) == [100, 8, 0]

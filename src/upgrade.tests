@@ -8,7 +8,9 @@ import ./ballot_box { BallotBox }
 import ./census { Census }
 import ./clustering
 import ./main
+import ./publishing { PublicResult }
 import ./recount { Revision }
+import ./results { CampView, EntryView, FrontPage }
 import ./scenes {
   close, lead_planner, log_in, mark_duplicate, published_replies, sample_consultation, send_ballot,
   send_vote, sign_up, texts_at, the_hundred, voted_on, wait_for_recount,
@@ -19,6 +21,17 @@ with scenarios
 
 data OldConsultation { title: Text }
 
+data OldReport {
+  is_up_to_date: Bool,
+  camps: List<CampView>,
+  common_ground: List<EntryView>,
+  divisions: List<EntryView>,
+  ranking: List<EntryView>,
+  awaiting_votes: List<EntryView>,
+}
+
+data OldPublication { front_page: FrontPage, report: OldReport, result: PublicResult }
+
 // Some of State's tables, without its rules.
 type OldState {
   pub consultations: store.Table<Text, OldConsultation> = store.Table(),
@@ -26,6 +39,7 @@ type OldState {
     store.Table(),
   pub ballot_box: BallotBox = BallotBox(),
   pub revisions: store.Table<Text, Revision> = store.Table(),
+  pub publications: store.Table<Text, OldPublication> = store.Table(),
 }
 
 OldState is store.Tables
@@ -37,6 +51,38 @@ OldState is saved_state.Stored {
 }
 
 const old_database = saved_state.Database<OldState>.new()
+
+fn old_publication(title: Text) -> OldPublication {
+  (closes_at, published_at) = (Moment.epoch(), Moment.epoch())
+  OldPublication {
+    front_page: FrontPage {
+      title,
+      stage: :published,
+      closes_at,
+      is_up_to_date: true,
+      common_ground: [],
+    },
+    report: OldReport {
+      is_up_to_date: true,
+      camps: [],
+      common_ground: [],
+      divisions: [],
+      ranking: [],
+      awaiting_votes: [],
+    },
+    result: PublicResult {
+      title,
+      closes_at,
+      published_at,
+      voters: none,
+      statements: 0,
+      unranked: 0,
+      camps: [],
+      common_ground: [],
+      divisions: [],
+    },
+  }
+}
 
 fn save_old_data() {
   riders = List.filled_by(10, number => saved_state.fake_tx("rider{number}", Moment.epoch()))
@@ -60,6 +106,9 @@ fn save_old_data() {
       state.statements.insert(("quiet", "c"), Statement { author: "ann", text: "Shelters" })
       for rider in riders { state.ballot_box.cast(rider, "quiet", "c", :agree) }
       state.revisions.put("quiet", Revision { latest: 7, counted: 7, search: 1 })
+
+      state.consultations.insert("done", OldConsultation { title: "Route 3" })
+      state.publications.insert("done", old_publication("Route 3"))
     })
   }
 }
@@ -117,6 +166,16 @@ test "an old consultation is open, and its result counts the votes from both rel
 
 test "an old consultation with a blank title can be closed" {
   with_old_data(() => close(log_in("lead"), path))
+}
+
+test "a report that was published before there were takedowns stays as it was" {
+  with_old_data(() => {
+    planner = log_in("lead")
+    expect planner.get("/consultations/done/report").body
+      == `{"is_up_to_date":true,"camps":[],`
+        + `"common_ground":[],"divisions":[],"ranking":[],"awaiting_votes":[]}`
+    expect planner.get("{path}/report").json_at("taken_down") == "[]"
+  })
 }
 
 // To a later release, every saved census is another search's. Emptying them stands for its drawing
