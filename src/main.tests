@@ -1,12 +1,12 @@
 // Tests of the whole server, which find each route by themselves.
 import server/access_test { Customer }
 import server/request_search
-import server/scenarios { anonymous, Reply, set_disk_fault, start, TestClient }
+import server/scenarios { anonymous, becomes_true, Reply, set_disk_fault, start, TestClient }
 import server/two_worlds { Worlds }
 import ./scenes {
   camps_in, close, divide, divided_consultation, log_in, open_consultation, post_statement,
   sample_texts, mark_duplicate, Sample, sample_consultation, send_ballot, send_vote, sign_up,
-  wait_for_recount, with_server,
+  take_down, wait_for_recount, with_server,
 }
 
 with scenarios
@@ -122,6 +122,33 @@ test "no route shows anyone else who wrote a statement" {
   two_worlds.run(with_server, worlds => swapped_authors(edit worlds).try_to_publish())
 }
 
+// The words are common ground when they're taken down, and the census still has their votes.
+fn words_taken_down(edit worlds: Worlds) -> Secret {
+  (author, planner) = (sign_up("author"), log_in("lead"))
+  path = open_consultation(planner)
+  riders = List.filled_by(10, number => sign_up("rider{number}"))
+  outsiders: List<TestClient> = [riders[0], sign_up("ann"), anonymous()]
+  posted = worlds.secretly_either(
+    owner: planner,
+    outsiders,
+    () => author.post("{path}/statements", `{"text":"The driver lives at 4 Elm Street"}`),
+    () => author.post("{path}/statements", `{"text":"Abuse"}`),
+  )
+
+  ids = [posted.text_at("id"), post_statement(author, path, "Shelters")]
+  for rider in riders { send_ballot(rider, Sample { path, ids, riders: [] }, "++") }
+
+  // `wait_for_recount` would have a stranger read the words while they're still public.
+  expect becomes_true(1m, () => planner.get(path).int_at("common_ground.size") == 2)
+  expect take_down(planner, path, ids[0]).status() == 204
+  Secret { path, outsiders }
+}
+
+test "no route shows a rider or a stranger the words of a statement that's taken down" {
+  set_time_limit(5m)
+  two_worlds.run(with_server, worlds => words_taken_down(edit worlds).try_to_publish())
+}
+
 // The tests above try these, each of which takes two more worlds for each outsider.
 const writes: [Str] = [
   "POST /join",
@@ -142,16 +169,19 @@ const writes: [Str] = [
 
 test "a published result gives away none of those secrets" {
   set_time_limit(5m)
-  which = each(0..3)
+  which = each(0..4)
   two_worlds.run(with_server, except: writes, worlds => {
     secret = match which {
       0 => lone_vote(edit worlds)
       1 => swapped_ballots(edit worlds)
-      else => swapped_authors(edit worlds)
+      2 => swapped_authors(edit worlds)
+      else => words_taken_down(edit worlds)
     }
 
     close(log_in("lead"), secret.path)
+    wait_for_recount(secret.path)
     secret.try_to_publish()
+    expect log_in("lead").post("{secret.path}/publish", "").status() == 204
     expect anonymous().get("{secret.path}/result").status() == 200
   })
 }

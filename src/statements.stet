@@ -46,7 +46,7 @@ type NewText = StatementText where shows_something(it), "must have 1 to 280 char
 data NewStatement is Json { text: NewText }
 
 fn post(rider: SignedIn<Text>, request: Request, consultation: Str, new: NewStatement) -> Response {
-  database.write(request, rider, (state, tx) => {
+  response = database.write(request, rider, (state, tx) => {
     access.require_rider(tx.role)
     _ = state.consultation(consultation)
     state.stage(consultation, tx.now).require_open()
@@ -55,6 +55,13 @@ fn post(rider: SignedIn<Text>, request: Request, consultation: Str, new: NewStat
     state.statements.insert((consultation, id), statement)
     Created(describe(id, statement)).respond()
   })
+
+  if not response.is_repeat or response.status != 201 { return response }
+
+  // A repeated idempotency key gets the stored reply, whose words may since have been taken down.
+  id = json.decode<StatementView>(response.bytes() else panic("a 201 has a body")).id
+  statement = database.read(request, state => state.statement(consultation, id))
+  if statement.is_taken_down { Created(describe(id, statement)).respond() } else { response }
 }
 
 data Duplicate is Json { of: Text }

@@ -234,6 +234,26 @@ test "a statement that's taken down counts toward its author's 20, but not the 2
   })
 }
 
+test "an author who repeats their post isn't sent its words while it's taken down" {
+  with_server(() => {
+    (planner, ann) = (log_in("lead"), sign_up("ann").with_header("idempotency-key", "first"))
+    path = open_consultation(planner)
+    first = ann.post("{path}/statements", `{"text":"Abuse"}`)
+    id = first.text_at("id")
+
+    expect take_down(planner, path, id).status() == 204
+    hidden = ann.post("{path}/statements", `{"text":"Abuse"}`)
+    expect hidden.status() == 201
+    expect hidden.body == json.object().put("id", id).put("taken_down", true).finish()
+    expect refusal(ann.post("{path}/statements", `{"text":"Roofs"}`)) == "409 key_reused"
+
+    expect put_back(planner, path, id).status() == 204
+    shown = ann.post("{path}/statements", `{"text":"Abuse"}`)
+    expect shown.status() == 201 and shown.body == first.body
+    expect ann.get("{path}/statements").int_at("statements.size") == 1
+  })
+}
+
 test "a takedown works after closing, and the result follows, but not after publishing" {
   with_server(() => {
     (sample, planner) = (voted_on(the_hundred), log_in("lead"))
