@@ -266,9 +266,17 @@ pub State is saved_state.Stored {
     proved require kept_words_show
 
     // A link can be broken from either end, so it takes two rules.
-    originals_are_live = statements.all_changes(before.statements, ((consultation, _), _, now) => {
-      after.is_live(consultation, now?.duplicate_of else return true)
-    })
+    originals_are_live = statements.all_changes(
+      before.statements,
+      ((consultation, _), was, now) => {
+        original = now?.duplicate_of else return true
+
+        // A full disk can put off the mending of an old link, and a takedown can't wait for that.
+        awaits_mending =
+          was?.duplicate_of == original and not before.is_live(consultation, original)
+        after.is_live(consultation, original) or awaits_mending
+      },
+    )
 
     kept_originals_live = tx.keeps_rule("a duplicate names a live original", originals_are_live)
     proved require kept_originals_live

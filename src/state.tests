@@ -161,6 +161,23 @@ test "a chain of duplicates from an earlier release is mended, within the rules"
   expect tx.broken_rule is none
 }
 
+test "a duplicate can be taken down before it's mended, and stays down" {
+  var state = state_with_chain()
+  expect is_allowed_in(state, "pat", after => set_taken_down(edit after, "stray", true))
+  expect not is_allowed_in(state, "pat", after => link(edit after, "stray", "missing"))
+
+  set_taken_down(edit state, "stray", true)
+  expect not is_allowed_in(state, "", after => {
+    after.mend_old_duplicates()
+    set_taken_down(edit after, "stray", false)
+  })
+
+  expect is_allowed_in(state, "", after => after.mend_old_duplicates())
+  state.mend_old_duplicates()
+  mended = state.statement("route", "stray")
+  expect mended.duplicate_of == "original" and mended.is_taken_down
+}
+
 test "a consultation has at most 2,000 live statements" {
   total = each(2_000, 2_001)
   var before = sample_state(), tx = saved_state.fake_tx("bo", Moment.epoch())
