@@ -4,8 +4,8 @@ import time
 import server/scenarios
 import server/scenarios { kill, move_clock, Reply, start, TestClient, wait }
 import ./scenes {
-  close, log_in, mark_duplicate, open_consultation, post_statement, send_vote, set_closing, sign_up,
-  wait_for_recount, with_server,
+  close, log_in, mark_duplicate, open_consultation, post_statement, put_back, send_vote,
+  set_closing, sign_up, take_down, texts_at, wait_for_recount, with_server,
 }
 import ./tally { Vote }
 
@@ -17,6 +17,8 @@ type Action =
   | vote(Member, Pick, Vote)
   | screen_out(Pick, Pick)
   | restore(Pick)
+  | take_down(Pick)
+  | put_back(Pick)
   | switch_role(Member)
   | pause
   | crash
@@ -33,25 +35,28 @@ type Model {
   stage: ModelStage = :open,
   is_planner: [Bool; 3] = [false; 3],
   duplicate_of: [Pick?; 4] = [none; 4],
+  is_taken_down: [Bool; 4] = [false; 4],
   votes: Map<(Int, Pick), Vote> = Map(),  // by rider and statement
 }
 
 fn author_of(statement: Pick) -> Member { statement % 3 }
+
+fn Model.is_live(self, statement: Pick) -> Bool {
+  @duplicate_of[statement] is none and not @is_taken_down[statement]
+}
 
 // These return the status that the server should send.
 fn Model.vote(edit self, member: Member, statement: Pick, vote: Vote) -> Int {
   if @is_planner[member] { return 403 }
   if @stage is :closed | :published { return 409 }
   if author_of(statement) == member { return 403 }
-  if @duplicate_of[statement] is not none { return 409 }
+  if not @is_live(statement) { return 409 }
   @votes[(member, statement)] = vote
   204
 }
 
 fn Model.screen_out(edit self, statement: Pick, original: Pick) -> Int {
-  if @stage is :published or statement == original or @duplicate_of[original] is not none {
-    return 409
-  }
+  if @stage is :published or statement == original or not @is_live(original) { return 409 }
 
   for other in 0..4 {
     if other == statement or @duplicate_of[other] == statement { @duplicate_of[other] = original }
@@ -63,6 +68,18 @@ fn Model.screen_out(edit self, statement: Pick, original: Pick) -> Int {
 fn Model.restore(edit self, statement: Pick) -> Int {
   if @stage is :published { return 409 }
   @duplicate_of[statement] = none
+  204
+}
+
+fn Model.take_down(edit self, statement: Pick) -> Int {
+  if @stage is :published or @duplicate_of.has(statement) { return 409 }
+  @is_taken_down[statement] = true
+  204
+}
+
+fn Model.put_back(edit self, statement: Pick) -> Int {
+  if @stage is :published { return 409 }
+  @is_taken_down[statement] = false
   204
 }
 
@@ -110,6 +127,12 @@ fn Server.act(self, edit model: Model, action: Action) {
     :restore(statement) => {
       expect @lead.delete("{@path}/statements/{@ids[statement]}/duplicate").status()
         == model.restore(statement)
+    }
+    :take_down(statement) => {
+      expect take_down(@lead, @path, @ids[statement]).status() == model.take_down(statement)
+    }
+    :put_back(statement) => {
+      expect put_back(@lead, @path, @ids[statement]).status() == model.put_back(statement)
     }
     :switch_role(member) => {
       route = "/planners/member{member}"
@@ -162,6 +185,15 @@ fn Server.expect_stored(self, model: Model) {
     }
   }
 
+  var taken_down = List<Text>()
+  for statement, is_taken_down in model.is_taken_down {
+    expect listed.json_at("statements.{statement}").contains("taken_down") == is_taken_down
+    expect listed.contains("Idea {statement}") == not is_taken_down
+    if is_taken_down { taken_down.push("Idea {statement}") }
+  }
+
+  expect texts_at(@lead.get("{@path}/report"), "taken_down") == taken_down
+
   for member, client in @members {
     own = client.get("{@path}/my-votes")
     for statement, id in @ids {
@@ -185,14 +217,14 @@ fn lines_for(report: Reply, id: Str) -> List<Text> {
 fn Server.expect_counted(self, model: Model) {
   wait_for_recount(@path)
   report = @lead.get("{@path}/report")
-  counted = model.votes.keys().filter(key => model.duplicate_of[key.1] is none)
+  counted = model.votes.keys().filter(key => model.is_live(key.1))
   riders = Set.of(counted.map(key => key.0)).size
   expect report.int_at("camps.size") == if riders < 10 { 0 } else { 1 }
   if riders >= 10 { expect report.int_at("camps.0.riders") == riders }
 
   for statement, id in @ids {
     lines = lines_for(report, id)
-    is_live = model.duplicate_of[statement] is none
+    is_live = model.is_live(statement)
     expect lines.size == if is_live { 1 } else { 0 }
     if not is_live or riders < 10 { continue }
 
@@ -206,8 +238,9 @@ fn Server.expect_counted(self, model: Model) {
   }
 }
 
-test "the server agrees with a plain model of the votes and the duplicates" (actions: Actions)
-    with scenarios {
+test "the server agrees with a plain model of the votes, duplicates and takedowns" (
+  actions: Actions,
+) with scenarios {
   with_server(() => {
     var model = Model {}
     server = set_up(edit model)

@@ -210,6 +210,30 @@ test "a statement isn't both taken down and made an original, if planners try bo
   })
 }
 
+test "whatever fails as votes race a takedown, the statement comes back with each kept vote" {
+  with_server(() => {
+    (sample, planner) = (voted_on([(10, "+")]), log_in("lead"))
+    (path, id) = (sample.path, sample.ids[0])
+    late = [sign_up("ann"), sign_up("bo"), sign_up("cy")]
+    replies = simulate(() => tasks.map_index(4, at => {
+      if at < 3 { send_vote(late[at], path, id, "pass") } else { take_down(planner, path, id) }
+    }))
+
+    if replies[3].end is :status(204) { expect listed(sample) == [`{"id":"#1","taken_down":true}`] }
+
+    is_kept = late.map(rider => rider.get("{path}/my-votes").contains(id))
+    for at, was_kept in is_kept {
+      if replies[at].end is :status(204) { expect was_kept }
+      if replies[at].end is :status(409) { expect not was_kept }
+    }
+
+    expect put_back(planner, path, id).status() == 204
+    wait_for_recount(path)
+    tally = json.object().put("agree", 10).put("disagree", 0).put("pass", is_kept.count(it => it))
+    expect planner.get("{path}/report").json_at("common_ground.0.camps.0.tally") == tally.finish()
+  })
+}
+
 test "a statement that's taken down counts toward its author's 20, but not the 2,000" {
   set_time_limit(120s)
   with_server(() => {
