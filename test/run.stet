@@ -16,6 +16,9 @@ data Report is Json {
   camps: List<Camp>,
   common_ground: List<Statement>,
   divisions: List<Statement>,
+  ranking: List<Statement>,
+  awaiting_votes: List<Statement>,
+  taken_down: List<Statement>,
 }
 
 data PublicResult is Json {
@@ -86,6 +89,22 @@ fn final_report(planner: web.Client, consultation: Str) -> Report {
   panic("the votes weren't counted")
 }
 
+// Takes the statements down with PUT, or puts them back with DELETE.
+fn send_takedowns(
+  planner: web.Client,
+  consultation: Str,
+  statements: [Statement],
+  method: Literal,
+) {
+  tasks.each_index(statements.size, max_tasks: 20, at => {
+    call = web.Request { method }
+    _ = planner.request(
+      "/consultations/{consultation}/statements/{statements[at].id}/takedown",
+      call,
+    )
+  })
+}
+
 fn close_and_publish(planner: web.Client, consultation: Str) {
   closing = web.Request { method: "PUT", body: :json(`{"closes_at":"2020-01-01T00:00:00Z"}`) }
   _ = planner.request("/consultations/{consultation}/closing", closing)
@@ -124,6 +143,18 @@ fn main() {
   _ = exec.stop(server, :kill, 0s)
   server = start()
   if final_report(planner, id) != report { panic("the report changed in a restart") }
+
+  statements = (report.ranking + report.awaiting_votes).sorted_by(each => each.id[..])
+  send_takedowns(planner, id, statements, "PUT")
+  _ = exec.stop(server, :kill, 0s)
+  server = start()
+  emptied = final_report(planner, id)
+  if emptied.taken_down != statements or not emptied.camps.is_empty() {
+    panic("the statements weren't all taken down")
+  }
+
+  send_takedowns(planner, id, statements, "DELETE")
+  if final_report(planner, id) != report { panic("the statements didn't come back as they were") }
 
   close_and_publish(planner, id)
   _ = exec.stop(server, :kill, 0s)
