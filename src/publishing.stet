@@ -73,6 +73,25 @@ fn publication_of(state: State, consultation: Str, now: Moment) -> Publication {
       and identical(result.result.divisions, result.report.divisions)
   }
 
+  // Only the report has anything that's taken down, and only planners are sent that.
+  claim if succeeds {
+    (every headline in result.front_page.common_ground {
+      may_show(state, consultation, headline.id, headline.text)
+    })
+      and (every view in result.result.common_ground {
+        may_show(state, consultation, view.id, view.text)
+      })
+      and (every view in result.result.divisions {
+        may_show(state, consultation, view.id, view.text)
+      })
+      and every camp in result.result.camps {
+        (every view in camp.stands_for { may_show(state, consultation, view.id, view.text) })
+          and every view in camp.stands_against {
+            may_show(state, consultation, view.id, view.text)
+          }
+      }
+  }
+
   front_page = results.front_page_from_recount(state, consultation, now)
   report = results.report_from_recount(state, consultation)
   Publication {
@@ -107,4 +126,10 @@ pub fn public_result(state: State, consultation: Str) -> PublicResult {
   _ = state.consultation(consultation)
   state.publications.read(consultation, published => published.result)
     else fail error.new(404, "the result hasn't been published", code: "not_published")
+}
+
+// The terms of the claims.
+
+spec fn may_show(state: State, consultation: Str, id: Str, text: Str) -> Bool {
+  state.text_of(consultation, id) == text and not state.has_taken_down(consultation, id)
 }

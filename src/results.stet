@@ -186,6 +186,10 @@ pub fn report_from_recount(state: State, consultation: Str) -> Report {
     }
   }
 
+  claim if succeeds {
+    result.taken_down is some(views) and lists_taken_down(state, consultation, views)
+  }
+
   _ = state.consultation(consultation)
   census = state.census(consultation)
   entries = state.live_entries(consultation, census)
@@ -222,7 +226,19 @@ pub fn report_from_recount(state: State, consultation: Str) -> Report {
 
 // Returns the statements that are taken down, oldest first. Only planners may be sent these.
 fn describe_taken_down(state: State, consultation: Str) -> List<TakenDownView> {
+  claim lists_taken_down(state, consultation, result)
+
   rows = state.statements.all_with_key(it => it.taken_down, consultation).to_list()
+  spec indexed = state.statements.rows_with(it => it.taken_down, consultation)
+  prove every (key, _) in rows { indexed.has(key) }
+  prove every (key, row) in rows {
+    key.0 == consultation and state.statements.row(key) == row and row.is_taken_down
+  }
+
+  prove every id: Text {
+    if state.has_taken_down(consultation, id) { indexed.has((consultation, id)) }
+  }
+
   rows.map((((_, id), statement)) => TakenDownView { id, text: statement.text })
 }
 
@@ -316,6 +332,14 @@ spec fn lists_just(state: State, consultation: Str, ids: [Text], section: Sectio
       == (state.has_live(consultation, id)
         and belongs_in(section, saved_opinions(state, consultation, id)))
   }
+}
+
+// `views` has each statement that's taken down once, with its words, and no others.
+spec fn lists_taken_down(state: State, consultation: Str, views: [TakenDownView]) -> Bool {
+  ids = views.map(view => view.id)
+  ids.all_distinct(id => id)
+    and (every id: Text { ids.has(id) == state.has_taken_down(consultation, id) })
+    and every view in views { state.text_of(consultation, view.id) == view.text }
 }
 
 spec fn is_support(shown: F64, opinions: [Opinion]) -> Bool {

@@ -380,6 +380,10 @@ pub spec fn State.are_live_ids(self, consultation: Str, ids: [Text]) -> Bool {
   ids.all_distinct(id => id) and every id: Text { ids.has(id) == @has_live(consultation, id) }
 }
 
+pub spec fn State.has_taken_down(self, consultation: Str, id: Str) -> Bool {
+  @statements.row((consultation, id)) is some(row) and row.is_taken_down
+}
+
 pub spec fn State.text_of(self, consultation: Str, id: Str) -> Text? {
   @statements.row((consultation, id))?.text
 }

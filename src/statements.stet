@@ -36,6 +36,17 @@ fn list(_: Anyone, request: Request, consultation: Str, wanted: WantedPage) -> S
 }
 
 pub fn list_page(state: State, consultation: Str, wanted: WantedPage) -> StatementPage {
+  claim fails == (state.consultations.row(consultation) is none)
+  claim if succeeds {
+    every view in result.statements {
+      if state.has_taken_down(consultation, view.id) {
+        view.text is none and view.taken_down == true
+      } else {
+        view.text == state.text_of(consultation, view.id) and view.taken_down is none
+      }
+    }
+  }
+
   _ = state.consultation(consultation)
   rows = state.statements.all().under(consultation)
   page = rows.page(wanted.from, wanted.limit, ((_, id), statement) => describe(id, statement))
