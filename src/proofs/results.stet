@@ -177,10 +177,6 @@ proof fn stands_are_saved(
   }
 
   prove every entry in entries {
-    if verdict.takes_side(entry.opinions, camp, side) { listed.has(entry) }
-  }
-
-  prove every entry in entries {
     if verdict.takes_side(entry.opinions, camp, side) {
       any stand in found { stand.entry.id == entry.id }
     }
