@@ -38,7 +38,7 @@ A consultation's `stage` is `open`, `closed` or `published`, and only planners c
 
    Posts and votes now get 409 `closed`, and the feed is empty, but riders can still read their own votes. To reopen it with all its votes, set a future time, or remove the time with `DELETE $route/closing`.
 
-3. **Check the report.** You can still screen out and restore statements, and the results follow.
+3. **Check the report.** You can still screen out, restore, take down and put back statements, and the results follow. This is your last chance to take one down.
 
        call $lead $route/report
 
@@ -47,13 +47,28 @@ A consultation's `stage` is `open`, `closed` or `published`, and only planners c
        call $lead -X POST $route/publish
        curl -s $route/result
 
-**Publishing is final.** Screening out, restoring, and setting or removing the closing time then get 409 `published`. The result, the front page and the report stay as they were published, even under a later release that would count differently.
+**Publishing is final.** Screening out, restoring, taking down, putting back, and setting or removing the closing time then get 409 `published`. The result, the front page and the report stay as they were published, even under a later release that would count differently.
 
 The result gives everyone 404 `not_published` until then. It has:
 - `title`, `closes_at` and `published_at`
 - `voters`, the riders in all the camps, which is left out if there are no camps
 - `statements`, the number that are live, and `unranked`, the number of those that await votes
 - `camps`, `common_ground` and `divisions`, exactly as in the report
+
+## Taking a statement down
+
+A planner can take down an abusive statement, and put it back, until the result is published. Each gives 204, and repeating it changes nothing.
+
+    call $lead -X PUT $route/statements/$id/takedown
+    call $lead -X DELETE $route/statements/$id/takedown
+
+It leaves the feed, the front page and the report's findings at once, and the next recount leaves out its votes. A vote on it gets 409 `taken_down`, though riders still see their earlier ones. It comes back with the same words and all its votes.
+
+**Only planners can still read it,** in the report's `taken_down`, which has each `id` and `text`, oldest first. Not even its author can. It keeps its place in the public list, with `"taken_down": true` and no `text`. Its words stay in the data folder and its backups, and with anyone who had already read them.
+
+- It still counts toward its author's 20 statements, but not the consultation's 2,000. Putting it back gets 409 if that would make more than 2,000 live.
+- A duplicate can be taken down, and keeps its `duplicate_of`. Putting it back leaves it a duplicate, and restoring it leaves it taken down.
+- **A statement that has duplicates gets 409 `has_duplicates`,** since a duplicate has to name a live original. If they're abusive too, take each one down and then restore it, which keeps it hidden. Otherwise restore them, or give them another original. Then take down the statement.
 
 ## Routes
 
@@ -68,16 +83,19 @@ The result gives everyone 404 `not_published` until then. It has:
 | `POST /consultations` | Planner | Opens one with a `title`, and perhaps a `closes_at` |
 | `PUT`, `DELETE …/closing` | Planner | Sets `closes_at`, or removes it |
 | `GET …` | Anyone | The front page: the `common_ground`, best supported first |
-| `GET …/statements` | Anyone | Lists them, oldest first, with duplicates marked |
+| `GET …/statements` | Anyone | Lists them, oldest first, with duplicates and takedowns marked |
 | `POST …/statements` | Rider | Posts a `text` of up to 280 characters |
 | `PUT`, `DELETE …/statements/:id/duplicate` | Planner | Screens it out as a duplicate `of` another, which also gets its duplicates, or restores it |
+| `PUT`, `DELETE …/statements/:id/takedown` | Planner | Takes it down, or puts it back |
 | `GET …/next?limit=10` | Rider | What to vote on, starting with what their camp hasn't judged |
 | `PUT …/statements/:id/vote` | Rider | Casts or changes a `vote`: `agree`, `disagree` or `pass` |
 | `GET …/my-votes` | Signed in | The caller's own votes |
-| `GET …/report` | Planner | The `camps`, `common_ground`, `divisions`, full `ranking`, and what's `awaiting_votes` |
+| `GET …/report` | Planner | The `camps`, `common_ground`, `divisions`, full `ranking`, and what's `awaiting_votes` or `taken_down` |
 | `POST …/publish` | Planner | Publishes the result of a closed consultation, for good |
 | `GET …/result` | Anyone | The published result |
 | `GET /healthz` | Anyone | Says that the server is up |
+
+A statement is *live* unless it's a duplicate or taken down.
 
 A *camp* needs ten riders, at least five of whom aren't passers-by. A *passer-by* has voted on fewer than seven live statements, and also on fewer than half as many as the median voter has. A voter is anyone with a vote on a live statement, a pass is a vote, and of two middle values the median is the lower. A group that falls short joins the camp that votes most like it, and its riders and votes count there.
 
@@ -93,11 +111,12 @@ Votes are recounted in the background, and `is_up_to_date` is false until the re
 
 - **Riders who leave can still hold up the front page.** Votes can't show who will come back. Ten riders who vote a little more than passers-by and then leave can be a camp that judges nothing else. So can a crowd of passers-by, if the search puts five other riders with them, who may just not have seen the same statements. Five are enough for a camp of any size. Passers-by also raise the quorum of the camp that they join: 91 of them beside ten other riders make it 11.
 - **Opponents can still be outvoted,** if they cast under a fifth of their camp's votes on a statement, or there are fewer than five of them in it.
-- **Sign-up is open.** Nothing checks that one person has only one account, and one address may make 600 an hour. Ten accounts can hold up the front page, and a hundred can use up a consultation's 2,000 statements. Planners can't remove an account or an abusive statement.
+- **Sign-up is open.** Nothing checks that one person has only one account, and one address may make 600 an hour. Ten accounts can hold up the front page, and a hundred can use up a consultation's 2,000 statements. Planners can't remove an account.
+- **Abuse that's noticed after publishing stays public,** since publishing is final.
 
 ## What's hidden
 
-Until a result is published, the public sees the titles, stages and closing times, the statements, and the common ground with its support. **Publishing shows everyone part of what only planners saw:** how many riders voted, each camp's size and what it stands for and against, the divisions, and each camp's votes on the common ground and the divisions. Where a camp hasn't judged a division, that's just its number of votes. The full ranking, and the list of what awaits votes, stay with the planners.
+Until a result is published, the public sees the titles, stages and closing times, the statements (without the words of any that are taken down), and the common ground with its support. **Publishing shows everyone part of what only planners saw:** how many riders voted, each camp's size and what it stands for and against, the divisions, and each camp's votes on the common ground and the divisions. Where a camp hasn't judged a division, that's just its number of votes. The full ranking, the list of what awaits votes, and the words of what's taken down stay with the planners.
 
 Nobody else can tell which ballot is yours, or which statements you wrote, from what the service sends. If you and another rider had cast each other's votes, everyone else would get the same replies.
 
@@ -109,14 +128,14 @@ The proofs are for every input. They trust Stet's store, and say nothing of a ca
 
 **What any route or job can save:**
 - Only you can cast or change your vote, and no vote is removed.
-- Nobody votes on their own statement or on a duplicate, and planners don't post or vote.
+- Nobody votes on their own statement, on a duplicate or on one that's taken down, and planners don't post or vote.
 - Nobody posts, votes or changes a vote once the closing time has come by the server's clock, or the result is published.
 - No closing time is set in the past.
 - A result is published only by a planner, when the consultation is closed and its recount is marked as up to date.
-- A published result, front page and report are never changed or removed. Nor is that consultation's closing time, and no planner screens out or restores a statement in it.
-- Only a planner opens a consultation, changes its closing time, or screens out or restores a statement. Nobody removes a statement, or alters its words or its author.
+- A published result, front page and report are never changed or removed. Nor is that consultation's closing time, and no planner screens out, restores, takes down or puts back a statement in it.
+- Only a planner opens a consultation, changes its closing time, or screens out, restores, takes down or puts back a statement. Nobody removes a statement, or alters its words or its author.
 - Every new statement or title has a character that shows. Which characters those are is only tested.
-- No change leaves a duplicate naming a statement that isn't live.
+- No change makes a duplicate name a statement that isn't live. One that an earlier release left that way stays so until it's mended.
 - Only a planner changes which original a duplicate names, apart from the server's mending of those whose original isn't live. The rules refuse that to anyone who is signed in, and package.stet lets only src/main.stet call it.
 
 These are also checked at each change. They take the caller and the role from sign-in. That's only tested, and so is which roles count as a planner's.
@@ -136,6 +155,7 @@ The job that reads the votes, counts them and saves the count is proved a step a
 - No list has a statement twice, and each statement has its own words, support, gap and tallies. The ranking and the common ground are in order of support in the least keen camp, and the divisions in order of their widest gap.
 - The report breaks down a camp's votes on a statement only once the camp has judged it, which takes at least five.
 - A camp stands for or against only live divisions that it has judged, and on which most of its votes say so. Each list has the three with the largest differences, in that order, or all of them if there are fewer.
+- The report's `taken_down` has just the statements that are taken down, once each and with their own words. No other list in the report, the front page or the feed has one, and nor does the front page or the result that publishing saves. The list of statements marks just those, and leaves out their words.
 - Publishing saves the front page and the report as they are at that moment, and a result with the report's camps, common ground and divisions. From then on the replies are just what was saved, and before then there's no result.
 - The feed is empty unless the consultation is open. It offers only other people's live statements that the rider hasn't voted on, and while open leaves one out only if the batch is full. Given a rider's camp, each is rightly marked as judged or not, and all that the camp hasn't judged comes before anything that it has.
 - None of today's GET routes depends on anyone else's stored votes, except through the recount, whether it's up to date, and what was published from it. That includes their refusals, but not their timing.
@@ -148,11 +168,13 @@ These stop at the record that a handler returns. That a handler passes the right
 - That the camps found are good ones. Every proof above would hold for any way of grouping the riders that gives each camp its ten and its five. The search is tested on planted camps, and can miss a small or faint one, whose riders can then be outvoted.
 - Which camp a group that falls short joins.
 - Placing a rider in a camp for their feed, and the rest of the feed's order.
-- That a tie goes to the older statement.
-- Who may call each route, and that fair requests are accepted. Votes, screening, stages and changes of role are compared with a plain model.
+- That a tie goes to the older statement, and that `taken_down` is oldest first.
+- That screening out and restoring never put a statement back, and that taking down and putting back keep its `duplicate_of`.
+- Who may call each route, and that fair requests are accepted. Votes, screening, takedowns, stages and changes of role are compared with a plain model.
 - Which refusal comes first, and which texts are RFC 3339 times.
 - The result's title, times and three totals.
 - That no route, whether it reads or writes, shows whose ballot is whose or who wrote a statement. Those tests have two camps, and find new routes by themselves.
+- That no other reply, such as an error or the reply to a repeated post, has the words of a statement that's taken down.
 - That votes survive crashes.
 - That the server, as it starts, mends any duplicate that an earlier release left naming another duplicate, and recounts the camps that an earlier search found, unless they're published.
 
