@@ -124,7 +124,7 @@ The totals aren't hidden, and they're live. So someone who knows from elsewhere 
 
 ## What's proved, and what isn't
 
-The proofs are for every input. They trust Stet's store, and say nothing of a call that panics.
+The proofs are for every input. They trust Stet's store, and say nothing of a call that panics. **They don't show that riders are put in the right camps,** so each rule about camps holds for whichever ones the search found.
 
 **What any route or job can save:**
 - Only you can cast or change your vote, and no vote is removed.
@@ -135,42 +135,46 @@ The proofs are for every input. They trust Stet's store, and say nothing of a ca
 - A published result, front page and report are never changed or removed. Nor is that consultation's closing time, and no planner screens out, restores, takes down or puts back a statement in it.
 - Only a planner opens a consultation, changes its closing time, or screens out, restores, takes down or puts back a statement. Nobody removes a statement, or alters its words or its author.
 - Every new statement or title has a character that shows. Which characters those are is only tested.
-- No change makes a duplicate name a statement that isn't live. One that an earlier release left that way stays so until it's mended.
-- Only a planner changes which original a duplicate names, apart from the server's mending of those whose original isn't live. The rules refuse that to anyone who is signed in, and package.stet lets only src/main.stet call it.
+- No change leaves a duplicate with an original that isn't live, unless an earlier release had left it so.
+- Only a planner gives a duplicate another original. The one exception is the server, which mends those old duplicates as it starts.
 
-These are also checked at each change. They take the caller and the role from sign-in. That's only tested, and so is which roles count as a planner's.
+These are also checked at each change. That sign-in gives the right caller and role is only tested, and so is which roles count as a planner's.
 
 **From the stored votes to the camps:**
 - A recount has one ballot for each rider who has voted on a live statement, with exactly that rider's votes on the live statements.
-- Once ten riders have voted, each is in exactly one camp, and a camp's size and tallies are those of its own members. Before that there are no camps.
-- A statement's tallies add up to exactly the votes that were stored on it. So an unseen statement never counts as a disagreement.
+- Once ten riders have voted on live statements, each is in exactly one camp, and a camp's size and tallies are those of its own members. Before that there are no camps.
+- If there are camps, a live statement's tallies add up to exactly the votes that were stored on it. So an unseen statement never counts as a disagreement.
 - The same votes on the same statements give the same camps, whoever cast them and in whatever order.
 - No saved camp has fewer than ten riders, and each camp of a recount has at least five who aren't passers-by.
 
-The job that reads the votes, counts them and saves the count is proved a step at a time. That it runs those steps after every change, and after a crash, is only tested. So is the link that this gives, that a recount marked as up to date, and so a result, has every accepted vote.
+Reading the votes, counting them and saving the count are each proved. That a recount follows every change, even after a crash, is only tested. So it's only tested that an up-to-date report, or a published result, counts every accepted vote.
 
-**From the last saved recount to the replies,** which for a published consultation is the recount that it had then:
+**From the last saved recount to the replies** (or, once it's published, from the recount that it had then):
 - The front page has a live statement if and only if there are camps, every one has judged it, most of each camp's votes agree, and no camp bars it.
-- The report has the same common ground. Every live statement is either ranked or awaiting votes, and it's a division if and only if one camp is mostly for it and another mostly against.
-- No list has a statement twice, and each statement has its own words, support, gap and tallies. The ranking and the common ground are in order of support in the least keen camp, and the divisions in order of their widest gap.
+- The report has the same common ground. Every live statement is either ranked or awaiting votes. It's a division if and only if, of the camps that have judged it, one is mostly for it and another mostly against.
+- No list in the front page or the report has a statement twice, and each statement has its own words, support, gap and tallies. The ranking and the common ground are in order of support in the least keen camp, and the divisions in order of their widest gap.
 - The report breaks down a camp's votes on a statement only once the camp has judged it, which takes at least five.
 - A camp stands for or against only live divisions that it has judged, and on which most of its votes say so. Each list has the three with the largest differences, in that order, or all of them if there are fewer.
-- The report's `taken_down` has just the statements that are taken down, once each and with their own words. No other list in the report, the front page or the feed has one, and nor does the front page or the result that publishing saves. The list of statements marks just those, and leaves out their words.
+- The report's `taken_down` has just the statements that are taken down, once each and with their own words. They're nowhere else in the report, and not in the front page, the feed or the published result.
+- The list of statements marks just those that are taken down, and leaves out their words.
 - Publishing saves the front page and the report as they are at that moment, and a result with the report's camps, common ground and divisions. From then on the replies are just what was saved, and before then there's no result.
-- The feed is empty unless the consultation is open. It offers only other people's live statements that the rider hasn't voted on, and while open leaves one out only if the batch is full. Given a rider's camp, each is rightly marked as judged or not, and all that the camp hasn't judged comes before anything that it has.
-- None of today's GET routes depends on anyone else's stored votes, except through the recount, whether it's up to date, and what was published from it. That includes their refusals, but not their timing.
+- The feed is empty unless the consultation is open. While it's open, it offers only other people's live statements that the rider hasn't voted on, and leaves one out only if the batch is full.
+- The feed says rightly whether the rider's camp has judged each statement, and puts those that it hasn't first.
+- Other riders' votes reach today's GET routes only through the recount, whether it's up to date, and what was published from it. That covers what the routes send, even a refusal, but not how long they take.
 
-These stop at the record that a handler returns. That a handler passes the right caller, consultation and time, and the percentages and JSON that it sends, are only tested.
+These are about the functions that make the replies. It's only tested that each route gives them the right caller, consultation and time, and sends their answer as the right percentages and JSON.
 
 **Checked at each change, but not proved:** the two quotas of statements.
 
 **Only tested:**
-- That the camps found are good ones. Every proof above would hold for any way of grouping the riders that gives each camp its ten and its five. The search is tested on planted camps, and can miss a small or faint one, whose riders can then be outvoted.
-- Which camp a group that falls short joins.
-- Placing a rider in a camp for their feed, and the rest of the feed's order.
+- That the camps found are good ones. The search is tested on planted camps, and can miss a small or faint one, whose riders can then be outvoted. It can also miss the main dispute, as REVIEWS.md shows.
+- Which camp a group that falls short joins. REVIEWS.md has cases where it's the wrong one.
+- Placing a rider in a camp for their feed, the rest of the feed's order, and that it offers nothing twice.
+- That the list of statements has all of them, oldest first, with the right `duplicate_of`.
 - That a tie goes to the older statement, and that `taken_down` is oldest first.
 - That screening out and restoring never put a statement back, and that taking down and putting back keep its `duplicate_of`.
-- Who may call each route, and that fair requests are accepted. Votes, screening, takedowns, stages and changes of role are compared with a plain model.
+- Who may call each route, and so that only planners get the report, with the words of what's taken down.
+- That fair requests are accepted. Votes, screening, takedowns, stages and changes of role are compared with a plain model.
 - Which refusal comes first, and which texts are RFC 3339 times.
 - The result's title, times and three totals.
 - That no route, whether it reads or writes, shows whose ballot is whose or who wrote a statement. Those tests have two camps, and find new routes by themselves.
