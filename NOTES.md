@@ -1,8 +1,7 @@
 # Notes
 
 ## Open questions
-- **Should a planner be able to take a statement down once the result is published?** That would change the report, and often the result, which rule 13 forbids. So taking down and putting back get 409 `published`, and abuse that's noticed only then stays public.
-- **What should become of a statement's duplicates when it's taken down?** They'd name an original that isn't live, which rule 8 forbids, and restoring them unasked would put copies of the abuse in the feed. So the takedown gets 409 `has_duplicates` until a planner has restored or moved them, even those that are taken down.
+None.
 
 ## Rules that must always hold
 1. Nothing is called common ground unless enough people in my camp, and in every other, have voted on it, and most of them agree.
