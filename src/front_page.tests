@@ -115,3 +115,29 @@ test "each camp stands for and against the three divisions that most set it apar
   expect report.camps.map(camp => camp.stands_against.map(stand => stand.text).join(" "))
     == ["S3 S4 S8", "S7 S2 S4", "S1 S2 S3"]
 }
+
+// Returns the statements' texts from S`first` to S`last`.
+fn numbered(first: Int, last: Int) -> List<Text> {
+  List.filled_by(last - first + 1, at => "S{first + at}")
+}
+
+// Each stop's riders oppose its own two statements, and agree with all the rest.
+fn long_route(stops: Size, riders: Size, statements: Size) -> List<Bloc> {
+  List.filled_by(stops, stop => (riders, ("++".repeat(stop) + "--").pad_end(statements, '+')))
+}
+
+test "twenty stops of thirty riders are twenty camps, with no common ground" {
+  set_time_limit(120s)
+  report = report_on(long_route(stops: 20, riders: 30, statements: 40))
+  expect camp_sizes(report) == List.filled(20, 30)
+  expect report.divisions.size == 40
+  expect report.common_ground.is_empty()
+}
+
+test "twenty-five stops of forty riders have just the common ground that none of them opposes" {
+  set_time_limit(120s)
+  report = report_on(long_route(stops: 25, riders: 40, statements: 54))
+  expect camp_sizes(report) == List.filled(25, 40)
+  expect report.divisions.size == 50
+  expect texts(report.common_ground) == numbered(51, 54)
+}
