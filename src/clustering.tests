@@ -301,3 +301,28 @@ test "five outliers who haven't seen what passers-by voted on can make a camp of
     camps_among([(240, "+++---++++"), (160, "---+++++++"), (5, "000000..00"), (30, "......--..")])
   expect camps.map(camp => camp.size) == [240, 160, 35]
 }
+
+// Returns a bloc of each size. Each opposes its own two statements, and agrees with all the rest.
+fn stops_along_route(sizes: [Size], agreed: Size) -> List<(Size, Text)> {
+  List.filled_by(sizes.size, stop => {
+    (sizes[stop], ("++".repeat(stop) + "--").pad_end(2 * sizes.size + agreed, '+'))
+  })
+}
+
+type StopCount = Int where 2 <= it <= 16
+type SmallStopSize = Int where 10 <= it <= 20
+type FewAgreed = Int where 0 <= it <= 6
+
+test "a stop isn't missed because there are others like it" (
+  stops: StopCount,
+  sizes: [SmallStopSize; 2],
+  agreed: FewAgreed,
+) {
+  set_time_limit(120s)
+  expect_a_camp_each(stops_along_route(List.filled_by(stops, at => Size(sizes[at % 2])), agreed))
+}
+
+test "forty stops of ten riders are forty camps" {
+  set_time_limit(120s)
+  expect_a_camp_each(stops_along_route(List.filled(40, Size(10)), agreed: 0))
+}

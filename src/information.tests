@@ -1,3 +1,5 @@
+import ./samples { camp_of }
+
 type Count = Int where 0 <= it <= 200
 
 test "the information in some counts is the surprise at each outcome in turn" (counts: [Count; 3]) {
@@ -10,4 +12,28 @@ test "the information in some counts is the surprise at each outcome in turn" (c
   }
 
   expect (of_counts(counts.map(count => Size(count))) - total).abs() < 1e-9
+}
+
+// A camp of some stops' riders. Each stop opposes its own two statements, of 80.
+fn camp_of_stops(first: Size, end: Size, riders: Size) -> Camp {
+  var camp = Camp.empty(80)
+  for stop in first..end {
+    camp.absorb(camp_of(riders, ("++".repeat(stop) + "--").pad_end(80, '+')))
+  }
+
+  camp
+}
+
+type StopCount = Int where 2 <= it <= 40
+type StopSize = Int where 10 <= it <= 100
+
+// Otherwise the search would be stuck, however many splits it tried.
+test "splitting a stop from a lump of them always costs less, however many have split already" (
+  counts: [StopCount; 2],
+  riders: StopSize,
+) {
+  (lumped, stops) = (min(counts[0], counts[1]), max(counts[0], counts[1]))
+  others = List.filled_by(stops - lumped, at => camp_of_stops(lumped + at, lumped + at + 1, riders))
+  expect of_camps(others + [camp_of_stops(0, 1, riders), camp_of_stops(1, lumped, riders)])
+    < of_camps(others + [camp_of_stops(0, lumped, riders)])
 }
