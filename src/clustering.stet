@@ -13,7 +13,7 @@ import ./turnout { min_regulars }
 import ./verdict
 
 // Raise this whenever the same votes may give other camps, so that the saved ones are recounted.
-pub const version = 2
+pub const version = 3
 
 // This bounds a recount's work. Each improvement adds at most one camp.
 const max_improvements = 40

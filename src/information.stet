@@ -6,16 +6,17 @@ import ./tally { Tally }
 const ln_gamma_of_half = F64(0.5).ln_gamma()
 
 // A camp's votes are described by themselves only on the statements that set it apart, and the rest
-// are pooled with the largest camp's. Otherwise a camp would pay again for each statement that
+// are pooled with the other camps'. Otherwise a camp would pay again for each statement that
 // everyone agrees on, and enough of those would make it cheaper to have no camps.
 pub fn of_camps(camps: [Camp]) -> F64 {
-  largest_first = camps.filter(camp => camp.size > 0).sorted_by(camp => -camp.size)
-  var total = of_counts(largest_first.map(camp => camp.size))
-  var pooled = copy largest_first[0].tallies
-  for camp in largest_first[1..] {
-    apart = set_apart(camp, pooled)
-    total += apart.cost_to_name
-    for statement, tally in camp.tallies {
+  smallest_first = camps.filter(camp => camp.size > 0).sorted_by(camp => camp.size)
+  var total = of_counts(smallest_first.map(camp => camp.size))
+  var pooled = List.filled(camps[0].tallies.size, Tally {})
+  for at, apart in set_apart(smallest_first) {
+    // One camp is there anyway, so only the others pay to say how many statements set them apart.
+    if at < smallest_first.size - 1 { total += apart.cost_of_count }
+    total += apart.cost_of_which
+    for statement, tally in smallest_first[at].tallies {
       if apart.statements.has(statement) {
         total += of_tally(tally)
       } else {
@@ -28,37 +29,60 @@ pub fn of_camps(camps: [Camp]) -> F64 {
   total
 }
 
-// Returns the statements that set any camp apart from the largest.
+// Returns the statements that set any camp apart.
 pub fn telling_statements(camps: [Camp]) -> Set<Size> {
-  largest = camps.find_max_by(camp => camp.size) else return Set()
   var telling = Set<Size>()
-  for at, camp in camps {
-    if at != largest {
-      telling.add_all(set_apart(camp, camps[largest].tallies).statements)
-    }
-  }
-
+  for apart in set_apart(camps.sorted_by(camp => camp.size)) { telling.add_all(apart.statements) }
   telling
 }
 
 // How clearly a camp votes differently from the others. It's 0 if chance would explain it.
-pub fn in_differences(camp: Camp, others: Camp) -> F64 { set_apart(camp, others.tallies).gain }
+pub fn in_differences(camp: Camp, others: Camp) -> F64 { set_apart([camp, others])[0].gain }
 
 // `gain` is how much less information this takes than choosing no statements.
-data Choice { statements: Set<Size>, cost_to_name: F64, gain: F64 }
+data Choice { statements: Set<Size>, cost_of_count: F64, cost_of_which: F64, gain: F64 }
 data Saving { statement: Size, amount: F64 }
 
-// Chooses the statements on which it saves most to keep the camp's votes out of the pool. Saying
-// which they are takes information too, so a difference that's only chance isn't worth it.
-fn set_apart(camp: Camp, pooled: [Tally]) -> Choice {
-  var savings = List<Saving>()
-  for statement, tally in camp.tallies {
-    pool = pooled[statement]
-    if tally.total() == 0 or pool.total() == 0 { continue }
-    amount = of_tally(pool.plus(tally)) - of_tally(pool) - of_tally(tally)
-    savings.push(Saving { statement, amount })
+// Chooses, for each camp, the statements on which to keep its votes out of the pool.
+//
+// On each statement, the camp that's least like the rest leaves first, or in a tie the earlier.
+// Don't measure them all against one camp, such as the largest. Each of the others would then pay
+// for that camp's own pattern, and with many camps that outweighs a real split.
+fn set_apart(camps: [Camp]) -> List<Choice> {
+  var savings = List.filled(camps.size, List<Saving>())
+  var oddest_first = List<(F64, Size)>()
+  for statement in 0..camps[0].tallies.size {
+    var pool = Tally {}
+    for camp in camps { pool = pool.plus(camp.tallies[statement]) }
+    oddest_first.clear()
+    for at, camp in camps {
+      tally = camp.tallies[statement]
+      if 0 < tally.total() < pool.total() {
+        oddest_first.push((-saved_by_leaving(pool, tally), at))
+      }
+    }
+
+    oddest_first.sort()
+    for turn, (_, at) in oddest_first {
+      tally = camps[at].tallies[statement]
+      has_to_stay = turn == oddest_first.size - 1
+      amount = if has_to_stay { -F64.infinity() } else { saved_by_leaving(pool, tally) }
+      savings[at].push(Saving { statement, amount })
+      if amount > 0.0 { pool = pool.minus(tally) }
+    }
   }
 
+  savings.map(each => choose(each))
+}
+
+// The brackets make this exactly the same for either of two camps.
+fn saved_by_leaving(pool: Tally, tally: Tally) -> F64 {
+  of_tally(pool) - (of_tally(pool.minus(tally)) + of_tally(tally))
+}
+
+// Chooses the statements that save most. Saying which they are takes information too, so a
+// difference that's only chance isn't worth it.
+fn choose(take savings: List<Saving>) -> Choice {
   savings.sort_by(saving => -saving.amount)
 
   // Naming them takes the logarithm of the ways to choose how many there are, and then which.
@@ -74,7 +98,8 @@ fn set_apart(camp: Camp, pooled: [Tally]) -> Choice {
 
   Choice {
     statements: Set.of(savings[..best_count].map(saving => saving.statement)),
-    cost_to_name: F64(savings.size + 1).ln() + best_cost,
+    cost_of_count: F64(savings.size + 1).ln(),
+    cost_of_which: best_cost,
     gain: best_gain,
   }
 }

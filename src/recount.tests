@@ -86,7 +86,7 @@ test "a quick recount follows each consultation's last change within a second or
 
 test "an earlier release's camps are out of date, and get one recount" {
   var state = State(), tx = saved_state.fake_tx("", Moment.epoch())
-  state.revisions.put("route", Revision { latest: 7, counted: 7, search: each(0, 1) })
+  state.revisions.put("route", Revision { latest: 7, counted: 7, search: each(0, 1, 2) })
   expect not is_up_to_date(state, "route")
   request_for_outdated(edit state, edit tx)
   expect Recounts {}.count_for(tx, "route") == 1

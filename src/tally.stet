@@ -31,3 +31,11 @@ pub fn Tally.plus(self, other: Tally) -> Tally {
     pass: @pass + other.pass,
   }
 }
+
+pub fn Tally.minus(self, other: Tally) -> Tally {
+  Tally {
+    agree: @agree - other.agree,
+    disagree: @disagree - other.disagree,
+    pass: @pass - other.pass,
+  }
+}
