@@ -3,8 +3,6 @@
 import ./camp { Camp }
 import ./tally { Tally }
 
-const ln_gamma_of_half = F64(0.5).ln_gamma()
-
 // A camp's votes are described by themselves only on the statements that set it apart, and the rest
 // are pooled with the other camps'. Otherwise a camp would pay again for each statement that
 // everyone agrees on, and enough of those would make it cheaper to have no camps.
@@ -112,8 +110,17 @@ fn of_tally(tally: Tally) -> F64 { of_counts([tally.agree, tally.disagree, tally
 // Don't start from everyone's votes here, as a Scorer does. That makes a camp so cheap that chance
 // likenesses among sparse ballots become camps.
 fn of_counts(counts: [Size]) -> F64 {
-  weight = F64(counts.size) / 2.0
-  var total = (weight + F64(counts.sum())).ln_gamma() - weight.ln_gamma()
-  for count in counts { total -= (F64(count) + 0.5).ln_gamma() - ln_gamma_of_half }
+  var total = ln_gamma_of_half(counts.size + 2 * counts.sum()) - ln_gamma_of_half(counts.size)
+  for count in counts {
+    total -= ln_gamma_of_half(2 * count + 1) - ln_gamma_of_half(1)
+  }
+
   total
+}
+
+// Worked out in advance, since a search asks for the small ones millions of times.
+const ln_gammas: List<F64> = List.filled_by(4_096, number => (F64(number) / 2.0).ln_gamma())
+
+fn ln_gamma_of_half(number: Int) -> F64 {
+  ln_gammas.get(number) else (F64(number) / 2.0).ln_gamma()
 }

@@ -14,6 +14,11 @@ test "the information in some counts is the surprise at each outcome in turn" (c
   expect (of_counts(counts.map(count => Size(count))) - total).abs() < 1e-9
 }
 
+test "the gamma function is the same whether or not it's worked out in advance" {
+  number = each(1, 2, 4_095, 4_096, 10_000)
+  expect ln_gamma_of_half(number) == (F64(number) / 2.0).ln_gamma()
+}
+
 // A camp of some stops' riders. Each stop opposes its own two statements, of 80.
 fn camp_of_stops(first: Size, end: Size, riders: Size) -> Camp {
   var camp = Camp.empty(80)
