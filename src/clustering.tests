@@ -130,8 +130,8 @@ test "each stop's riders are a camp, however much everyone agrees on" (
   expect_a_camp_each(route_change(sizes.map(size => Size(size)), "+".repeat(agreed)))
 }
 
-// In these patterns, each rider tosses a coin for a ?. A sixth of their other votes are random.
-fn with_noise(blocs: [(Size, Text)], seed: u64) -> List<Ballot> {
+// In these patterns, each rider tosses a coin for a ?. Some of their other votes are random.
+fn with_noise(blocs: [(Size, Text)], seed: u64, one_in: Size = 6) -> List<Ballot> {
   var rng = random.new(seed), ballots = List<Ballot>()
   for (size, pattern) in blocs {
     for _ in 0..size {
@@ -139,7 +139,7 @@ fn with_noise(blocs: [(Size, Text)], seed: u64) -> List<Ballot> {
       for sign in pattern.chars {
         if sign == '?' {
           signs.add(["+", "-"][rng.below(2)])
-        } else if rng.below(6) == 0 {
+        } else if rng.below(one_in) == 0 {
           signs.add(["+", "-", "0"][rng.below(3)])
         } else {
           signs.push_char(sign)
@@ -325,4 +325,14 @@ test "a stop isn't missed because there are others like it" (
 test "forty stops of ten riders are forty camps" {
   set_time_limit(120s)
   expect_a_camp_each(stops_along_route(List.filled(40, Size(10)), agreed: 0))
+}
+
+// A search of this size takes many seconds, so these are chosen and not generated.
+test "chance votes don't hide the last stops on a long route" {
+  set_time_limit(240s)
+  blocs = stops_along_route(List.filled(24, Size(15)), agreed: 20)
+  camps = find_camps(with_noise(blocs, seed: each(1, 2, 3), one_in: 20), 68)
+  for statement in 0..48 {
+    expect verdict.division(camps.map(camp => camp.opinion(statement))) is not none
+  }
 }
