@@ -15,12 +15,14 @@ import ./verdict
 // Raise this whenever the same votes may give other camps, so that the saved ones are recounted.
 pub const version = 3
 
-// This bounds a recount's work. Each improvement adds at most one camp.
-const max_improvements = 40
+// These bound a recount's work. An improvement adds at most one camp, and may remove one.
+const max_new_camps = 40
+const max_improvements = 60
 
 const max_passes = 20
 const statements_to_weigh = 30
 const statements_to_try = 3
+const few_statements_per_camp = 4
 
 // A rider counts for this much information, when disputes are compared.
 const weight_per_dissenter = 0.2
@@ -110,6 +112,7 @@ fn Search.best_grouping(self) -> Grouping {
   var best = Grouping { camps: [@everyone], camp_of: List.filled(@ballots.size, 0) }
   var at: Size = 0, misses = 0, improvements = 0
   while misses < best.camps.size and improvements < max_improvements {
+    if best.camps.count(camp => camp.size > 0) > max_new_camps { break }
     if @improve(best, at, edit rng) is some(better) {
       best = better
       improvements += 1
@@ -258,7 +261,8 @@ fn Search.dissolve(self, take grouping: Grouping, at: Size) -> Grouping {
 fn Search.settle(self, grouping: Grouping, riders: [Size]) -> Grouping {
   broadly = @settle_by(grouping, riders, @ballots)
   telling = information.telling_statements(grouping.camps)
-  if telling.is_empty() or telling.size > statements_to_weigh { return broadly }
+  few = max(statements_to_weigh, few_statements_per_camp * grouping.camps.size)
+  if telling.is_empty() or telling.size > few { return broadly }
 
   extracts = @ballots.map(ballot => ballot.filter(mark => telling.has(mark.statement)))
   narrowly = @settle_by(grouping, riders, extracts)
