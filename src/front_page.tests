@@ -141,3 +141,17 @@ test "twenty-five stops of forty riders have just the common ground that none of
   expect report.divisions.size == 50
   expect texts(report.common_ground) == numbered(51, 54)
 }
+
+test "passers-by aren't put with their opponents because their own side hasn't seen something" {
+  report = report_on([(200, "+++++++++++.."), (10, "-++++++++++++"), (61, "+00........++")])
+  expect camp_sizes(report) == [261, 10]
+  expect texts(report.divisions) == ["S1"]
+  expect texts(report.common_ground) == numbered(4, 13) + ["S2", "S3"]
+}
+
+test "passers-by join the smaller camp that they side with, though it hasn't seen something" {
+  report = report_on([(40, "+++++++++++++"), (30, "-+++++++++++."), (61, "-0..........+")])
+  expect camp_sizes(report) == [91, 40]
+  expect texts(report.divisions) == ["S1"]
+  expect texts(report.common_ground) == numbered(3, 13)
+}
