@@ -1,5 +1,5 @@
 import ./camp { Mark }
-import ./samples { ballot_of, camp_of }
+import ./samples { ballot_of, camp_of, pattern_of }
 import ./verdict
 
 // Each bloc is a number of riders who vote alike.
@@ -212,11 +212,7 @@ test "each stop's riders are a camp, on a short route or a long one" {
 // Each of these riders has at most four votes, beside a majority who have ten or more.
 data Visitors { size: StopSize, first: Vote, others: [Vote?; 3] }
 
-fn Visitors.pattern(self) -> Text {
-  signs = ["+", "-", "0"]
-  signs[Int(@first)]
-    + @others.map(other => if other is some(vote) { signs[Int(vote)] } else { "." }).join("")
-}
+fn Visitors.pattern(self) -> Text { pattern_of([@first]) + pattern_of(@others) }
 
 test "passers-by hold up nothing that they haven't seen, unless they're nine tenths of a camp" (
   crowds: [Visitors; 2],

@@ -1,16 +1,16 @@
-import ./samples { ballot_of }
-import ./tally { Tally }
+import ./samples { ballot_of, pattern_of }
+import ./tally { Tally, Vote }
 
-// Each bloc starts as a group of its own. A regular has two votes.
-fn merged(blocs: [(Size, Str)]) -> List<Group> {
+// Each bloc starts as a group of its own.
+fn merged(blocs: [(Size, Str)], regular_votes: Size = 2) -> List<Group> {
   var ballots = List<Ballot>(), camp_of = List<Size>()
   for at, (size, pattern) in blocs {
     ballots.grow_by(size, ballot_of(pattern))
     camp_of.grow_by(size, at)
   }
 
-  var groups = tally_groups(ballots, camp_of, blocs.size, 3)
-  merge_tiny_camps(edit groups, regular_votes: 2)
+  var groups = tally_groups(ballots, camp_of, blocs.size, blocs[0].1.size)
+  merge_tiny_camps(edit groups, regular_votes)
   groups
 }
 
@@ -24,4 +24,37 @@ test "passers-by who are like no camp join the largest, before any outliers can 
   groups = merged([(5, "00+"), (40, "--+"), (30, "..0"), (90, "+++")])
   expect groups.size == 2
   expect groups[1].camp.tallies[2].pass == 30
+}
+
+type Votes = [Vote?; 4]
+type RiderCount = Int where 10 <= it <= 40
+
+// The statements on which two ballots have the same vote, less those on which they have different
+// ones. If either hasn't seen a statement, it's neither.
+fn alike_by(first: Votes, second: Votes) -> Int {
+  seen = [0, 1, 2, 3].filter(at => first[at] is not none and second[at] is not none)
+  seen.count(at => first[at] == second[at]) - seen.count(at => first[at] != second[at])
+}
+
+// The hosts are camps of 30, 20 and 10, and the guests are passers-by.
+fn expect_to_join_the_most_alike(hosts: [Votes; 3], guests: Size, votes: Votes) {
+  patterns = hosts.map(host => pattern_of(host) + "+++++")
+  blocs = [(30, patterns[0]), (20, patterns[1]), (10, patterns[2]), (guests, pattern_of(votes))]
+  groups = merged(blocs.map(bloc => (Size(bloc.0), bloc.1[..])), regular_votes: 5)
+
+  var expected: List<Int> = [30, 20, 10], closest = 0
+  for at in 1..3 {
+    if alike_by(hosts[at], votes) > alike_by(hosts[closest], votes) { closest = at }
+  }
+
+  expected[closest] += guests
+  expect groups.map(group => Int(group.camp.size)) == expected
+}
+
+test "passers-by join the camp that votes most like them, whatever each hasn't seen" (
+  hosts: [Votes; 3],
+  crowd: RiderCount,
+  votes: Votes,
+) {
+  expect_to_join_the_most_alike(hosts, crowd, votes)
 }

@@ -1,6 +1,7 @@
 // Ballots and camps for tests, written as patterns with a character for each statement: + agrees,
 // - disagrees, 0 passes and . hasn't seen it.
 import ./camp { Ballot, Camp, Mark }
+import ./tally { Vote }
 
 pub fn ballot_of(pattern: Str) -> Ballot {
   var ballot = Ballot()
@@ -14,6 +15,10 @@ pub fn ballot_of(pattern: Str) -> Ballot {
   }
 
   ballot
+}
+
+pub fn pattern_of(votes: [Vote?]) -> Text {
+  votes.map(each => if each is some(vote) { ["+", "-", "0"][Int(vote)] } else { "." }).join("")
 }
 
 // A camp whose members all vote alike.
