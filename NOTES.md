@@ -6,7 +6,7 @@ None.
 ## Rules that must always hold
 1. Nothing is called common ground unless enough people in my camp, and in every other, have voted on it, and most of them agree.
 2. A statement is ranked by the camp that likes it least, however large the other camps are.
-3. A statement that I haven't seen never counts as one that I disagree with.
+3. A statement that my camp or I haven't seen never counts as a disagreement, even when riders are given a camp.
 4. The same votes always give the same camps, whoever cast them and in whatever order.
 5. No tiny camp is reported by itself, and no reply to anyone else depends on which ballot is mine: if another rider and I had cast each other's votes, everyone else would be sent just the same. Nor does any depend on which statements I wrote. What my votes add to the totals isn't hidden, as README.md explains.
 6. My vote counts once, only I can change it, and it isn't lost once it's accepted.

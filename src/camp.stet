@@ -122,18 +122,22 @@ pub fn Camp.surprise_at(self, other: Camp, scorer: Scorer) -> F64 {
   surprise
 }
 
-// How many of `other`'s votes a member of this camp would be expected to match. Unlike a surprise,
-// this doesn't depend on the camp's size.
+// How many of `other`'s votes a member of this camp would be expected to match, less how many they
+// would differ from. A statement that either hasn't seen is neither. Unlike a surprise, this
+// doesn't depend on the camp's size.
 pub fn Camp.likeness_to(self, other: Camp) -> F64 {
-  var matches = 0.0
+  var likeness = 0.0
   for statement, tally in @tallies {
     if tally.total() == 0 { continue }
     for vote in Vote.all {
-      matches += F64(other.tallies[statement].count(vote) * tally.count(vote)) / F64(tally.total())
+      (same, different) = (tally.count(vote), tally.total() - tally.count(vote))
+      likeness += F64(other.tallies[statement].count(vote) * (same - different))
+        / F64(tally.total())
     }
   }
 
-  matches
+  // Errors in the last digits mustn't break a tie.
+  (likeness * 1e6).round() / 1e6
 }
 
 pub fn Camp.absorb(edit self, other: Camp) {

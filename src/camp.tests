@@ -26,3 +26,10 @@ test "surprises are the same whether or not their logarithms are worked out in a
   (tally, mark) = (Tally { agree: each(0..20) }, Mark { statement: 0, vote: each(Vote.all) })
   expect Scorer(camps, logs_up_to: 10).surprise(tally, mark) == Scorer(camps).surprise(tally, mark)
 }
+
+test "likeness is the same in whichever order its fractions are added" {
+  tallies = [1, 2, 3].map(agree => Tally { agree: Size(agree), disagree: Size(10 - agree) })
+  rider = camp_of(1, "+++")
+  expect Camp { size: 10, tallies }.likeness_to(rider) == -1.8
+  expect Camp { size: 10, tallies: tallies.reversed() }.likeness_to(rider) == -1.8
+}
