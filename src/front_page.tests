@@ -155,3 +155,16 @@ test "passers-by join the smaller camp that they side with, though it hasn't see
   expect texts(report.divisions) == ["S1"]
   expect texts(report.common_ground) == numbered(3, 13)
 }
+
+test "five riders join the large camp that they match on eight statements, and not the small one" {
+  report = report_on([(200, "++++++++++"), (5, "--++++++++"), (5, "--0+++++++"), (5, "+++--+++++")])
+  expect camp_sizes(report) == [205, 10]
+  expect texts(report.divisions) == ["S1", "S2"]
+  expect texts(report.common_ground) == numbered(6, 10) + ["S4", "S5"]
+}
+
+test "two small groups that are less like each other than the rest don't make a camp" {
+  report = report_on([(200, "++++++++++"), (6, "+++000++++"), (6, "++++++000+")])
+  expect camp_sizes(report) == [212]
+  expect texts(report.common_ground) == ["S1", "S2", "S3", "S10"] + numbered(4, 9)
+}
