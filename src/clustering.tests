@@ -332,3 +332,18 @@ test "chance votes don't hide the last stops on a long route" {
     expect verdict.division(camps.map(camp => camp.opinion(statement))) is not none
   }
 }
+
+type FewRiders = Int where 1 <= it <= 9
+
+test "a few riders end up in the camp that they side with, whatever quirks they have" (
+  stop: StopSize,
+  few: FewRiders,
+  want_speed: Bool,
+  quirks: [Vote; 4],
+) {
+  side = if want_speed { "++" } else { "--" }
+  pattern = side + pattern_of(quirks.map(vote => some(vote))) + "++++"
+  camps = camps_among([(200, "++++++++++"), (stop, "--++++++++"), (few, pattern)])
+  expect camps.map(camp => camp.size)
+    == if want_speed { [200 + few, stop] } else { [200, stop + few] }
+}

@@ -58,3 +58,13 @@ test "passers-by join the camp that votes most like them, whatever each hasn't s
 ) {
   expect_to_join_the_most_alike(hosts, crowd, votes)
 }
+
+type FewRiders = Int where 1 <= it <= 9
+
+test "a few riders join the camp that votes most like them, and in a tie the larger" (
+  hosts: [Votes; 3],
+  few: FewRiders,
+  votes: Votes,
+) {
+  expect_to_join_the_most_alike(hosts, few, votes)
+}
