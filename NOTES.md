@@ -25,7 +25,7 @@ None.
 ## Other rules
 - A pass is a vote. It counts toward the quorum, and "most of them agree" means more than half of all the votes, passes included. A pass is never a disagreement.
 - Everyone who has voted on a live statement is in a camp, even with a single vote. Camps belong to one consultation, and have no names that last from one recount to the next.
-- Ten or more riders who fall short of a camp, and vote as much like one camp as another, join the larger.
+- A group of any size that falls short joins the camp that votes most like it, and in a tie the larger. That's the camp where its votes that match most outnumber those that differ. A group of under ten may also join another that falls short, and make a camp with it.
 - The main dispute is reported as a division, even if the riders differ on just that statement, provided that each side has the riders that a camp needs. A dispute counts for more if its minority is larger, or stands apart on other statements too. Any other camp needs a pattern of its own, and the search stops at about 40 camps.
 - A statement isn't ranked until every camp has judged it. Support is rounded down to a hundredth of a percent, and a tie goes to the older statement.
 - A new statement or title needs a letter, number, punctuation mark or symbol (Unicode categories L, N, P and S) that isn't a Default_Ignorable_Code_Point, or it gets the same 400 as an empty one. Accepted text is kept as it was sent. A blank that's already stored stays, and such a statement can be screened out and restored.

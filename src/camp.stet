@@ -110,18 +110,6 @@ pub const min_camp_size = 10
 
 pub fn Camp.is_tiny(self) -> Bool { @size < min_camp_size }
 
-pub fn Camp.surprise_at(self, other: Camp, scorer: Scorer) -> F64 {
-  var surprise = 0.0
-  for statement, tally in other.tallies {
-    for vote in Vote.all {
-      surprise += F64(tally.count(vote))
-        * scorer.surprise(@tallies[statement], Mark { statement, vote })
-    }
-  }
-
-  surprise
-}
-
 // How many of `other`'s votes a member of this camp would be expected to match, less how many they
 // would differ from. A statement that either hasn't seen is neither. Unlike a surprise, this
 // doesn't depend on the camp's size.

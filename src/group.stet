@@ -1,6 +1,6 @@
 // Camps as they're counted from the ballots. The proofs keep track of who is in each one, so that a
 // rider can't count toward one camp's size and another's votes.
-import ./camp { Ballot, Camp, Mark, riders_in, Scorer, tallied, times_cast, times_counted }
+import ./camp { Ballot, Camp, Mark, riders_in, tallied, times_cast, times_counted }
 import ./turnout { min_regulars, regulars_among }
 
 // A camp, and its members' ballots. Only proofs have `members`, so it takes no memory.
@@ -72,10 +72,9 @@ pub fn merge_tiny_camps(edit groups: List<Group>, regular_votes: Size) {
   claim riders_placed(groups) == riders_placed(old groups)
   claim every mark: Mark { votes_placed(groups, mark) == votes_placed(old groups, mark) }
 
-  scorer = Scorer(groups.map(group => group.camp))
   while groups.size > 1 and next_to_merge(groups, regular_votes) is some(at) {
     guest = groups.remove(at)
-    host = host_for(guest.camp, groups, scorer, regular_votes) else panic("another camp is left")
+    host = host_for(guest.camp, groups, regular_votes) else panic("another camp is left")
     groups[host].absorb(guest)
   }
 }
@@ -86,15 +85,12 @@ fn next_to_merge(groups: [Group], regular_votes: Size) -> Size? {
     else groups.find_where(group => group.camp.is_tiny())
 }
 
-// An odd vote surprises a small camp least. A crowd could outvote that camp's own riders, so it
-// goes by likeness instead, and in a tie to the larger camp.
-fn host_for(guest: Camp, groups: [Group], scorer: Scorer, regular_votes: Size) -> Size? {
-  if guest.is_tiny() {
-    return groups.find_min_by(group => group.camp.surprise_at(guest, scorer))
-  }
-
-  groups.find_max_by(group => {
-    (not group.falls_short(regular_votes), group.camp.likeness_to(guest), group.camp.size)
+// Don't go by surprise, since an odd vote surprises a small camp least. A few riders may join a
+// group that falls short too, and so make a camp, but a crowd of passers-by would swamp it.
+fn host_for(guest: Camp, groups: [Group], regular_votes: Size) -> Size? {
+  groups.find_max_by(host => {
+    may_host = guest.is_tiny() or not host.falls_short(regular_votes)
+    (may_host, host.camp.likeness_to(guest), host.camp.size)
   })
 }
 
