@@ -168,3 +168,38 @@ test "two small groups that are less like each other than the rest don't make a 
   expect camp_sizes(report) == [212]
   expect texts(report.common_ground) == ["S1", "S2", "S3", "S10"] + numbered(4, 9)
 }
+
+test "the only dispute is a division, though its opponents differ about something else" {
+  report = report_on([(100, "+++++++"), (9, "-++++++"), (100, "+++0000"), (9, "-++0000")])
+  expect texts(report.divisions) == ["S1"]
+  expect texts(report.common_ground) == ["S2", "S3"]
+}
+
+test "opponents don't lose their say because some of them disagree with more" {
+  report = report_on([(72, "++"), (9, "--"), (4, "+-")])
+  expect camp_sizes(report) == [72, 13]
+  expect texts(report.divisions) == ["S2", "S1"]
+  expect report.common_ground.is_empty()
+}
+
+test "riders who pass on the only dispute, or haven't seen it, don't hide it" {
+  passed = report_on([(100, "+++"), (90, "-++"), (100, "0++")])
+  expect texts(passed.divisions) == ["S1"]
+  expect texts(passed.common_ground) == ["S2", "S3"]
+
+  unseen = report_on([(226, "+++++++."), (25, "++++++++"), (25, "+++++++-")])
+  expect texts(unseen.divisions) == ["S8"]
+  expect texts(unseen.common_ground) == numbered(1, 7)
+}
+
+test "passers-by don't join a side of the only dispute that they would outvote" {
+  report = report_on([(200, "+++++++++++..."), (10, "-+++++++++++++"), (61, "+00........+++")])
+  expect camp_sizes(report) == [261, 10]
+  expect texts(report.divisions) == ["S1"]
+}
+
+test "passers-by who would drown either side of the only dispute are shared between them" {
+  report = report_on([(20, "+++++++"), (20, "-++++++"), (30, "0......")])
+  expect camp_sizes(report) == [35, 35]
+  expect texts(report.divisions) == ["S1"]
+}
