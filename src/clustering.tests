@@ -347,3 +347,37 @@ test "a few riders end up in the camp that they side with, whatever quirks they 
   expect camps.map(camp => camp.size)
     == if want_speed { [200 + few, stop] } else { [200, stop + few] }
 }
+
+// Six of these are under 200 voters, so ten riders are always a twentieth of them.
+type PartSize = Int where 5 <= it <= 33
+
+// Riders who agree with, pass on or haven't seen each statement after the first.
+data Part { size: PartSize, agrees: [Bool?; 5] }
+
+fn Part.ballots(self, first: Vote?) -> List<Ballot> {
+  others = @agrees.map(each => each.map(agrees => if agrees { Vote.agree } else { :pass }))
+  ballot = ballot_of(pattern_of([first]) + pattern_of(others))
+  if ballot.is_empty() { [] } else { List.filled(@size, ballot) }
+}
+
+test "the only dispute is a division if each side has the riders that a camp needs" (
+  parts: [Part; 6],
+  last_votes: [Vote?; 2],
+) {
+  firsts: [Vote?; 6] = [:agree, :agree, :disagree, :disagree, last_votes[0], last_votes[1]]
+  ballots = positions(6).flat_map(at => parts[at].ballots(firsts[at]))
+  regular_votes = turnout.votes_to_be_regular(ballots)
+  [agreeing, opposed, passing] = [Vote.agree, :disagree, :pass].map(
+    vote => ballots.filter(ballot => ballot.has(Mark { statement: 0, vote }))
+  ) else panic("there are three votes")
+  others = ballots.filter(ballot => not agreeing.has(ballot) and not opposed.has(ballot))
+  can_stand = [agreeing, opposed, others].map(
+    side => side.size >= 10 and side.count(ballot => ballot.size >= regular_votes) >= 5
+  )
+
+  // Without a camp of their own, too many passes leave no room for two majorities.
+  has_room = can_stand[2] or passing.size <= agreeing.size + opposed.size - 2
+  if can_stand[0] and can_stand[1] and has_room {
+    expect verdict.division(find_camps(ballots, 6).map(camp => camp.opinion(0))) is not none
+  }
+}
