@@ -155,7 +155,7 @@ fn Search.breakaways(self, grouping: Grouping, at: Size, edit rng: random.Rng) -
     copy by_misfit.last_items(max(members.size / 50, min_camp_size / 2)),
   ]
 
-  dissenters = most_contested(camp, dissent).map(statement => {
+  dissenters = most_contested(camp).map(statement => {
     most_agree = camp.tallies[statement].agree > dissent(camp.tallies[statement])
     members.filter(rider => @ballots[rider].any(mark => {
       mark.statement == statement and (mark.vote is :agree) != most_agree
@@ -167,11 +167,11 @@ fn Search.breakaways(self, grouping: Grouping, at: Size, edit rng: random.Rng) -
   found + by_cost.first_items(statements_to_try).map(pair => pair.1)
 }
 
-// Returns the statements on which the camp has the largest minorities, starting with the largest.
-fn most_contested(camp: Camp, minority: fn(Tally) -> Int) -> List<Size> {
+// Returns the statements on which the camp has the most dissent, starting with the most.
+fn most_contested(camp: Camp) -> List<Size> {
   contested = positions(camp.tallies.size)
-    .filter(statement => minority(camp.tallies[statement]) > 0)
-    .sorted_by(statement => -minority(camp.tallies[statement]))
+    .filter(statement => dissent(camp.tallies[statement]) > 0)
+    .sorted_by(statement => -dissent(camp.tallies[statement]))
   copy contested.first_items(statements_to_weigh)
 }
 

@@ -381,3 +381,15 @@ test "the only dispute is a division if each side has the riders that a camp nee
     expect verdict.division(find_camps(ballots, 6).map(camp => camp.opinion(0))) is not none
   }
 }
+
+test "a side's new camp doesn't break up a small one, if it has enough riders without it" {
+  camps = camps_among([
+    (100, "++++++++++"),
+    (9, "-+++++++++"),
+    (100, "+++000++++"),
+    (9, "-++000++++"),
+    (8, "++++++0000"),
+    (3, "-+++++0000"),
+  ])
+  expect camps.map(camp => camp.size) == [100, 100, 18, 11]
+}

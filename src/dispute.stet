@@ -1,58 +1,124 @@
-// Sees that the camps don't hide the riders' main dispute.
+// Sees that the camps don't hide the riders' main dispute. A dispute over just one statement is no
+// pattern, so splitting on it doesn't lower the cost. But a side gets its own say only as a camp.
 part of clustering
 
 // A rider counts for this much information, when disputes are compared.
 const weight_per_dissenter = 0.2
 
-// Makes a division of the weightiest dispute that can be one. A dispute over just one statement is
-// no pattern, so splitting on it doesn't lower the cost. But a minority gets its own say only as a
-// camp.
-fn Search.split_on_dispute(self, take grouping: Grouping) -> Grouping {
-  disputed = most_contested(@everyone, tally => min(tally.agree, tally.disagree))
-  for (_, statement) in disputed.map(each => (-@weight_of_dispute(each), each)).sorted() {
-    if @is_divided_on(grouping, statement) { break }
+// All the riders who agree with a statement, or all who disagree, whichever camps they're in.
+data Side { mark: Mark, riders: List<Size> }
 
-    // Split only the camp that has most of them, so as not to break up a small one. But skip one
-    // whose leavers would be short of regulars.
-    minority = @minority_on(statement)
-    by_camp = positions(grouping.camps.size)
-      .map(at => minority.filter(rider => grouping.camp_of[rider] == at))
-    leavers = by_camp.max_by(riders => (@has_enough_regulars(riders), riders.size))
-      else panic("a grouping has a camp")
-    divided = @split(copy grouping, leavers)
-    if @is_divided_on(divided, statement) { return divided }
+data Dispute { statement: Size, minority: Side, majority: Side }
+
+// Makes a division of the weightiest dispute that can be one.
+fn Search.split_on_dispute(self, take grouping: Grouping) -> Grouping {
+  standing = @standing_camps(grouping)
+  possible = @disputes().filter(dispute => {
+    [dispute.minority, dispute.majority].all(
+      side => side.has_camp_in(standing) or @can_stand(side.riders)
+    )
+  })
+
+  weighed = possible.first_items(statements_to_weigh).map(dispute => (@weight_of(dispute), dispute))
+  for (_, dispute) in weighed.sorted_by(((weight, dispute)) => (-weight, dispute.statement)) {
+    if @divide(copy grouping, dispute) is some(divided) { return divided }
   }
 
   grouping
 }
 
-// Returns the riders who agree with the statement or those who disagree, whichever are fewer.
-fn Search.minority_on(self, statement: Size) -> List<Size> {
-  tally = @everyone.tallies[statement]
-  mark = Mark { statement, vote: if tally.agree < tally.disagree { :agree } else { :disagree } }
-  positions(@ballots.size).filter(rider => @ballots[rider].has(mark))
+// Returns every statement's sides, starting with the largest minority.
+fn Search.disputes(self) -> List<Dispute> {
+  var agreeing = List.filled(@everyone.tallies.size, List<Size>()), opposed = copy agreeing
+  for rider, ballot in @ballots {
+    for mark in ballot {
+      match mark.vote {
+        :agree => agreeing[mark.statement].push(rider)
+        :disagree => opposed[mark.statement].push(rider)
+        :pass => {}
+      }
+    }
+  }
+
+  disputes = positions(agreeing.size).map(statement => {
+    in_favor = Side { mark: Mark { statement, vote: :agree }, riders: agreeing[statement] }
+    against = Side { mark: Mark { statement, vote: :disagree }, riders: opposed[statement] }
+    if in_favor.riders.size < against.riders.size {
+      Dispute { statement, minority: in_favor, majority: against }
+    } else {
+      Dispute { statement, minority: against, majority: in_favor }
+    }
+  })
+
+  disputes.sorted_by(dispute => -dispute.minority.riders.size)
 }
 
 // A dispute matters more if its minority is larger, or stands apart on other statements too. Don't
 // go by the split's cost, which is lowest for the dispute that matters to the fewest riders.
-fn Search.weight_of_dispute(self, statement: Size) -> F64 {
+fn Search.weight_of(self, dispute: Dispute) -> F64 {
   var minority = Camp.empty(@everyone.tallies.size), others = copy @everyone
-  for rider in @minority_on(statement) {
+  for rider in dispute.minority.riders {
     minority.add(@ballots[rider])
     others.remove(@ballots[rider])
   }
 
-  minority.tallies[statement] = Tally {}
+  minority.tallies[dispute.statement] = Tally {}
   weight_per_dissenter * F64(minority.size) + information.in_differences(minority, others)
 }
 
-// Whether two camps that have enough riders and regulars to report are opposed on the statement.
-fn Search.is_divided_on(self, grouping: Grouping, statement: Size) -> Bool {
-  reported = positions(grouping.camps.size).filter(at => {
-    not grouping.camps[at].is_tiny() and @has_enough_regulars(grouping.members_of(at))
-  })
+// Returns a grouping in which each side has a camp, if it finds one.
+fn Search.divide(self, take grouping: Grouping, dispute: Dispute) -> Grouping? {
+  // The majority's new camp may take riders from the one that spoke for the minority.
+  for side in [dispute.minority, dispute.majority, dispute.minority] {
+    grouping = @with_camp_for(grouping, side)
+  }
 
-  verdict.division(reported.map(at => grouping.camps[at].opinion(statement))) is not none
+  opinions = @standing_camps(grouping).map(camp => camp.opinion(dispute.statement))
+  if verdict.division(opinions) is not none { grouping } else { none }
+}
+
+// Gives the side a camp if it has none, and breaks up as few others as it can. That's its largest
+// part in any one camp, or else its riders in the camps that can spare them, or else all of it.
+fn Search.with_camp_for(self, take grouping: Grouping, side: Side) -> Grouping {
+  if side.has_camp_in(@standing_camps(grouping)) { return grouping }
+
+  parts = positions(grouping.camps.size)
+    .map(at => side.riders.filter(rider => grouping.camp_of[rider] == at))
+  largest = parts.max_by(riders => (@has_enough_regulars(riders), riders.size))
+    else panic("a grouping has a camp")
+  spare = positions(parts.size)
+    .filter(at => @can_spare(grouping.members_of(at), side))
+    .flat_map(at => parts[at])
+  for leavers in [largest, spare, side.riders] {
+    if @can_stand(leavers) { return @split(grouping, leavers) }
+  }
+
+  grouping
+}
+
+// Whether no camp would be lost if those of `members` who are on the side were to leave.
+fn Search.can_spare(self, members: [Size], side: Side) -> Bool {
+  not @can_stand(members) or @can_stand(members.filter(rider => not @ballots[rider].has(side.mark)))
+}
+
+// Whether one of the camps has judged the statement, and is mostly on this side.
+fn Side.has_camp_in(self, camps: [Camp]) -> Bool {
+  camps.any(camp => {
+    opinion = camp.opinion(@mark.statement)
+    if @mark.vote is :agree { opinion.is_for() } else { opinion.is_against() }
+  })
+}
+
+// Returns the camps that won't be merged into others.
+fn Search.standing_camps(self, grouping: Grouping) -> List<Camp> {
+  positions(grouping.camps.size)
+    .filter(at => @can_stand(grouping.members_of(at)))
+    .map(at => grouping.camps[at])
+}
+
+// Whether these are the riders that a camp needs.
+fn Search.can_stand(self, riders: [Size]) -> Bool {
+  riders.size >= min_camp_size and @has_enough_regulars(riders)
 }
 
 fn Search.has_enough_regulars(self, riders: [Size]) -> Bool {

@@ -193,7 +193,8 @@ test "riders who pass on the only dispute, or haven't seen it, don't hide it" {
 }
 
 test "passers-by don't join a side of the only dispute that they would outvote" {
-  report = report_on([(200, "+++++++++++..."), (10, "-+++++++++++++"), (61, "+00........+++")])
+  report =
+    report_on([(200, "+++++++++++++..."), (10, "-+++++++++++++++"), (61, "+00..........+++")])
   expect camp_sizes(report) == [261, 10]
   expect texts(report.divisions) == ["S1"]
 }

@@ -16,9 +16,9 @@ pub fn quorum(camp_size: Size) -> Int { camp_size.ceil_div(10).clamp(min_quorum,
 
 pub fn Opinion.has_quorum(self) -> Bool { @tally.total() >= quorum(@camp_size) }
 
-fn Opinion.is_for(self) -> Bool { @has_quorum() and 2 * @tally.agree > @tally.total() }
+pub fn Opinion.is_for(self) -> Bool { @has_quorum() and 2 * @tally.agree > @tally.total() }
 
-fn Opinion.is_against(self) -> Bool { @has_quorum() and 2 * @tally.disagree > @tally.total() }
+pub fn Opinion.is_against(self) -> Bool { @has_quorum() and 2 * @tally.disagree > @tally.total() }
 
 // A camp that's mostly for a statement may still hold opponents who aren't a camp of their own.
 fn Opinion.bars_common_ground(self) -> Bool {
