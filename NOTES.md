@@ -1,7 +1,7 @@
 # Notes
 
 ## Open questions
-None.
+- **Where should a group that falls short go, if the camp most like it would then lose its side of the main dispute?** The two rules clash there, and rule 18 wins: the group joins the next most alike. If no camp can take it whole, its riders are shared between the two sides.
 
 ## Rules that must always hold
 1. Nothing is called common ground unless enough people in my camp, and in every other, have voted on it, and most of them agree.
@@ -21,12 +21,14 @@ None.
 15. Only a planner closes, reopens or publishes a consultation, and closing is never backdated.
 16. While a statement is taken down, its words are sent to nobody but planners.
 17. Only a planner can take my statement down or put it back, and it comes back with the same words and all its votes.
+18. The main dispute is a division if each side has the riders that a camp needs. A side counts whole, whatever else its riders differ on.
 
 ## Other rules
 - A pass is a vote. It counts toward the quorum, and "most of them agree" means more than half of all the votes, passes included. A pass is never a disagreement.
 - Everyone who has voted on a live statement is in a camp, even with a single vote. Camps belong to one consultation, and have no names that last from one recount to the next.
 - A group of any size that falls short joins the camp that votes most like it, and in a tie the larger. That's the camp where its votes that match most outnumber those that differ. A group of under ten may also join another that falls short, and make a camp with it.
-- The main dispute is reported as a division, even if the riders differ on just that statement, provided that each side has the riders that a camp needs. A dispute counts for more if its minority is larger, or stands apart on other statements too. Any other camp needs a pattern of its own, and the search stops at about 40 camps.
+- The main dispute may be over just one statement. A dispute counts for more if its minority is larger, or stands apart on other statements too. Any other camp needs a pattern of its own, and the search stops at about 40 camps.
+- Riders who passed on the main dispute, or haven't seen it, become a camp of their own if they'd leave a side without a majority or a quorum.
 - A statement isn't ranked until every camp has judged it. Support is rounded down to a hundredth of a percent, and a tie goes to the older statement.
 - A new statement or title needs a letter, number, punctuation mark or symbol (Unicode categories L, N, P and S) that isn't a Default_Ignorable_Code_Point, or it gets the same 400 as an empty one. Accepted text is kept as it was sent. A blank that's already stored stays, and such a statement can be screened out and restored.
 - A statement is live as soon as it's posted, and for as long as it's neither a duplicate nor taken down. Screening out and restoring never put it back, and putting it back never restores it.

@@ -44,11 +44,12 @@ pub fn find_camps(ballots: [Ballot], statement_count: Size) -> List<Camp> {
 
   sorted = in_standard_order(ballots)
   regular_votes = turnout.votes_to_be_regular(sorted)
-  grouping = Search(sorted, statement_count, regular_votes).best_grouping()
+  search = Search(sorted, statement_count, regular_votes)
+  (grouping, dispute) = search.split_on_dispute(search.best_grouping())
 
   // Count afresh, so that the claims rest on nothing that the search does.
   var groups = tally_groups(sorted, grouping.camp_of, grouping.camps.size, statement_count)
-  merge_tiny_camps(edit groups, regular_votes)
+  merge_tiny_camps(edit groups, regular_votes, dispute)
   groups.sort_by(group => -group.camp.size)
   prove shares_out(groups, ballots)
   proof turnout.order_changes_no_passer_by(sorted, ballots)
@@ -106,9 +107,13 @@ fn Grouping.members_of(self, at: Size) -> List<Size> {
   positions(@camp_of.size).filter(rider => @camp_of[rider] == at)
 }
 
+fn Search.lone_camp(self) -> Grouping {
+  Grouping { camps: [@everyone], camp_of: List.filled(@ballots.size, 0) }
+}
+
 fn Search.best_grouping(self) -> Grouping {
   var rng = random.new(0)  // The seed is fixed, so that the same votes give the same camps.
-  var best = Grouping { camps: [@everyone], camp_of: List.filled(@ballots.size, 0) }
+  var best = @lone_camp()
   var at: Size = 0, misses = 0, improvements = 0
   while misses < best.camps.size and improvements < max_improvements {
     if best.camps.count(camp => camp.size > 0) > max_new_camps { break }
@@ -124,7 +129,7 @@ fn Search.best_grouping(self) -> Grouping {
     at %= best.camps.size
   }
 
-  @split_on_dispute(best)
+  best
 }
 
 // Returns the best way that it finds to split or dissolve a camp, if that lowers the cost.

@@ -10,8 +10,8 @@ data Side { mark: Mark, riders: List<Size> }
 
 data Dispute { statement: Size, minority: Side, majority: Side }
 
-// Makes a division of the weightiest dispute that can be one.
-fn Search.split_on_dispute(self, take grouping: Grouping) -> Grouping {
+// Makes a division of the weightiest dispute that can be one, and returns its statement too.
+fn Search.split_on_dispute(self, take grouping: Grouping) -> (Grouping, Size?) {
   standing = @standing_camps(grouping)
   possible = @disputes().filter(dispute => {
     [dispute.minority, dispute.majority].all(
@@ -21,10 +21,10 @@ fn Search.split_on_dispute(self, take grouping: Grouping) -> Grouping {
 
   weighed = possible.first_items(statements_to_weigh).map(dispute => (@weight_of(dispute), dispute))
   for (_, dispute) in weighed.sorted_by(((weight, dispute)) => (-weight, dispute.statement)) {
-    if @divide(copy grouping, dispute) is some(divided) { return divided }
+    if @divide(copy grouping, dispute) is some(divided) { return (divided, dispute.statement) }
   }
 
-  grouping
+  (grouping, none)
 }
 
 // Returns every statement's sides, starting with the largest minority.
@@ -66,15 +66,48 @@ fn Search.weight_of(self, dispute: Dispute) -> F64 {
   weight_per_dissenter * F64(minority.size) + information.in_differences(minority, others)
 }
 
-// Returns a grouping in which each side has a camp, if it finds one.
+// Returns a grouping in which the dispute is a division, if it finds one.
 fn Search.divide(self, take grouping: Grouping, dispute: Dispute) -> Grouping? {
   // The majority's new camp may take riders from the one that spoke for the minority.
   for side in [dispute.minority, dispute.majority, dispute.minority] {
     grouping = @with_camp_for(grouping, side)
   }
 
-  opinions = @standing_camps(grouping).map(camp => camp.opinion(dispute.statement))
-  if verdict.division(opinions) is not none { grouping } else { none }
+  if @ends_divided(grouping, dispute.statement) { return grouping }
+  if not [dispute.minority, dispute.majority].all(side => @can_stand(side.riders)) { return none }
+
+  // There were just two camps, and a group that falls short would have drowned either one.
+  by_vote = @grouped_by_vote(dispute)
+  if @ends_divided(by_vote, dispute.statement) { by_vote } else { none }
+}
+
+// Whether the statement is a division once the groups that fall short have been merged.
+fn Search.ends_divided(self, grouping: Grouping, statement: Size) -> Bool {
+  var groups = tally_groups(@ballots, grouping.camp_of, grouping.camps.size, @everyone.tallies.size)
+  merge_tiny_camps(edit groups, @regular_votes, dispute: statement)
+  verdict.division(groups.map(group => group.camp.opinion(statement))) is not none
+}
+
+// Makes a camp of each side, and one of the other riders. If those fall short, each of them joins
+// the side that has the larger majority left.
+fn Search.grouped_by_vote(self, dispute: Dispute) -> Grouping {
+  sides = [dispute.minority, dispute.majority]
+  var grouping = @lone_camp()
+  for side in sides { grouping = @split(grouping, side.riders) }
+  others = grouping.members_of(0)
+  if @can_stand(others) { return grouping }
+
+  for rider in others {
+    leads = [1, 2].map(at => {
+      2 * sides[at - 1].riders.size - grouping.camps[at].tallies[dispute.statement].total()
+    })
+
+    grouping.camps[0].remove(@ballots[rider])
+    grouping.camp_of[rider] = if leads[0] > leads[1] { 1 } else { 2 }
+    grouping.camps[grouping.camp_of[rider]].add(@ballots[rider])
+  }
+
+  grouping
 }
 
 // Gives the side a camp if it has none, and breaks up as few others as it can. That's its largest

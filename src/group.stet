@@ -2,6 +2,7 @@
 // rider can't count toward one camp's size and another's votes.
 import ./camp { Ballot, Camp, Mark, riders_in, tallied, times_cast, times_counted }
 import ./turnout { min_regulars, regulars_among }
+import ./verdict { Opinion }
 
 // A camp, and its members' ballots. Only proofs have `members`, so it takes no memory.
 pub type Group {
@@ -59,8 +60,9 @@ pub fn tally_groups(
 }
 
 // Merges each camp that has too few riders or regulars into the one that votes most like it, so
-// that its votes still count. A regular has at least `regular_votes`.
-pub fn merge_tiny_camps(edit groups: List<Group>, regular_votes: Size) {
+// that its votes still count. A regular has at least `regular_votes`. It passes over a camp if
+// joining it would hide the division on the statement at `dispute`.
+pub fn merge_tiny_camps(edit groups: List<Group>, regular_votes: Size, dispute: Size?) {
   claim groups.size <= 1 or every group in groups {
     group.camp.size >= 10 and group.members.count(ballot => ballot.size >= regular_votes) >= 5
   }
@@ -74,7 +76,7 @@ pub fn merge_tiny_camps(edit groups: List<Group>, regular_votes: Size) {
 
   while groups.size > 1 and next_to_merge(groups, regular_votes) is some(at) {
     guest = groups.remove(at)
-    host = host_for(guest.camp, groups, regular_votes) else panic("another camp is left")
+    host = host_for(guest.camp, groups, regular_votes, dispute) else panic("another camp is left")
     groups[host].absorb(guest)
   }
 }
@@ -87,11 +89,37 @@ fn next_to_merge(groups: [Group], regular_votes: Size) -> Size? {
 
 // Don't go by surprise, since an odd vote surprises a small camp least. A few riders may join a
 // group that falls short too, and so make a camp, but a crowd of passers-by would swamp it.
-fn host_for(guest: Camp, groups: [Group], regular_votes: Size) -> Size? {
-  groups.find_max_by(host => {
+fn host_for(guest: Camp, groups: [Group], regular_votes: Size, dispute: Size?) -> Size? {
+  List.filled_by(groups.size, at => at).find_max_by(at => {
+    host = groups[at]
+    keeps_division = dispute is some(statement)
+      and is_divided_after_joining(guest, groups, at, regular_votes, statement)
     may_host = guest.is_tiny() or not host.falls_short(regular_votes)
-    (may_host, host.camp.likeness_to(guest), host.camp.size)
+    (keeps_division, may_host, host.camp.likeness_to(guest), host.camp.size)
   })
+}
+
+// Whether the camps that stand now would be divided on the statement, with `guest` in `host`.
+fn is_divided_after_joining(
+  guest: Camp,
+  groups: [Group],
+  host: Size,
+  regular_votes: Size,
+  statement: Size,
+) -> Bool {
+  var opinions = List<Opinion>()
+  for at, group in groups {
+    if group.falls_short(regular_votes) { continue }
+    var opinion = group.camp.opinion(statement)
+    if at == host {
+      opinion.camp_size += guest.size
+      opinion.tally = opinion.tally.plus(guest.tallies[statement])
+    }
+
+    opinions.push(opinion)
+  }
+
+  verdict.division(opinions) is not none
 }
 
 // A lone group has every rider, and so all the regulars.
