@@ -204,3 +204,30 @@ test "passers-by who would drown either side of the only dispute are shared betw
   expect camp_sizes(report) == [35, 35]
   expect texts(report.divisions) == ["S1"]
 }
+
+test "ten riders who oppose one statement, and have seen a fifth, don't empty the front page" {
+  sets = List.filled_by(5, at => (".".repeat(20 * at) + "+".repeat(20)).pad_end(100, '.'))
+  opposed = "-" + sets[0][1..]
+  report = report_on([(10, opposed), (70, sets[0])] + sets[1..].map(set => (Size(80), set)))
+  expect camp_sizes(report) == [400]
+  expect report.divisions.is_empty()
+  expect texts(report.common_ground) == numbered(2, 100) + ["S1"]
+  expect report.common_ground[99].support_percent == 87.5
+}
+
+test "a side with under a twentieth of the voters gets no camp that would have judged under half" {
+  report = report_on([(381, "++++++++++++++++"), (19, "-++++++.........")])
+  expect camp_sizes(report) == [400]
+  expect report.divisions.is_empty()
+  expect texts(report.common_ground) == numbered(2, 16) + ["S1"]
+  expect report.common_ground[15].support_percent == 95.25
+}
+
+test "a side gets a camp with just a twentieth of the voters, or with just half judged" {
+  (side, seen) = each((20, 7), (10, 8))
+  opposed = "-".pad_end(seen, '+').pad_end(16, '.')
+  report = report_on([(Size(400 - side), "++++++++++++++++"), (Size(side), opposed)])
+  expect camp_sizes(report) == [400 - side, side]
+  expect texts(report.divisions) == ["S1"]
+  expect texts(report.common_ground) == numbered(2, seen)
+}
