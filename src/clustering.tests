@@ -393,3 +393,49 @@ test "a side's new camp doesn't break up a small one, if it has enough riders wi
   ])
   expect camps.map(camp => camp.size) == [100, 100, 18, 11]
 }
+
+test "riders who agree, but cast one vote in ten at random, are one camp" (seed: u64) {
+  var rng = random.new(seed), ballots = List<Ballot>()
+  for _ in 0..1_000 {
+    ballots.push(rng.sample(positions(200), 25).sorted().map(statement => {
+      Mark { statement, vote: if rng.chance(0.1) { Vote.all[rng.below(3)] } else { :agree } }
+    }))
+  }
+
+  camps = find_camps(ballots, 200)
+  expect camps.size == 1
+  for statement in 0..200 { expect is_common_ground(camps, statement) }
+}
+
+type SideSize = Int where 10 <= it <= 25
+type SeenCount = Int where 7 <= it <= 14
+
+test "a lone dispute gets a camp just if its side is a twentieth of the voters, or has judged half" (
+  side: SideSize,
+  seen: SeenCount,
+  is_in_favor: Bool,
+  has_odd_count: Bool,
+) {
+  statements = if has_odd_count { 21 } else { 20 }
+  (own, theirs) = if is_in_favor { ("+", "-") } else { ("-", "+") }
+  camps = camps_among([
+    (Size(400 - side), theirs.pad_end(statements, '+')),
+    (side, own.pad_end(seen, '+').pad_end(statements, '.')),
+  ])
+  expect camps.size == if side >= 20 or 2 * seen >= statements { 2 } else { 1 }
+}
+
+test "a dispute that gets no camp leaves its place to the next, however many there are" {
+  count: Size = each(1, 31)
+  var blocs: List<(Size, Text)> = [(400, "+".repeat(80)), (10, "+".repeat(79) + "-")]
+  for at in 0..count {
+    blocs.push((12, (".".repeat(at) + "-").pad_end(40, '.').pad_end(50, '+').pad_end(80, '.')))
+  }
+
+  expect camps_among(blocs.map(bloc => (bloc.0, bloc.1[..]))).map(camp => camp.size)
+    == [400 + 12 * count, 10]
+}
+
+test "a small camp with a pattern of its own stands, however little it has judged" {
+  expect camps_among([(390, "++++++++++++++++"), (10, "--+++++.........")]).size == 2
+}
