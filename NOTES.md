@@ -21,7 +21,7 @@
 15. Only a planner closes, reopens or publishes a consultation, and closing is never backdated.
 16. While a statement is taken down, its words are sent to nobody but planners.
 17. Only a planner can take my statement down or put it back, and it comes back with the same words and all its votes.
-18. The main dispute is a division if each side has the riders that a camp needs. A side counts whole, whatever else its riders differ on.
+18. The main dispute is a division if each side has the riders that a camp needs. A side counts whole, whatever else its riders differ on. But one with under a twentieth of the voters gets a camp for a dispute over one statement only if that camp would have judged at least half of the live statements. Otherwise that dispute isn't the main one.
 
 ## Other rules
 - A pass is a vote. It counts toward the quorum, and "most of them agree" means more than half of all the votes, passes included. A pass is never a disagreement.

@@ -429,7 +429,7 @@ test "a dispute that gets no camp leaves its place to the next, however many the
   count: Size = each(1, 31)
   var blocs: List<(Size, Text)> = [(400, "+".repeat(80)), (10, "+".repeat(79) + "-")]
   for at in 0..count {
-    blocs.push((12, (".".repeat(at) + "-").pad_end(40, '.').pad_end(50, '+').pad_end(80, '.')))
+    blocs.push((12, ("+".repeat(at) + "-").pad_end(35, '+').pad_end(80, '.')))
   }
 
   expect camps_among(blocs.map(bloc => (bloc.0, bloc.1[..]))).map(camp => camp.size)

@@ -15,7 +15,7 @@ fn Search.split_on_dispute(self, take grouping: Grouping) -> (Grouping, Size?) {
   standing = @standing_camps(grouping)
   possible = @disputes().filter(dispute => {
     [dispute.minority, dispute.majority].all(
-      side => side.has_camp_in(standing) or @can_stand(side.riders)
+      side => side.has_camp_in(standing) or @may_be_camp(side.riders, side)
     )
   })
 
@@ -74,7 +74,9 @@ fn Search.divide(self, take grouping: Grouping, dispute: Dispute) -> Grouping? {
   }
 
   if @ends_divided(grouping, dispute.statement) { return grouping }
-  if not [dispute.minority, dispute.majority].all(side => @can_stand(side.riders)) { return none }
+  if not [dispute.minority, dispute.majority].all(side => @may_be_camp(side.riders, side)) {
+    return none
+  }
 
   // There were just two camps, and a group that falls short would have drowned either one.
   by_vote = @grouped_by_vote(dispute)
@@ -123,10 +125,23 @@ fn Search.with_camp_for(self, take grouping: Grouping, side: Side) -> Grouping {
     .filter(at => @can_spare(grouping.members_of(at), side))
     .flat_map(at => parts[at])
   for leavers in [largest, spare, side.riders] {
-    if @can_stand(leavers) { return @split(grouping, leavers) }
+    if @may_be_camp(leavers, side) { return @split(grouping, leavers) }
   }
 
   grouping
+}
+
+// Whether these riders of a side may be its camp. Votes can't always tell chance from conviction,
+// and a camp holds up all that it hasn't judged. So a side with under a twentieth of the voters
+// gets one only if it would have judged at least half of the statements.
+fn Search.may_be_camp(self, riders: [Size], side: Side) -> Bool {
+  if not @can_stand(riders) { return false }
+  if 20 * side.riders.size >= @ballots.size { return true }
+
+  var camp = Camp.empty(@everyone.tallies.size)
+  for rider in riders { camp.add(@ballots[rider]) }
+  judged = positions(camp.tallies.size).count(statement => camp.opinion(statement).has_quorum())
+  2 * judged >= camp.tallies.size
 }
 
 // Whether no camp would be lost if those of `members` who are on the side were to leave.
