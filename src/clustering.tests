@@ -439,3 +439,11 @@ test "a dispute that gets no camp leaves its place to the next, however many the
 test "a small camp with a pattern of its own stands, however little it has judged" {
   expect camps_among([(390, "++++++++++++++++"), (10, "--+++++.........")]).size == 2
 }
+
+// README.md gives this as a limit.
+test "a faint pattern can be missed among very many statements that everyone agrees with" {
+  blocs = stops_along_route(List.filled(3, Size(10)), agreed: 74)
+  camps = camps_among(blocs.map(bloc => (bloc.0, bloc.1[..])))
+  expect camps.map(camp => camp.size) == [20, 10]
+  for statement in 0..6 { expect not is_common_ground(camps, statement) }
+}

@@ -19,11 +19,11 @@ test "the gamma function is the same whether or not it's worked out in advance" 
   expect ln_gamma_of_half(number) == (F64(number) / 2.0).ln_gamma()
 }
 
-// A camp of some stops' riders. Each stop opposes its own two statements, of 80.
-fn camp_of_stops(first: Size, end: Size, riders: Size) -> Camp {
-  var camp = Camp.empty(80)
+// A camp of the stops from `first` up to `end`. Each of the route's opposes its own two statements.
+fn camp_of_stops(first: Size, end: Size, stops: Size, riders: Size) -> Camp {
+  var camp = Camp.empty(2 * stops)
   for stop in first..end {
-    camp.absorb(camp_of(riders, ("++".repeat(stop) + "--").pad_end(80, '+')))
+    camp.absorb(camp_of(riders, ("++".repeat(stop) + "--").pad_end(2 * stops, '+')))
   }
 
   camp
@@ -38,7 +38,7 @@ test "splitting a stop from a lump of them always costs less, however many have 
   riders: StopSize,
 ) {
   (lumped, stops) = (min(counts[0], counts[1]), max(counts[0], counts[1]))
-  others = List.filled_by(stops - lumped, at => camp_of_stops(lumped + at, lumped + at + 1, riders))
-  expect of_camps(others + [camp_of_stops(0, 1, riders), camp_of_stops(1, lumped, riders)])
-    < of_camps(others + [camp_of_stops(0, lumped, riders)])
+  alone = List.filled_by(stops, at => camp_of_stops(at, at + 1, stops, riders))
+  expect of_camps(alone[lumped..] + [alone[0], camp_of_stops(1, lumped, stops, riders)])
+    < of_camps(alone[lumped..] + [camp_of_stops(0, lumped, stops, riders)])
 }
