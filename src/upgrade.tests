@@ -11,9 +11,10 @@ import ./main
 import ./publishing { PublicResult }
 import ./recount { Revision }
 import ./results { CampView, EntryView, FrontPage }
+import ./samples { ballot_of }
 import ./scenes {
-  close, lead_planner, log_in, mark_duplicate, published_replies, sample_consultation, send_ballot,
-  send_vote, sign_up, texts_at, the_hundred, voted_on, wait_for_recount,
+  camps_in, close, lead_planner, log_in, mark_duplicate, published_replies, sample_consultation,
+  send_ballot, send_vote, sign_up, texts_at, the_hundred, voted_on, wait_for_recount,
 }
 import ./state { database, Statement, StatementIndexes }
 
@@ -218,5 +219,61 @@ test "a release whose search has changed recounts all but what's published" {
     expect stored_rows("censuses").count(row => row.value.contains("tallies")) == 1
     expect planner.post("{sample.path}/publish", "").status() == 204
     expect published_replies(sample.path) == published
+  })
+}
+
+// The second search put the passers-by with the ten. One consultation was published like that.
+fn save_misplaced_riders() {
+  patterns = List.filled(200, "+++++++++++..")
+    + List.filled(10, "-++++++++++++")
+    + List.filled(61, "+00........++")
+  var publication = old_publication("Route 12")
+  publication.report.camps = [(200, 20), (71, 8)].map(((riders, quorum)) => CampView {
+    riders,
+    quorum,
+    stands_for: [],
+    stands_against: [],
+  })
+
+  publication.result.camps = publication.report.camps
+
+  riders = List.filled_by(patterns.size, at => saved_state.fake_tx("rider{at}", Moment.epoch()))
+  ids = List.filled_by(13, at => at.zero_pad(2))
+  with saved_state.Store = old_database.open() {
+    old_database.change(rules.no_caller(), (state, _) => {
+      for route in ["done", "route"] {
+        state.consultations.insert(route, OldConsultation { title: "Route 12" })
+        for at, id in ids {
+          state.statements.insert((route, id), Statement { author: "ann", text: "S{at + 1}" })
+        }
+
+        for at, pattern in patterns {
+          for mark in ballot_of(pattern) {
+            state.ballot_box.cast(riders[at], route, ids[mark.statement], mark.vote)
+          }
+        }
+
+        state.revisions.put(route, Revision { latest: 7, counted: 7, search: 2 })
+      }
+
+      state.publications.insert("done", publication)
+    })
+  }
+}
+
+fn main_on_misplaced_riders() -> u8 {
+  save_misplaced_riders() catch e { panic("the old data wasn't saved: {e}") }
+  main.main()
+}
+
+test "riders whom the last search misplaced are recounted, unless their result is published" {
+  scenarios.run(main_on_misplaced_riders, settings: lead_planner, () => {
+    (planner, published) = (log_in("lead"), published_replies("/consultations/done"))
+    wait_for_recount(path)
+    expect camps_in(planner.get("{path}/report"))
+      == ["261/27 for [S1] against []", "10/5 for [] against [S1]"]
+    expect camps_in(planner.get("/consultations/done/report"))
+      == ["200/20 for [] against []", "71/8 for [] against []"]
+    expect published_replies("/consultations/done") == published
   })
 }
