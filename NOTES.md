@@ -26,7 +26,7 @@
 ## Other rules
 - A pass is a vote. It counts toward the quorum, and "most of them agree" means more than half of all the votes, passes included. A pass is never a disagreement.
 - Everyone who has voted on a live statement is in a camp, even with a single vote. Camps belong to one consultation, and have no names that last from one recount to the next.
-- A group of any size that falls short joins the camp that votes most like it, and in a tie the larger. That's the camp where its votes that match most outnumber those that differ. A group of under ten may also join another that falls short, and make a camp with it.
+- A group of any size that falls short joins the camp that votes most like it, and in a tie the larger. That's the camp where its votes that match most outnumber those that differ. A group of under ten may also join another that falls short, and make a camp with it, if more of their votes match than differ.
 - The main dispute may be over just one statement. A dispute counts for more if its minority is larger, or stands apart on other statements too. Any other camp needs a pattern of its own, and the search stops at about 40 camps.
 - Riders who passed on the main dispute, or haven't seen it, become a camp of their own if they'd leave a side without a majority or a quorum.
 - A statement isn't ranked until every camp has judged it. Support is rounded down to a hundredth of a percent, and a tie goes to the older statement.

@@ -88,14 +88,15 @@ fn next_to_merge(groups: [Group], regular_votes: Size) -> Size? {
 }
 
 // Don't go by surprise, since an odd vote surprises a small camp least. A few riders may join a
-// group that falls short too, and so make a camp, but a crowd of passers-by would swamp it.
+// like-minded group that falls short too, and so make a camp, but a crowd would swamp it.
 fn host_for(guest: Camp, groups: [Group], regular_votes: Size, dispute: Size?) -> Size? {
   List.filled_by(groups.size, at => at).find_max_by(at => {
     host = groups[at]
     keeps_division = dispute is some(statement)
       and is_divided_after_joining(guest, groups, at, regular_votes, statement)
-    may_host = guest.is_tiny() or not host.falls_short(regular_votes)
-    (keeps_division, may_host, host.camp.likeness_to(guest), host.camp.size)
+    likeness = host.camp.likeness_to(guest)
+    may_host = not host.falls_short(regular_votes) or (guest.is_tiny() and likeness > 0.0)
+    (keeps_division, may_host, likeness, host.camp.size)
   })
 }
 

@@ -26,6 +26,11 @@ test "passers-by who are like no camp join the largest, before any outliers can 
   expect groups[1].camp.tallies[2].pass == 30
 }
 
+test "two small groups make a camp only if they vote more alike than not" {
+  (other, sizes) = each(("--....", 2), ("...---", 1), ("-0.---", 1))
+  expect merged([(90, "++++++"), (6, "---..."), (6, other)]).size == sizes
+}
+
 type Votes = [Vote?; 4]
 type RiderCount = Int where 10 <= it <= 40
 
