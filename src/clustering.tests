@@ -447,3 +447,18 @@ test "a faint pattern can be missed among very many statements that everyone agr
   expect camps.map(camp => camp.size) == [20, 10]
   for statement in 0..6 { expect not is_common_ground(camps, statement) }
 }
+
+// README.md gives this as a limit.
+test "enough passers-by who pass on a dispute leave no room for two majorities" {
+  crowd: Size = each(18, 19)
+  camps = camps_among([(10, "+++++++"), (10, "-++++++"), (crowd, "0......")])
+  expect camps.map(camp => camp.size) == if crowd == 18 { [19, 19] } else { [39] }
+  expect not is_common_ground(camps, 0)
+}
+
+// README.md gives this as a limit.
+test "only the main dispute gets a camp without a pattern" {
+  camps = camps_among([(400, "+++++++"), (30, "-++++++"), (20, "+-+++++")])
+  expect camps.map(camp => camp.size) == [420, 30]
+  expect is_common_ground(camps, 1)
+}
