@@ -2,6 +2,7 @@
 
 ## Open questions
 - **Where should a group that falls short go, if the camp most like it would then lose its side of the main dispute?** The two rules clash there, and rule 18 wins: the group joins the next most alike. If no camp can take it whole, its riders are shared between the two sides.
+- **Should a match on a statement count toward one camp if another camp hasn't seen it?** It does: the unseen statement shows neither likeness nor difference for the camp that hasn't seen it, and counts as usual for the other. Comparing camps only on what both have seen would let one that has seen very little win on a single vote.
 
 ## Rules that must always hold
 1. Nothing is called common ground unless enough people in my camp, and in every other, have voted on it, and most of them agree.
@@ -26,7 +27,7 @@
 ## Other rules
 - A pass is a vote. It counts toward the quorum, and "most of them agree" means more than half of all the votes, passes included. A pass is never a disagreement.
 - Everyone who has voted on a live statement is in a camp, even with a single vote. Camps belong to one consultation, and have no names that last from one recount to the next.
-- A group of any size that falls short joins the camp that votes most like it, and in a tie the larger. That's the camp where its votes that match most outnumber those that differ. A group of under ten may also join another that falls short, and make a camp with it, if more of their votes match than differ.
+- A group of under ten may join another that falls short, and make a camp with it, if more of their votes match than differ.
 - The main dispute may be over just one statement. A dispute counts for more if its minority is larger, or stands apart on other statements too. Any other camp needs a pattern of its own, and the search stops at about 40 camps.
 - Riders who passed on the main dispute, or haven't seen it, become a camp of their own if they'd leave a side without a majority or a quorum.
 - A statement isn't ranked until every camp has judged it. Support is rounded down to a hundredth of a percent, and a tie goes to the older statement.
@@ -38,7 +39,7 @@
 - What a planner posted or voted as a rider stands.
 - When an original is screened out too, its duplicates move to the statement that stays. They don't move back if it's restored.
 - A duplicate's votes are neither counted nor moved to the original. They count again if it's restored.
-- A rider's feed goes by the camp closest to their votes now, which for a borderline rider may not be the one that counted them. After what that camp hasn't judged come the other statements that they haven't voted on. A rider with no camp gets the sharpest divisions first.
+- A rider's feed goes by the camp closest to their votes now, which may not be the one that counted them. After what that camp hasn't judged come the other statements that they haven't voted on. A rider with no camp gets the sharpest divisions first.
 - A rider may post 20 statements in a consultation, counting any that aren't live, and it may have 2,000 live ones. A title has at most 200 characters.
 - Refusals for sign-in, role, malformed input or an unknown id in the path come before a stage's refusal, and all others after it. So once a result is published, screening out gets `published` even if its `of` names no statement.
 - A closing time follows RFC 3339's grammar, so it has a `T`, seconds, and `Z` or an offset such as `+02:00`. It's kept to the microsecond, and takes effect as its millisecond begins.

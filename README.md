@@ -97,7 +97,11 @@ It leaves the feed, the front page and the report's findings at once, and the ne
 
 A statement is *live* unless it's a duplicate or taken down.
 
-A *camp* needs ten riders, at least five of whom aren't passers-by. A *passer-by* has voted on fewer than seven live statements, and also on fewer than half as many as the median voter has. A voter is anyone with a vote on a live statement, a pass is a vote, and of two middle values the median is the lower. A group that falls short joins the camp that votes most like it, and its riders and votes count there.
+A *camp* needs ten riders, at least five of whom aren't passers-by. A *passer-by* has voted on fewer than seven live statements, and also on fewer than half as many as the median voter has. A voter is anyone with a vote on a live statement, a pass is a vote, and of two middle values the median is the lower. A group of any size that falls short joins the camp that votes most like it, or in a tie the larger, and its riders and votes count there. That goes by the votes that match less those that differ, and a statement that either hasn't seen is neither.
+
+A camp normally has a pattern of its own, over several statements. But the *main dispute* is a division even if it's over just one, provided that each side has the riders that a camp needs. A side is everyone who agrees, or everyone who disagrees, whatever else they differ on. A group that falls short passes over a camp if joining it would undo that division.
+
+**A side with under a twentieth of the voters gets a camp for a dispute over one statement only if that camp would have judged at least half of the live statements.** Otherwise that dispute isn't the main one. This keeps a few chance votes from emptying the front page, and doesn't touch a camp with a pattern of its own.
 
 A camp has *judged* a statement once its `quorum` has voted on it: a tenth of the camp, but at least 5 and at most 30. `support_percent` is the share of votes that agree in the least keen camp. A *division* has one camp mostly for and another mostly against, and `gap_percent` is the distance between their support.
 
@@ -113,6 +117,16 @@ Votes are recounted in the background, and `is_up_to_date` is false until the re
 - **Opponents can still be outvoted,** if they cast under a fifth of their camp's votes on a statement, or there are fewer than five of them in it.
 - **Sign-up is open.** Nothing checks that one person has only one account, and one address may make 600 an hour. Ten accounts can hold up the front page, and a hundred can use up a consultation's 2,000 statements. Planners can't remove an account.
 - **Abuse that's noticed after publishing stays public,** since publishing is final.
+
+### Where the search can be wrong
+
+- **A camp can be missed** if it's small or faint, as when its riders differ on only two statements and many votes are random or unseen. Its riders can then be outvoted. Three stops of ten riders, who each oppose two of 80 statements, come out as two camps. The search also stops at about 40 camps, and any more share one.
+- **Chance can still make a camp,** which holds up all that it hasn't judged. That takes a side with a twentieth of the voters, which is just ten riders among 200, or a few riders whose votes happen to look like a pattern.
+- **A rider or a small group can be put in the wrong camp.** A rider whose votes say little goes to a larger camp. A group can be drawn to a camp that has seen more of what everyone agrees with, though it sides with another on what's disputed.
+- **Only the main dispute is sure of a camp.** If 30 riders of 450 oppose just one statement, and 20 others just another, the second is common ground. So stops that each oppose only one statement can be outvoted, and so can a side that the rule of a twentieth leaves without a camp, even if its votes weren't chance.
+- **The main dispute isn't always the largest.** It's chosen from the thirty with the largest minorities, and a smaller minority can come first if it stands apart on other statements too.
+- **Passes can still hide the main dispute,** if the riders on neither side fall short of a camp, and their passes leave no room for two majorities. Beside ten riders on each side, that takes 19 passers-by.
+- **A rider can get another camp's feed,** since it goes by the camp that's closest to their own votes, and favors a larger one. That can happen to every rider in a small camp: for example, if it differs on just one of hundreds of statements, or passers-by who vote like it have joined a larger one. They're then told that their camp has judged statements that it hasn't, and aren't offered those first, so the front page waits longer.
 
 ## What's hidden
 
@@ -143,7 +157,7 @@ These are also checked at each change. That sign-in gives the right caller and r
 **From the stored votes to the camps:**
 - A recount has one ballot for each rider who has voted on a live statement, with exactly that rider's votes on the live statements.
 - Once ten riders have voted on live statements, each is in exactly one camp, and a camp's size and tallies are those of its own members. Before that there are no camps.
-- If there are camps, a live statement's tallies add up to exactly the votes that were stored on it. So an unseen statement never counts as a disagreement.
+- If there are camps, a live statement's tallies add up to exactly the votes that were stored on it. So an unseen statement is never tallied as a disagreement.
 - The same votes on the same statements give the same camps, whoever cast them and in whatever order.
 - No saved camp has fewer than ten riders, and each camp of a recount has at least five who aren't passers-by.
 
@@ -167,8 +181,9 @@ These are about the functions that make the replies. It's only tested that each 
 **Checked at each change, but not proved:** the two quotas of statements.
 
 **Only tested:**
-- That the camps found are good ones. The search is tested on planted camps, and can miss a small or faint one, whose riders can then be outvoted. It can also miss the main dispute, as REVIEWS.md shows.
-- Which camp a group that falls short joins. REVIEWS.md has cases where it's the wrong one.
+- That the camps found are good ones. The search is tested on planted camps, with up to 40 stops, and "Where the search can be wrong" gives its limits.
+- That the main dispute is a division, and the rule for a side with under a twentieth of the voters.
+- Which camp a group that falls short joins, and that an unseen statement doesn't count as a disagreement there.
 - Placing a rider in a camp for their feed, the rest of the feed's order, and that it offers nothing twice.
 - That the list of statements has all of them, oldest first, with the right `duplicate_of`.
 - That a tie goes to the older statement, and that `taken_down` is oldest first.
