@@ -1,7 +1,7 @@
 # Notes
 
 ## Open questions
-- **Where should a group that falls short go, if the camp most like it would then lose its side of the main dispute?** The two rules clash there, and rule 18 wins: the group joins the next most alike. If no camp can take it whole, its riders are shared between the two sides.
+- **Where should a group that falls short go, if the camp most like it would then lose its side of the main dispute?** The two rules clash there, and rule 18 wins: the group joins the next most alike. If no camp can take it whole, its riders are shared between the two sides. If their passes would then outnumber a side, the dispute isn't a division, which is the one known gap in rule 18.
 - **Should a match on a statement count toward one camp if another camp hasn't seen it?** It does: the unseen statement shows neither likeness nor difference for the camp that hasn't seen it, and counts as usual for the other. Comparing camps only on what both have seen would let one that has seen very little win on a single vote.
 
 ## Rules that must always hold
