@@ -24,3 +24,12 @@ test "a consultation needs a planner and a title" {
     expect log_in("lead").post("/consultations", `{"title":" "}`).status() == 400
   })
 }
+
+test "a title has at most 200 characters, however many bytes they take" {
+  with_server(() => {
+    for (count, status) in [(200, 201), (201, 400)] {
+      body = json.object().put("title", "é".repeat(count)).finish()
+      expect log_in("lead").post("/consultations", body).status() == status
+    }
+  })
+}

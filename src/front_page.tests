@@ -4,12 +4,12 @@ import server/saved_state
 import ./census { Census }
 import ./results { EntryView, Report }
 import ./samples { ballot_of }
-import ./scenes { Bloc }
+import ./scenes { Bloc, the_hundred }
 import ./state { Consultation, State, Statement }
 import ./tally { Tally }
 
-// The statements are S1, S2 and so on. The front page has to have the report's common ground.
-fn report_on(blocs: [Bloc]) -> Report {
+// Returns a State with one consultation, "route", whose statements are S1, S2 and so on.
+fn state_with(blocs: [Bloc]) -> State {
   var state = State()
   state.consultations.insert("route", Consultation { title: "Route 12" })
   ids = List.filled_by(blocs[0].1.size, at => at.zero_pad(3))
@@ -24,12 +24,23 @@ fn report_on(blocs: [Bloc]) -> Report {
     }
   }
 
+  state
+}
+
+// Recounts the votes. The front page has to have the report's common ground.
+fn recounted_report(edit state: State) -> Report {
+  ids = state.live_ids("route")
   state.censuses.put("route", Census(ids, state.ballot_box.anonymous_ballots("route", ids)))
   report = results.report(state, "route")
   expect results.front_page(state, "route", Moment.epoch()).common_ground
       .map(headline => headline.text)
     == texts(report.common_ground)
   report
+}
+
+fn report_on(blocs: [Bloc]) -> Report {
+  var state = state_with(blocs)
+  recounted_report(edit state)
 }
 
 fn texts(section: [EntryView]) -> List<Text> { section.map(entry => entry.text) }
@@ -230,4 +241,49 @@ test "a side gets a camp with just a twentieth of the voters, or with just half 
   expect camp_sizes(report) == [400 - side, side]
   expect texts(report.divisions) == ["S1"]
   expect texts(report.common_ground) == numbered(2, seen)
+}
+
+test "only live statements count toward the half that a small side has to have judged" {
+  var state = state_with([(390, "++++++++++++++++"), (10, "-++++++.........")])
+  [s14, s15, s16] =
+    state.live_ids("route").last_items(3).map(id => ("route", id)) else panic("there are sixteen")
+  at_first = recounted_report(edit state)
+  expect camp_sizes(at_first) == [400] and at_first.divisions.is_empty()
+  expect texts(at_first.common_ground) == numbered(2, 16) + ["S1"]
+
+  expect state.statements.update(s16, row => row.is_taken_down = true)
+  expect camp_sizes(recounted_report(edit state)) == [400]
+
+  expect state.statements.update(s15, row => row.duplicate_of = s14.1)
+  of_fourteen = recounted_report(edit state)
+  expect camp_sizes(of_fourteen) == [390, 10]
+  expect texts(of_fourteen.divisions) == ["S1"]
+  expect texts(of_fourteen.common_ground) == numbered(2, 7)
+
+  expect state.statements.update(s16, row => row.is_taken_down = false)
+  expect state.statements.update(s15, row => row.duplicate_of = none)
+  expect recounted_report(edit state) == at_first
+}
+
+// README.md gives this as a limit.
+test "a hundred riders who vote only on what concerns them are passers-by, and get no camp" {
+  six = report_on([(450, "++++++++++++++"), (100, "---+++........")])
+  expect camp_sizes(six) == [550] and six.divisions.is_empty()
+  expect texts(six.common_ground) == numbered(4, 14) + numbered(1, 3)
+
+  seven = report_on([(450, "++++++++++++++"), (100, "---++++.......")])
+  expect camp_sizes(seven) == [450, 100]
+  expect texts(seven.divisions) == numbered(1, 3)
+  expect texts(seven.common_ground) == numbered(4, 7)
+}
+
+// README.md gives this as a limit.
+test "once half of the voters only look in, they're a camp and empty the front page" {
+  half = report_on(the_hundred + [(100, "00........")])
+  expect camp_sizes(half) == [100, 60, 40]
+  expect half.common_ground.is_empty()
+
+  under_half = report_on(the_hundred + [(99, "00........")])
+  expect camp_sizes(under_half) == [159, 40]
+  expect texts(under_half.common_ground) == numbered(7, 10)
 }

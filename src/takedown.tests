@@ -11,7 +11,10 @@ with scenarios
 
 // Returns the public list's entries, with #1 in place of S1's id, and so on.
 fn listed(sample: Sample) -> List<Text> {
-  reply = anonymous().get("{sample.path}/statements")
+  entries_in(anonymous().get("{sample.path}/statements"), sample)
+}
+
+fn entries_in(reply: Reply, sample: Sample) -> List<Text> {
   List.filled_by(reply.int_at("statements.size"), position => {
     var entry = reply.json_at("statements.{position}")
     for at, id in sample.ids { entry = entry.replace(id, "#{at + 1}") }
@@ -175,6 +178,28 @@ test "being a duplicate and being taken down are undone separately" {
   })
 }
 
+test "the list's pages keep a place for a duplicate, and for a statement that's taken down" {
+  with_server(() => {
+    (sample, planner) = (voted_on([(0, ".....")]), log_in("lead"))
+    expect mark_duplicate(planner, sample.path, sample.ids[1], sample.ids[0]).status() == 204
+    expect take_down(planner, sample.path, sample.ids[2]).status() == 204
+
+    list = "{sample.path}/statements"
+    first = anonymous().get("{list}?limit=2")
+    second = anonymous().get("{list}?limit=2&from={first.text_at("next")}")
+    last = anonymous().get("{list}?limit=2&from={second.text_at("next")}")
+    expect entries_in(first, sample)
+      == [`{"id":"#1","text":"S1"}`, `{"id":"#2","text":"S2","duplicate_of":"#1"}`]
+    expect entries_in(second, sample)
+      == [`{"id":"#3","taken_down":true}`, `{"id":"#4","text":"S4"}`]
+    expect entries_in(last, sample) == [`{"id":"#5","text":"S5"}`]
+    expect not last.body.contains("next")
+    for limit in [0, 201] {
+      expect anonymous().get("{list}?limit={limit}").status() == 400
+    }
+  })
+}
+
 test "a statement with duplicates isn't taken down until they've been restored" {
   with_server(() => {
     (sample, planner) = (voted_on([(0, "..")]), log_in("lead"))
@@ -275,6 +300,21 @@ test "an author who repeats their post isn't sent its words while it's taken dow
     shown = ann.post("{path}/statements", `{"text":"Abuse"}`)
     expect shown.status() == 201 and shown.body == first.body
     expect ann.get("{path}/statements").int_at("statements.size") == 1
+  })
+}
+
+// README.md gives this as a limit.
+test "an author can post the same words again after a takedown" {
+  with_server(() => {
+    (planner, ann) = (log_in("lead"), sign_up("ann"))
+    path = open_consultation(planner)
+    first = post_statement(ann, path, "Abuse")
+    expect take_down(planner, path, first).status() == 204
+
+    again = ann.post("{path}/statements", `{"text":"Abuse"}`)
+    expect again.status() == 201 and again.text_at("id") != first
+    expect listed(Sample { path, ids: [first, again.text_at("id")], riders: [] })
+      == [`{"id":"#1","taken_down":true}`, `{"id":"#2","text":"Abuse"}`]
   })
 }
 

@@ -1,8 +1,8 @@
 import tasks
 import server/scenarios { anonymous }
 import ./scenes {
-  divided_consultation, log_in, mark_duplicate, open_consultation, post_statement,
-  sample_consultation, send_ballot, send_vote, sign_up, texts_at, with_server,
+  camps_in, divided_consultation, log_in, mark_duplicate, open_consultation, post_statement,
+  sample_consultation, send_ballot, send_vote, sign_up, texts_at, voted_on, with_server,
 }
 
 with scenarios
@@ -76,5 +76,23 @@ test "a rider isn't offered a duplicate, their own statement, or one that they'v
     expect mark_duplicate(log_in("lead"), sample.path, sample.ids[3], sample.ids[2]).status() == 204
     expect texts_at(ann.get("{sample.path}/next"), "statements") == ["Shelters", "Benches"]
     expect texts_at(author.get("{sample.path}/next"), "statements").is_empty()
+  })
+}
+
+test "a rider who hasn't voted is offered the sharpest divisions first, in a batch of 1 to 200" {
+  with_server(() => {
+    (path, ann) = (voted_on([(60, "++++++"), (36, "+-+--+"), (4, "+++--+")]).path, sign_up("ann"))
+    expect camps_in(log_in("lead").get("{path}/report"))
+      == ["60/6 for [S4, S5, S2] against []", "40/5 for [] against [S4, S5, S2]"]
+
+    batch = ann.get("{path}/next")
+    expect texts_at(batch, "statements") == ["S4", "S5", "S2", "S1", "S3", "S6"]
+    for at in 0..6 {
+      expect batch.json_at("statements.{at}.is_judged_by_camp") == "false"
+    }
+
+    for (limit, status) in [(0, 400), (1, 200), (200, 200), (201, 400)] {
+      expect ann.get("{path}/next?limit={limit}").status() == status
+    }
   })
 }
