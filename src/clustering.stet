@@ -8,10 +8,12 @@ part dispute
 
 import random
 import ./camp { Ballot, Camp, Mark, min_camp_size, riders_in, Scorer, times_cast, times_counted }
-import ./group { are_camps_of, each_has_regulars, merge_tiny_camps, shares_out, tally_groups }
+import ./group {
+  are_camps_of, each_has_regulars, merge_those_that_fall_short, shares_out, tally_groups,
+}
 import ./information
 import ./tally { Tally, Vote }
-import ./turnout { min_regulars }
+import ./turnout
 import ./verdict
 
 // Raise this whenever the same votes may give other camps, so that the saved ones are recounted.
@@ -49,7 +51,7 @@ pub fn find_camps(ballots: [Ballot], statement_count: Size) -> List<Camp> {
 
   // Count afresh, so that the claims rest on nothing that the search does.
   var groups = tally_groups(sorted, grouping.camp_of, grouping.camps.size, statement_count)
-  merge_tiny_camps(edit groups, regular_votes, dispute)
+  merge_those_that_fall_short(edit groups, regular_votes, dispute)
   groups.sort_by(group => -group.camp.size)
   prove shares_out(groups, ballots)
   proof turnout.order_changes_no_passer_by(sorted, ballots)

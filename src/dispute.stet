@@ -12,10 +12,10 @@ data Dispute { statement: Size, minority: Side, majority: Side }
 
 // Makes a division of the weightiest dispute that can be one, and returns its statement too.
 fn Search.split_on_dispute(self, take grouping: Grouping) -> (Grouping, Size?) {
-  standing = @standing_camps(grouping)
+  lasting = @lasting_camps(grouping)
   possible = @disputes().filter(dispute => {
     [dispute.minority, dispute.majority].all(
-      side => side.has_camp_in(standing) or @may_be_camp(side.riders, side)
+      side => side.has_camp_in(lasting) or @may_be_camp(side.riders, side)
     )
   })
 
@@ -86,7 +86,7 @@ fn Search.divide(self, take grouping: Grouping, dispute: Dispute) -> Grouping? {
 // Whether the statement is a division once the groups that fall short have been merged.
 fn Search.ends_divided(self, grouping: Grouping, statement: Size) -> Bool {
   var groups = tally_groups(@ballots, grouping.camp_of, grouping.camps.size, @everyone.tallies.size)
-  merge_tiny_camps(edit groups, @regular_votes, dispute: statement)
+  merge_those_that_fall_short(edit groups, @regular_votes, dispute: statement)
   verdict.division(groups.map(group => group.camp.opinion(statement))) is not none
 }
 
@@ -97,7 +97,7 @@ fn Search.grouped_by_vote(self, dispute: Dispute) -> Grouping {
   var grouping = @lone_camp()
   for side in sides { grouping = @split(grouping, side.riders) }
   others = grouping.members_of(0)
-  if @can_stand(others) { return grouping }
+  if not @falls_short(others) { return grouping }
 
   for rider in others {
     leads = [1, 2].map(at => {
@@ -115,11 +115,11 @@ fn Search.grouped_by_vote(self, dispute: Dispute) -> Grouping {
 // Gives the side a camp if it has none, and breaks up as few others as it can. That's its largest
 // part in any one camp, or else its riders in the camps that can spare them, or else all of it.
 fn Search.with_camp_for(self, take grouping: Grouping, side: Side) -> Grouping {
-  if side.has_camp_in(@standing_camps(grouping)) { return grouping }
+  if side.has_camp_in(@lasting_camps(grouping)) { return grouping }
 
   parts = positions(grouping.camps.size)
     .map(at => side.riders.filter(rider => grouping.camp_of[rider] == at))
-  largest = parts.max_by(riders => (@has_enough_regulars(riders), riders.size))
+  largest = parts.max_by(riders => (not @falls_short(riders), riders.size))
     else panic("a grouping has a camp")
   spare = positions(parts.size)
     .filter(at => @can_spare(grouping.members_of(at), side))
@@ -135,7 +135,7 @@ fn Search.with_camp_for(self, take grouping: Grouping, side: Side) -> Grouping {
 // and a camp holds up all that it hasn't judged. So a side with under a twentieth of the voters
 // gets one only if it would have judged at least half of the statements.
 fn Search.may_be_camp(self, riders: [Size], side: Side) -> Bool {
-  if not @can_stand(riders) { return false }
+  if @falls_short(riders) { return false }
   if 20 * side.riders.size >= @ballots.size { return true }
 
   var camp = Camp.empty(@everyone.tallies.size)
@@ -146,7 +146,8 @@ fn Search.may_be_camp(self, riders: [Size], side: Side) -> Bool {
 
 // Whether no camp would be lost if those of `members` who are on the side were to leave.
 fn Search.can_spare(self, members: [Size], side: Side) -> Bool {
-  not @can_stand(members) or @can_stand(members.filter(rider => not @ballots[rider].has(side.mark)))
+  staying = members.filter(rider => not @ballots[rider].has(side.mark))
+  @falls_short(members) or not @falls_short(staying)
 }
 
 // Whether one of the camps has judged the statement, and is mostly on this side.
@@ -158,17 +159,12 @@ fn Side.has_camp_in(self, camps: [Camp]) -> Bool {
 }
 
 // Returns the camps that won't be merged into others.
-fn Search.standing_camps(self, grouping: Grouping) -> List<Camp> {
+fn Search.lasting_camps(self, grouping: Grouping) -> List<Camp> {
   positions(grouping.camps.size)
-    .filter(at => @can_stand(grouping.members_of(at)))
+    .filter(at => not @falls_short(grouping.members_of(at)))
     .map(at => grouping.camps[at])
 }
 
-// Whether these are the riders that a camp needs.
-fn Search.can_stand(self, riders: [Size]) -> Bool {
-  riders.size >= min_camp_size and @has_enough_regulars(riders)
-}
-
-fn Search.has_enough_regulars(self, riders: [Size]) -> Bool {
-  riders.count(rider => @ballots[rider].size >= @regular_votes) >= min_regulars
+fn Search.falls_short(self, riders: [Size]) -> Bool {
+  turnout.falls_short(riders.map(rider => @ballots[rider].size), @regular_votes)
 }

@@ -1,7 +1,7 @@
 // Camps as they're counted from the ballots. The proofs keep track of who is in each one, so that a
 // rider can't count toward one camp's size and another's votes.
 import ./camp { Ballot, Camp, Mark, riders_in, tallied, times_cast, times_counted }
-import ./turnout { min_regulars, regulars_among }
+import ./turnout { regulars_among }
 import ./verdict { Opinion }
 
 // A camp, and its members' ballots. Only proofs have `members`, so it takes no memory.
@@ -37,7 +37,7 @@ fn Group.absorb(edit self, other: Group) {
 }
 
 fn Group.falls_short(self, regular_votes: Size) -> Bool {
-  @camp.is_tiny() or @ballot_sizes.count(size => size >= regular_votes) < min_regulars
+  turnout.falls_short(@ballot_sizes, regular_votes)
 }
 
 // Adds each ballot to the group at the position that `camp_of` gives it.
@@ -59,10 +59,10 @@ pub fn tally_groups(
   groups
 }
 
-// Merges each camp that has too few riders or regulars into the one that votes most like it, so
+// Merges each group that falls short, whatever its size, into the one that votes most like it, so
 // that its votes still count. A regular has at least `regular_votes`. It passes over a camp if
 // joining it would hide the division on the statement at `dispute`.
-pub fn merge_tiny_camps(edit groups: List<Group>, regular_votes: Size, dispute: Size?) {
+pub fn merge_those_that_fall_short(edit groups: List<Group>, regular_votes: Size, dispute: Size?) {
   claim groups.size <= 1 or every group in groups {
     group.camp.size >= 10 and group.members.count(ballot => ballot.size >= regular_votes) >= 5
   }

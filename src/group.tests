@@ -10,7 +10,7 @@ fn merged(blocs: [(Size, Str)], regular_votes: Size = 2) -> List<Group> {
   }
 
   var groups = tally_groups(ballots, camp_of, blocs.size, blocs[0].1.size)
-  merge_tiny_camps(edit groups, regular_votes, dispute: none)
+  merge_those_that_fall_short(edit groups, regular_votes, dispute: none)
   groups
 }
 

@@ -1,11 +1,19 @@
-// Tells passers-by, who cast a few votes and may never come back, from the *regulars*.
-import ./camp { Ballot }
+// Tells passers-by, who cast a few votes and may never come back, from the *regulars*, and says
+// which riders a camp needs.
+import ./camp { Ballot, min_camp_size }
 
 // A rider with this many votes is a regular, however many the others have.
 const ample_votes = 7
 
 // How many of a camp's riders have to be regulars.
-pub const min_regulars = 5
+const min_regulars = 5
+
+// Whether some riders are too few for a camp, or have too few regulars. `ballot_sizes` has the
+// number of votes that each of them cast, and a regular has at least `regular_votes`.
+pub fn falls_short(ballot_sizes: [Size], regular_votes: Size) -> Bool {
+  ballot_sizes.size < min_camp_size
+    or ballot_sizes.count(size => size >= regular_votes) < min_regulars
+}
 
 // Returns the fewest votes that make a rider a regular. `ballots` has every voter's.
 pub fn votes_to_be_regular(ballots: [Ballot]) -> Size {

@@ -11,3 +11,10 @@ test "a regular has half of the lower median's votes, or seven" {
   expect needed_among([12, 12, 1]) == 6
   expect needed_among([each(13, 14, 15, 2_000)]) == 7
 }
+
+test "a camp needs ten riders, five of whom are regulars" {
+  (regulars, passers_by, is_short) =
+    each((9, 0, true), (10, 0, false), (5, 4, true), (5, 5, false), (4, 100, true))
+  ballot_sizes = List.filled(regulars, Size(3)) + List.filled(passers_by, Size(2))
+  expect falls_short(ballot_sizes, regular_votes: 3) == is_short
+}
