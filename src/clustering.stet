@@ -24,8 +24,14 @@ const max_new_camps = 40
 const max_improvements = 60
 
 const max_passes = 20
-const statements_to_weigh = 30
+
+// To split a camp, the search compares the dissenters on its most contested statements, and goes on
+// with the best of those.
+const max_contested_statements = 30
 const statements_to_try = 3
+
+// The statements that tell the camps apart are few if they're within either of these.
+const few_statements = 30
 const few_statements_per_camp = 4
 
 // Returns the camps, largest first. Every statement in the ballots is below `statement_count`.
@@ -179,7 +185,7 @@ fn most_contested(camp: Camp) -> List<Size> {
   contested = positions(camp.tallies.size)
     .filter(statement => dissent(camp.tallies[statement]) > 0)
     .sorted_by(statement => -dissent(camp.tallies[statement]))
-  copy contested.first_items(statements_to_weigh)
+  copy contested.first_items(max_contested_statements)
 }
 
 fn positions(count: Size) -> List<Size> { List.filled_by(count, at => at) }
@@ -225,7 +231,7 @@ fn Search.dissolve(self, take grouping: Grouping, at: Size) -> Grouping {
 fn Search.settle(self, grouping: Grouping, riders: [Size]) -> Grouping {
   broadly = @settle_by(grouping, riders, @ballots)
   telling = information.telling_statements(grouping.camps)
-  few = max(statements_to_weigh, few_statements_per_camp * grouping.camps.size)
+  few = max(few_statements, few_statements_per_camp * grouping.camps.size)
   if telling.is_empty() or telling.size > few { return broadly }
 
   extracts = @ballots.map(ballot => ballot.filter(mark => telling.has(mark.statement)))

@@ -2,6 +2,9 @@
 // pattern, so splitting on it doesn't lower the cost. But a side gets its own say only as a camp.
 part of clustering
 
+// The main dispute is chosen from this many, which are those with the largest minorities.
+const max_disputes_to_weigh = 30
+
 // A rider counts for this much information, when disputes are compared.
 const weight_per_dissenter = 0.2
 
@@ -19,7 +22,8 @@ fn Search.split_on_dispute(self, take grouping: Grouping) -> (Grouping, Size?) {
     )
   })
 
-  weighed = possible.first_items(statements_to_weigh).map(dispute => (@weight_of(dispute), dispute))
+  weighed =
+    possible.first_items(max_disputes_to_weigh).map(dispute => (@weight_of(dispute), dispute))
   for (_, dispute) in weighed.sorted_by(((weight, dispute)) => (-weight, dispute.statement)) {
     if @divide(copy grouping, dispute) is some(divided) { return (divided, dispute.statement) }
   }
