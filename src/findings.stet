@@ -1,5 +1,5 @@
 // Puts a consultation's statements in order. Sorts are stable, so in a tie the older one is first.
-import ./verdict { Opinion, Share, Side }
+import ./verdict { Opinion, Share, Stance }
 
 // A statement, and what each camp thinks of it.
 pub data Entry { id: Text, text: Text, opinions: List<Opinion> }
@@ -65,32 +65,32 @@ pub fn divisions(entries: [Entry]) -> List<Division> {
 
 pub data Stand { entry: Entry, margin: Int }
 
-pub spec fn are_all_stands(list: [Stand], entries: [Entry], camp: Int, side: Side) -> Bool {
+pub spec fn are_all_stands(list: [Stand], entries: [Entry], camp: Int, stance: Stance) -> Bool {
   is_permutation(
     list.map(stand => stand.entry),
-    entries.filter(entry => verdict.takes_side(entry.opinions, camp, side)),
+    entries.filter(entry => verdict.takes_stance(entry.opinions, camp, stance)),
   )
     and (every stand in list {
-      verdict.is_margin(stand.margin, stand.entry.opinions, camp, side)
+      verdict.is_margin(stand.margin, stand.entry.opinions, camp, stance)
     })
     and every at in 0..list.size {
       every earlier in 0..at { list[earlier].margin >= list[at].margin }
     }
 }
 
-// Returns the divisions on which the camp at this position is mostly on `side`, starting with the
+// Returns the divisions on which the camp at this position takes `stance`, starting with the
 // one that most sets it apart.
-pub fn stands(entries: [Entry], camp: Size, side: Side) -> List<Stand> {
-  claim are_all_stands(result, entries, camp, side)
+pub fn stands(entries: [Entry], camp: Size, stance: Stance) -> List<Stand> {
+  claim are_all_stands(result, entries, camp, stance)
 
   taken = entries.filter_map(entry => Stand {
     entry,
-    margin: try verdict.margin(entry.opinions, camp, side),
+    margin: try verdict.margin(entry.opinions, camp, stance),
   })
 
   prove identical(
     taken.map(stand => stand.entry),
-    entries.filter(entry => verdict.takes_side(entry.opinions, camp, side)),
+    entries.filter(entry => verdict.takes_stance(entry.opinions, camp, stance)),
   )
   taken.sorted_by(stand => -stand.margin)
 }

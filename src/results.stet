@@ -9,7 +9,7 @@ import ./recount
 import ./stage { Stage }
 import ./state { Consultation, database, State }
 import ./tally { Tally }
-import ./verdict { Opinion, Share, Side }
+import ./verdict { Opinion, Share, Stance }
 
 pub fn add_routes(edit router: http.Router<Text>) {
   router.read("GET /consultations/:consultation", show_front_page)
@@ -244,12 +244,12 @@ fn describe_taken_down(state: State, consultation: Str) -> List<TakenDownView> {
 
 const max_stands = 3
 
-fn describe_stands(entries: [Entry], camp: Size, side: Side) -> List<StandView> {
+fn describe_stands(entries: [Entry], camp: Size, stance: Stance) -> List<StandView> {
   claim any found: List<Stand> {
-    findings.are_all_stands(found, entries, camp, side) and shows_first_three(result, found)
+    findings.are_all_stands(found, entries, camp, stance) and shows_first_three(result, found)
   }
 
-  findings.stands(entries, camp, side)
+  findings.stands(entries, camp, stance)
     .first_items(max_stands)
     .map(stand => StandView { id: stand.entry.id, text: stand.entry.text })
 }
@@ -386,28 +386,28 @@ spec fn are_stands(
   consultation: Str,
   views: [StandView],
   camp: Int,
-  side: Side,
+  stance: Stance,
 ) -> Bool {
   views.size <= 3
     and views.all_distinct(view => view.id)
     and (every view in views {
-      is_stand(state, consultation, view.id, camp, side)
+      is_stand(state, consultation, view.id, camp, stance)
         and state.text_of(consultation, view.id) == view.text
     })
     and (every at in 1..views.size {
-      stands_out_as_far(state, consultation, views[at - 1].id, views[at].id, camp, side)
+      stands_out_as_far(state, consultation, views[at - 1].id, views[at].id, camp, stance)
     })
     and every id: Text {
-      if is_stand(state, consultation, id, camp, side)
+      if is_stand(state, consultation, id, camp, stance)
           and not (any view in views { view.id == id }) {
-        views.size == 3 and stands_out_as_far(state, consultation, views[2].id, id, camp, side)
+        views.size == 3 and stands_out_as_far(state, consultation, views[2].id, id, camp, stance)
       }
     }
 }
 
-spec fn is_stand(state: State, consultation: Str, id: Str, camp: Int, side: Side) -> Bool {
+spec fn is_stand(state: State, consultation: Str, id: Str, camp: Int, stance: Stance) -> Bool {
   state.has_live(consultation, id)
-    and verdict.takes_side(saved_opinions(state, consultation, id), camp, side)
+    and verdict.takes_stance(saved_opinions(state, consultation, id), camp, stance)
 }
 
 spec fn stands_out_as_far(
@@ -416,13 +416,13 @@ spec fn stands_out_as_far(
   first: Str,
   second: Str,
   camp: Int,
-  side: Side,
+  stance: Stance,
 ) -> Bool {
   any wider: Int {
-    verdict.is_margin(wider, saved_opinions(state, consultation, first), camp, side)
+    verdict.is_margin(wider, saved_opinions(state, consultation, first), camp, stance)
       and any narrower: Int {
         narrower <= wider
-          and verdict.is_margin(narrower, saved_opinions(state, consultation, second), camp, side)
+          and verdict.is_margin(narrower, saved_opinions(state, consultation, second), camp, stance)
       }
   }
 }

@@ -64,33 +64,34 @@ pub fn division(opinions: [Opinion]) -> Share? {
   highest - lowest
 }
 
-pub type Side = in_favor | against
+// The way that most of a camp's votes on a statement go.
+pub type Stance = in_favor | against
 
-// If the statement is a division, and the camp at this position is mostly on `side`, returns how
+// If the statement is a division, and the camp at this position takes `stance`, returns how
 // much further it goes that way than any other camp that has judged it. That may be 0 or less.
-pub fn margin(opinions: [Opinion], camp: Size, side: Side) -> Int? {
-  claim (result is not none) == takes_side(opinions, camp, side)
-  claim if result is some(found) { is_margin(found, opinions, camp, side) }
+pub fn margin(opinions: [Opinion], camp: Size, stance: Stance) -> Int? {
+  claim (result is not none) == takes_stance(opinions, camp, stance)
+  claim if result is some(found) { is_margin(found, opinions, camp, stance) }
 
   own = opinions[camp]
-  is_on_side = match side {
+  is_taken = match stance {
     :in_favor => own.is_for() and opinions.any(each => each.is_against())
     :against => own.is_against() and opinions.any(each => each.is_for())
   }
 
-  if not is_on_side { return none }
+  if not is_taken { return none }
   support = try own.support()
   var narrowest: Int? = none
   for at, other in opinions {
     invariant if narrowest is some(found) {
-      is_margin_among(found, own, opinions[..at], camp, side)
+      is_margin_among(found, own, opinions[..at], camp, stance)
     } else {
       every earlier in 0..at { earlier == camp or not enough_voted(opinions[earlier]) }
     }
 
     if at == camp { continue }
     theirs = other.support() else continue
-    lead = if side is :in_favor { support - theirs } else { theirs - support }
+    lead = if stance is :in_favor { support - theirs } else { theirs - support }
     narrowest = min(narrowest else lead, lead)
   }
 
@@ -158,16 +159,16 @@ pub spec fn is_lowest_share(share: Int, opinions: [Opinion]) -> Bool {
     and any each in opinions { share == agreeing_share(each) }
 }
 
-// The statement is a division that the camp has judged, and most of its votes are on that side.
-pub spec fn takes_side(opinions: [Opinion], camp: Int, side: Side) -> Bool {
-  camps_are_opposed(opinions) and opinions.get(camp) is some(own) and match side {
+// The statement is a division that the camp has judged, and most of its votes go that way.
+pub spec fn takes_stance(opinions: [Opinion], camp: Int, stance: Stance) -> Bool {
+  camps_are_opposed(opinions) and opinions.get(camp) is some(own) and match stance {
     :in_favor => most_agree(own)
     :against => most_disagree(own)
   }
 }
 
-pub spec fn is_margin(margin: Int, opinions: [Opinion], camp: Int, side: Side) -> Bool {
-  opinions.get(camp) is some(own) and is_margin_among(margin, own, opinions, camp, side)
+pub spec fn is_margin(margin: Int, opinions: [Opinion], camp: Int, stance: Stance) -> Bool {
+  opinions.get(camp) is some(own) and is_margin_among(margin, own, opinions, camp, stance)
 }
 
 spec fn is_margin_among(
@@ -175,18 +176,18 @@ spec fn is_margin_among(
   own: Opinion,
   opinions: [Opinion],
   camp: Int,
-  side: Side,
+  stance: Stance,
 ) -> Bool {
   (every at, other in opinions {
-    if at != camp and enough_voted(other) { margin <= lead_over(own, other, side) }
+    if at != camp and enough_voted(other) { margin <= lead_over(own, other, stance) }
   })
     and any at, other in opinions {
-      at != camp and enough_voted(other) and margin == lead_over(own, other, side)
+      at != camp and enough_voted(other) and margin == lead_over(own, other, stance)
     }
 }
 
-spec fn lead_over(own: Opinion, other: Opinion, side: Side) -> Int {
-  match side {
+spec fn lead_over(own: Opinion, other: Opinion, stance: Stance) -> Int {
+  match stance {
     :in_favor => agreeing_share(own) - agreeing_share(other)
     :against => agreeing_share(other) - agreeing_share(own)
   }
@@ -240,12 +241,12 @@ pub proof fn common_ground_divides_nobody(opinions: [Opinion]) {
 
 // A camp is never said to stand for or against a statement on the word of a handful, or of a
 // minority of those who voted.
-pub proof fn no_words_are_put_in_a_camps_mouth(opinions: [Opinion], camp: Size, side: Side) {
+pub proof fn no_words_are_put_in_a_camps_mouth(opinions: [Opinion], camp: Size, stance: Stance) {
   require camp < opinions.size
 
-  claim if margin(opinions, camp, side) is not none {
+  claim if margin(opinions, camp, stance) is not none {
     tally = opinions[camp].tally
-    said_so = if side is :in_favor { tally.agree } else { tally.disagree }
+    said_so = if stance is :in_favor { tally.agree } else { tally.disagree }
     said_so >= 3 and 2 * said_so > tally.agree + tally.disagree + tally.pass
   }
 }

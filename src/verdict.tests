@@ -58,7 +58,7 @@ test "a camp's margin is over the nearest other camp that has judged the stateme
 
 test "a camp that's undecided takes no side, but the others are compared with it" {
   opinions = [camp(10, agree: 10), camp(10, 2, 8), each(camp(10, 5, 5), camp(10, 5, pass: 5))]
-  expect margin(opinions, 2, each(Side.all)) is none
+  expect margin(opinions, 2, each(Stance.all)) is none
   expect margin(opinions, 0, :in_favor) == 5_000
   expect margin([camp(10, agree: 10), camp(10, 2, 8), camp(10, pass: 10)], 1, :against) == -2_000
 }

@@ -110,22 +110,22 @@ proof fn stands_are_right(
   entries: [Entry],
   views: [StandView],
   camp: Int,
-  side: Side,
+  stance: Stance,
 ) {
   require are_saved_entries(state, consultation, entries)
   require any found: List<Stand> {
-    findings.are_all_stands(found, entries, camp, side) and shows_first_three(views, found)
+    findings.are_all_stands(found, entries, camp, stance) and shows_first_three(views, found)
   }
 
-  claim are_stands(state, consultation, views, camp, side)
+  claim are_stands(state, consultation, views, camp, stance)
 
   prove every found: List<Stand> {
-    if findings.are_all_stands(found, entries, camp, side) and shows_first_three(views, found) {
-      are_stands(state, consultation, views, camp, side)
+    if findings.are_all_stands(found, entries, camp, stance) and shows_first_three(views, found) {
+      are_stands(state, consultation, views, camp, stance)
     }
   } by {
-    stands_are_saved(state, consultation, entries, found, camp, side)
-    first_three_are_right(state, consultation, found, views, camp, side)
+    stands_are_saved(state, consultation, entries, found, camp, stance)
+    first_three_are_right(state, consultation, found, views, camp, stance)
   }
 }
 
@@ -134,21 +134,21 @@ spec fn are_saved_stands(
   consultation: Str,
   found: [Stand],
   camp: Int,
-  side: Side,
+  stance: Stance,
 ) -> Bool {
   found.all_distinct(stand => stand.entry.id)
     and (every stand in found {
-      is_stand(state, consultation, stand.entry.id, camp, side)
+      is_stand(state, consultation, stand.entry.id, camp, stance)
         and state.text_of(consultation, stand.entry.id) == stand.entry.text
         and verdict.is_margin(
           stand.margin,
           saved_opinions(state, consultation, stand.entry.id),
           camp,
-          side,
+          stance,
         )
     })
     and every id: Text {
-      if is_stand(state, consultation, id, camp, side) {
+      if is_stand(state, consultation, id, camp, stance) {
         any stand in found { stand.entry.id == id }
       }
     }
@@ -160,24 +160,24 @@ proof fn stands_are_saved(
   entries: [Entry],
   found: [Stand],
   camp: Int,
-  side: Side,
+  stance: Stance,
 ) {
   require are_saved_entries(state, consultation, entries),
-    findings.are_all_stands(found, entries, camp, side)
+    findings.are_all_stands(found, entries, camp, stance)
 
-  claim are_saved_stands(state, consultation, found, camp, side)
+  claim are_saved_stands(state, consultation, found, camp, stance)
 
   listed = found.map(stand => stand.entry)
-  wanted = entries.filter(entry => verdict.takes_side(entry.opinions, camp, side))
+  wanted = entries.filter(entry => verdict.takes_stance(entry.opinions, camp, stance))
   prove entries.all_distinct(entry => entry.id)
   prove wanted.all_distinct(entry => entry.id)
   permutation_distinct(listed, wanted, entry => entry.id)
   prove every entry in listed {
-    entries.has(entry) and verdict.takes_side(entry.opinions, camp, side)
+    entries.has(entry) and verdict.takes_stance(entry.opinions, camp, stance)
   }
 
   prove every entry in entries {
-    if verdict.takes_side(entry.opinions, camp, side) {
+    if verdict.takes_stance(entry.opinions, camp, stance) {
       any stand in found { stand.entry.id == entry.id }
     }
   }
@@ -189,12 +189,13 @@ proof fn first_three_are_right(
   found: [Stand],
   views: [StandView],
   camp: Int,
-  side: Side,
+  stance: Stance,
 ) {
-  require are_saved_stands(state, consultation, found, camp, side), shows_first_three(views, found)
+  require are_saved_stands(state, consultation, found, camp, stance),
+    shows_first_three(views, found)
   require every at in 0..found.size {
     every earlier in 0..at { found[earlier].margin >= found[at].margin }
   }
 
-  claim are_stands(state, consultation, views, camp, side)
+  claim are_stands(state, consultation, views, camp, stance)
 }
