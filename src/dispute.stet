@@ -1,5 +1,17 @@
 // Sees that the camps don't hide the riders' main dispute. A dispute over just one statement is no
 // pattern, so splitting on it doesn't lower the cost. But a side gets its own say only as a camp.
+//
+// These steps follow the search:
+// 1. List the disputes in which each side has a camp or may have one, weightiest first.
+// 2. Try to make a division of the first, by adding a camp for each side that has none.
+// 3. If that fails, give up the search's camps, and group the riders by their side alone.
+// 4. If that fails too, go on to the next dispute. The first that's divided is the main dispute,
+//    and if none is, the search's camps stay as they are.
+// 5. Merge the groups that fall short, without undoing the division. That's in group.stet, and a
+//    try in step 2 or 3 counts only if its division would outlast this.
+//
+// So the riders that a camp needs and the rule of a twentieth outrank the main dispute. That
+// outranks the search's camps, and a short group's likeness to the camp that it joins.
 part of clustering
 
 // The main dispute is chosen from this many, which are those with the largest minorities.
@@ -15,6 +27,30 @@ data Dispute { statement: Size, minority: Side, majority: Side }
 
 // Makes a division of the weightiest dispute that can be one, and returns its statement too.
 fn Search.split_on_dispute(self, take grouping: Grouping) -> (Grouping, Size?) {
+  for dispute in @candidates(grouping) {
+    added = @with_camps_for_sides(copy grouping, dispute)
+    if @ends_divided(added, dispute) { return (added, dispute.statement) }
+
+    // If there were just two camps, a group that falls short may have drowned either one.
+    if @grouped_by_side(dispute) is some(regrouped) and @ends_divided(regrouped, dispute) {
+      return (regrouped, dispute.statement)
+    }
+  }
+
+  (grouping, none)
+}
+
+// Whether the dispute is a division once the groups that fall short have been merged.
+fn Search.ends_divided(self, grouping: Grouping, dispute: Dispute) -> Bool {
+  var groups = tally_groups(@ballots, grouping.camp_of, grouping.camps.size, @everyone.tallies.size)
+  merge_those_that_fall_short(edit groups, @regular_votes, dispute.statement)
+  verdict.division(groups.map(group => group.camp.opinion(dispute.statement))) is not none
+}
+
+// Step 1: the disputes that may be the main one.
+
+// Returns them weightiest first, or in a tie oldest first.
+fn Search.candidates(self, grouping: Grouping) -> List<Dispute> {
   lasting = @lasting_camps(grouping)
   possible = @disputes().filter(dispute => {
     [dispute.minority, dispute.majority].all(
@@ -24,11 +60,7 @@ fn Search.split_on_dispute(self, take grouping: Grouping) -> (Grouping, Size?) {
 
   weighed =
     possible.first_items(max_disputes_to_weigh).map(dispute => (@weight_of(dispute), dispute))
-  for (_, dispute) in weighed.sorted_by(((weight, dispute)) => (-weight, dispute.statement)) {
-    if @divide(copy grouping, dispute) is some(divided) { return (divided, dispute.statement) }
-  }
-
-  (grouping, none)
+  weighed.sorted_by(((weight, dispute)) => (-weight, dispute.statement)).map(pair => pair.1)
 }
 
 // Returns every statement's sides, starting with the largest minority.
@@ -70,50 +102,14 @@ fn Search.weight_of(self, dispute: Dispute) -> F64 {
   weight_per_dissenter * F64(minority.size) + information.in_differences(minority, others)
 }
 
-// Returns a grouping in which the dispute is a division, if it finds one.
-fn Search.divide(self, take grouping: Grouping, dispute: Dispute) -> Grouping? {
-  // The majority's new camp may take riders from the one that spoke for the minority.
-  for side in [dispute.minority, dispute.majority, dispute.minority] {
-    grouping = @with_camp_for(grouping, side)
-  }
+// Step 2: a camp for each side, beside those that the search found.
 
-  if @ends_divided(grouping, dispute.statement) { return grouping }
-  if not [dispute.minority, dispute.majority].all(side => @may_be_camp(side.riders, side)) {
-    return none
-  }
+fn Search.with_camps_for_sides(self, take grouping: Grouping, dispute: Dispute) -> Grouping {
+  grouping = @with_camp_for(grouping, dispute.minority)
+  grouping = @with_camp_for(grouping, dispute.majority)
 
-  // There were just two camps, and a group that falls short would have drowned either one.
-  by_vote = @grouped_by_vote(dispute)
-  if @ends_divided(by_vote, dispute.statement) { by_vote } else { none }
-}
-
-// Whether the statement is a division once the groups that fall short have been merged.
-fn Search.ends_divided(self, grouping: Grouping, statement: Size) -> Bool {
-  var groups = tally_groups(@ballots, grouping.camp_of, grouping.camps.size, @everyone.tallies.size)
-  merge_those_that_fall_short(edit groups, @regular_votes, dispute: statement)
-  verdict.division(groups.map(group => group.camp.opinion(statement))) is not none
-}
-
-// Makes a camp of each side, and one of the other riders. If those fall short, each of them joins
-// the side that has the larger majority left.
-fn Search.grouped_by_vote(self, dispute: Dispute) -> Grouping {
-  sides = [dispute.minority, dispute.majority]
-  var grouping = @lone_camp()
-  for side in sides { grouping = @split(grouping, side.riders) }
-  others = grouping.members_of(0)
-  if not @falls_short(others) { return grouping }
-
-  for rider in others {
-    leads = [1, 2].map(at => {
-      2 * sides[at - 1].riders.size - grouping.camps[at].tallies[dispute.statement].total()
-    })
-
-    grouping.camps[0].remove(@ballots[rider])
-    grouping.camp_of[rider] = if leads[0] > leads[1] { 1 } else { 2 }
-    grouping.camps[grouping.camp_of[rider]].add(@ballots[rider])
-  }
-
-  grouping
+  // The majority's new camp may have taken riders from the one that spoke for the minority.
+  @with_camp_for(grouping, dispute.minority)
 }
 
 // Gives the side a camp if it has none, and breaks up as few others as it can. That's its largest
@@ -135,9 +131,45 @@ fn Search.with_camp_for(self, take grouping: Grouping, side: Side) -> Grouping {
   grouping
 }
 
+// Whether no camp would be lost if those of `members` who are on the side were to leave.
+fn Search.can_spare(self, members: [Size], side: Side) -> Bool {
+  staying = members.filter(rider => not @is_on(rider, side))
+  @falls_short(members) or not @falls_short(staying)
+}
+
+// Step 3: camps that go by the dispute alone.
+
+// Makes a camp of each side, and one of the riders on neither, unless they fall short. Returns none
+// if a side may not be a camp.
+fn Search.grouped_by_side(self, dispute: Dispute) -> Grouping? {
+  Dispute { statement, minority, majority } = dispute
+  if not [minority, majority].all(side => @may_be_camp(side.riders, side)) { return none }
+
+  var smaller = SideCamp(minority), larger = SideCamp(majority)
+  on_neither = positions(@ballots.size)
+    .filter(rider => not (@is_on(rider, minority) or @is_on(rider, majority)))
+  if @falls_short(on_neither) {
+    // Share them out, so that their passes leave both majorities if there's any way to.
+    for rider in on_neither {
+      edit host = if smaller.lead > larger.lead { smaller } else { larger }
+      host.riders.push(rider)
+      if @ballots[rider].has(Mark { statement, vote: :pass }) { host.lead -= 1 }
+    }
+  }
+
+  @split(@split(@lone_camp(), smaller.riders), larger.riders)
+}
+
+// A side, and any riders who have joined it. `lead` is the side's votes less their passes.
+data SideCamp { riders: List<Size>, lead: Int }
+
+fn SideCamp.new(side: Side) -> SideCamp { SideCamp { riders: side.riders, lead: side.riders.size } }
+
+// What the steps ask about sides and camps.
+
 // Whether these riders of a side may be its camp. Votes can't always tell chance from conviction,
-// and a camp holds up all that it hasn't judged. So a side with under a twentieth of the voters
-// gets one only if it would have judged at least half of the statements.
+// and a camp holds up all that it hasn't judged. Hence the rule of a twentieth: a side with under a
+// twentieth of the voters gets one only if it would have judged at least half of the statements.
 fn Search.may_be_camp(self, riders: [Size], side: Side) -> Bool {
   if @falls_short(riders) { return false }
   if 20 * side.riders.size >= @ballots.size { return true }
@@ -148,12 +180,6 @@ fn Search.may_be_camp(self, riders: [Size], side: Side) -> Bool {
   2 * judged >= camp.tallies.size
 }
 
-// Whether no camp would be lost if those of `members` who are on the side were to leave.
-fn Search.can_spare(self, members: [Size], side: Side) -> Bool {
-  staying = members.filter(rider => not @ballots[rider].has(side.mark))
-  @falls_short(members) or not @falls_short(staying)
-}
-
 // Whether one of the camps has judged the statement, and is mostly on this side.
 fn Side.has_camp_in(self, camps: [Camp]) -> Bool {
   camps.any(camp => {
@@ -161,6 +187,8 @@ fn Side.has_camp_in(self, camps: [Camp]) -> Bool {
     if @mark.vote is :agree { opinion.is_for() } else { opinion.is_against() }
   })
 }
+
+fn Search.is_on(self, rider: Size, side: Side) -> Bool { @ballots[rider].has(side.mark) }
 
 // Returns the camps that won't be merged into others.
 fn Search.lasting_camps(self, grouping: Grouping) -> List<Camp> {

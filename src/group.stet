@@ -60,8 +60,8 @@ pub fn tally_groups(
 }
 
 // Merges each group that falls short, whatever its size, into the one that votes most like it, so
-// that its votes still count. A regular has at least `regular_votes`. It passes over a camp if
-// joining it would hide the division on the statement at `dispute`.
+// that its votes still count. `Fitness` says what comes before likeness. A regular has at least
+// `regular_votes`, and `dispute` is the statement of the main dispute.
 pub fn merge_those_that_fall_short(edit groups: List<Group>, regular_votes: Size, dispute: Size?) {
   claim groups.size <= 1 or every group in groups {
     group.camp.size >= 10 and group.members.count(ballot => ballot.size >= regular_votes) >= 5
@@ -87,20 +87,35 @@ fn next_to_merge(groups: [Group], regular_votes: Size) -> Size? {
     else groups.find_where(group => group.camp.is_tiny())
 }
 
-// Don't go by surprise, since an odd vote surprises a small camp least. A few riders may join a
-// like-minded group that falls short too, and so make a camp, but a crowd would swamp it.
+// How well a group suits one that falls short, as its host. Each field outranks all those below it.
+data Fitness {
+  // The main dispute would still be a division.
+  keeps_division: Bool,
+  // The host is a camp. A few riders may also join a like-minded group that falls short too, and so
+  // make a camp, but a crowd would swamp it.
+  may_host: Bool,
+  // Don't go by surprise, since an odd vote surprises a small camp least.
+  likeness: F64,
+  size: Size,
+}
+
+Fitness is Ordered
+
 fn host_for(guest: Camp, groups: [Group], regular_votes: Size, dispute: Size?) -> Size? {
   List.filled_by(groups.size, at => at).find_max_by(at => {
     host = groups[at]
-    keeps_division = dispute is some(statement)
-      and is_divided_after_joining(guest, groups, at, regular_votes, statement)
     likeness = host.camp.likeness_to(guest)
-    may_host = not host.falls_short(regular_votes) or (guest.is_tiny() and likeness > 0.0)
-    (keeps_division, may_host, likeness, host.camp.size)
+    Fitness {
+      keeps_division: dispute is some(statement)
+        and is_divided_after_joining(guest, groups, at, regular_votes, statement),
+      may_host: not host.falls_short(regular_votes) or (guest.is_tiny() and likeness > 0.0),
+      likeness,
+      size: host.camp.size,
+    }
   })
 }
 
-// Whether the camps that stand now would be divided on the statement, with `guest` in `host`.
+// Whether the groups that are camps now would be divided on the statement, with `guest` in `host`.
 fn is_divided_after_joining(
   guest: Camp,
   groups: [Group],
