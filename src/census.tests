@@ -1,8 +1,7 @@
-import ./samples { ballot_of }
+import ./samples { ballots_of }
 
 fn sample() -> Census {
-  ballots = List.filled(12, ballot_of("+-.")) + List.filled(10, ballot_of("-+0"))
-  Census(["express", "stop", "lights"], ballots)
+  Census(["express", "stop", "lights"], ballots_of([(12, "+-."), (10, "-+0")]))
 }
 
 test "a statement's opinions are its own votes, and one that wasn't counted has none" {
@@ -20,9 +19,7 @@ test "only votes on statements that were counted place a rider in a camp" {
 
 // README.md gives this as a limit.
 test "a whole camp can be closest to another, and so get its feed" {
-  ballots = List.filled(40, ballot_of("+++++++++"))
-    + List.filled(10, ballot_of("-++++++.."))
-    + List.filled(11, ballot_of("-0.....++"))
+  ballots = ballots_of([(40, "+++++++++"), (10, "-++++++.."), (11, "-0.....++")])
   ids = List.filled_by(9, at => "S{at + 1}")
   census = Census(ids, ballots)
   expect census.camps.map(camp => camp.size) == [51, 10]

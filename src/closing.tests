@@ -2,10 +2,11 @@
 import tasks
 import time
 import server/scenarios { anonymous, kill, start, wait }
+import ./samples { the_hundred }
 import ./scenes {
   close, divided_consultation, log_in, mark_duplicate, open_consultation, post_statement, refusal,
-  sample_consultation, send_vote, set_closing, sign_up, texts_at, the_hundred, voted_on,
-  wait_for_recount, with_server,
+  sample_consultation, send_vote, set_closing, sign_up, texts_at, voted_on, wait_for_recount,
+  with_server,
 }
 
 with scenarios

@@ -1,14 +1,10 @@
 import ./camp { Mark }
-import ./samples { ballot_of, camp_of, pattern_of }
+import ./samples {
+  ballot_of, ballots_of, Bloc, camp_of, long_route, pattern_of, route_change, with_noise,
+}
 import ./verdict
 
-// Each bloc is a number of riders who vote alike.
-fn camps_among(blocs: [(Size, Str)]) -> List<Camp> {
-  find_camps(
-    blocs.flat_map(((size, pattern)) => List.filled(size, ballot_of(pattern))),
-    blocs[0].1.size,
-  )
-}
+fn camps_among(blocs: [Bloc]) -> List<Camp> { find_camps(ballots_of(blocs), blocs[0].1.size) }
 
 test "nine riders make no camp, and ten make one" {
   expect find_camps([], 0).is_empty()
@@ -59,31 +55,27 @@ test "planted camps and their common ground are found among noisy, partial ballo
 }
 
 type BlocSize = Int where 1 <= it <= 12
-type Bloc { size: BlocSize, votes: [Vote?; 4] }
+type DrawnBlocs = [(BlocSize, [Vote?; 4]); 6]
 
-fn ballots_in(blocs: [Bloc]) -> List<Ballot> {
-  blocs.flat_map(bloc => {
-    ballot =
-      positions(4).filter_map(statement => Mark { statement, vote: try bloc.votes[statement] })
-    List.filled(bloc.size, ballot)
-  })
+fn ballots_in(drawn: DrawnBlocs) -> List<Ballot> {
+  ballots_of(drawn.map(((size, votes)) => (Size(size), pattern_of(votes))))
 }
 
-test "the order of the ballots doesn't change the camps" (blocs: [Bloc; 6], seed: u64) {
+test "the order of the ballots doesn't change the camps" (blocs: DrawnBlocs, seed: u64) {
   var shuffled = ballots_in(blocs), rng = random.new(seed)
   rng.shuffle(edit shuffled)
   expect find_camps(shuffled, 4) == find_camps(ballots_in(blocs), 4)
 }
 
-test "a statement that nobody has seen changes no camp" (blocs: [Bloc; 6]) {
+test "a statement that nobody has seen changes no camp" (blocs: DrawnBlocs) {
   var expected = find_camps(ballots_in(blocs), 4)
   for edit camp in expected { camp.tallies.push(Tally {}) }
   expect find_camps(ballots_in(blocs), 5) == expected
 }
 
-test "every rider and every vote is counted once, and no camp is tiny" (blocs: [Bloc; 6]) {
+test "every rider and every vote is counted once, and no camp is tiny" (blocs: DrawnBlocs) {
   camps = find_camps(ballots_in(blocs), 4)
-  riders = blocs.sum(bloc => bloc.size)
+  riders = blocs.sum(((size, _)) => size)
   expect camps.all(camp => camp.size >= 10)
   if riders < 10 { return }
 
@@ -91,7 +83,7 @@ test "every rider and every vote is counted once, and no camp is tiny" (blocs: [
   expect camps.all(camp => camp.tallies.all(tally => tally.total() <= camp.size))
   for statement in 0..4 {
     for vote in Vote.all {
-      cast = blocs.filter(bloc => bloc.votes[statement] == vote).sum(bloc => bloc.size)
+      cast = blocs.filter(((_, votes)) => votes[statement] == vote).sum(((size, _)) => size)
       expect camps.sum(camp => camp.tallies[statement].count(vote)) == cast
     }
   }
@@ -103,19 +95,8 @@ test "a camp isn't outvoted because there are many statements that everyone agre
   expect camps.map(camp => camp.size) == [100, 60, 20]
 }
 
-// Returns 150 riders who want speed, and a bloc of each size that would lose a stop. Each stop has
-// four statements, on which its bloc opposes everyone else. All the patterns end with `rest`.
-fn route_change(sizes: [Size], rest: Str) -> List<(Size, Text)> {
-  var blocs: List<(Size, Text)> = [(150, "+-+-".repeat(sizes.size) + rest)]
-  for stop, size in sizes {
-    blocs.push((size, "+-+-".repeat(stop) + "-+-+" + "+-+-".repeat(sizes.size - stop - 1) + rest))
-  }
-
-  blocs
-}
-
-fn expect_a_camp_each(blocs: [(Size, Text)]) {
-  camps = camps_among(blocs.map(bloc => (bloc.0, bloc.1[..])))
+fn expect_a_camp_each(blocs: [Bloc]) {
+  camps = camps_among(blocs)
   expect camps.size == blocs.size
   for (size, pattern) in blocs { expect camps.has(camp_of(size, pattern)) }
 }
@@ -128,29 +109,6 @@ test "each stop's riders are a camp, however much everyone agrees on" (
   agreed: AgreedCount,
 ) {
   expect_a_camp_each(route_change(sizes.map(size => Size(size)), "+".repeat(agreed)))
-}
-
-// In these patterns, each rider tosses a coin for a ?. Some of their other votes are random.
-fn with_noise(blocs: [(Size, Text)], seed: u64, one_in: Size = 6) -> List<Ballot> {
-  var rng = random.new(seed), ballots = List<Ballot>()
-  for (size, pattern) in blocs {
-    for _ in 0..size {
-      var signs = ""
-      for sign in pattern.chars {
-        if sign == '?' {
-          signs.add(["+", "-"][rng.below(2)])
-        } else if rng.below(one_in) == 0 {
-          signs.add(["+", "-", "0"][rng.below(3)])
-        } else {
-          signs.push_char(sign)
-        }
-      }
-
-      ballots.push(ballot_of(signs))
-    }
-  }
-
-  ballots
 }
 
 // Every statement about a stop has to be reported as divisions.
@@ -199,7 +157,7 @@ test "the largest dispute is a division, whatever fewer riders do about another 
 }
 
 test "on a route that loses twenty stops, no stop's riders are outvoted" {
-  camps = camps_among(route_change(List.filled(20, Size(10)), "").map(bloc => (bloc.0, bloc.1[..])))
+  camps = camps_among(route_change(List.filled(20, Size(10)), ""))
   for statement in 0..80 { expect not is_common_ground(camps, statement) }
 }
 
@@ -220,7 +178,7 @@ test "passers-by hold up nothing that they haven't seen, unless they're nine ten
 ) {
   var blocs = route_change([Size(stop)], "++++++")
   for crowd in crowds { blocs.push((crowd.size, "..{crowd.pattern()}....")) }
-  camps = camps_among(blocs.map(bloc => (bloc.0, bloc.1[..])))
+  camps = camps_among(blocs)
   expect camps.map(camp => camp.tallies[0].disagree).sorted() == [0, Size(stop)]
   has_quorum = camps.all(camp => camp.size <= 10 * camp.tallies[0].total())
   for statement in 6..10 { expect is_common_ground(camps, statement) == has_quorum }
@@ -298,13 +256,6 @@ test "five outliers who haven't seen what passers-by voted on can make a camp of
   expect camps.map(camp => camp.size) == [240, 160, 35]
 }
 
-// Returns a bloc of each size. Each opposes its own two statements, and agrees with all the rest.
-fn stops_along_route(sizes: [Size], agreed: Size) -> List<(Size, Text)> {
-  List.filled_by(sizes.size, stop => {
-    (sizes[stop], ("++".repeat(stop) + "--").pad_end(2 * sizes.size + agreed, '+'))
-  })
-}
-
 type StopCount = Int where 2 <= it <= 16
 type SmallStopSize = Int where 10 <= it <= 20
 type FewAgreed = Int where 0 <= it <= 6
@@ -315,18 +266,18 @@ test "a stop isn't missed because there are others like it" (
   agreed: FewAgreed,
 ) {
   set_time_limit(120s)
-  expect_a_camp_each(stops_along_route(List.filled_by(stops, at => Size(sizes[at % 2])), agreed))
+  expect_a_camp_each(long_route(List.filled_by(stops, at => Size(sizes[at % 2])), agreed))
 }
 
 test "forty stops of ten riders are forty camps" {
   set_time_limit(120s)
-  expect_a_camp_each(stops_along_route(List.filled(40, Size(10)), agreed: 0))
+  expect_a_camp_each(long_route(List.filled(40, Size(10)), agreed: 0))
 }
 
 // A search of this size takes many seconds, so these are chosen and not generated.
 test "chance votes don't hide the last stops on a long route" {
   set_time_limit(240s)
-  blocs = stops_along_route(List.filled(24, Size(15)), agreed: 20)
+  blocs = long_route(List.filled(24, Size(15)), agreed: 20)
   camps = find_camps(with_noise(blocs, seed: each(1, 2, 3), one_in: 20), 68)
   for statement in 0..48 {
     expect verdict.division(camps.map(camp => camp.opinion(statement))) is not none
@@ -356,8 +307,8 @@ data Part { size: PartSize, agrees: [Bool?; 5] }
 
 fn Part.ballots(self, first: Vote?) -> List<Ballot> {
   others = @agrees.map(each => each.map(agrees => if agrees { Vote.agree } else { :pass }))
-  ballot = ballot_of(pattern_of([first]) + pattern_of(others))
-  if ballot.is_empty() { [] } else { List.filled(@size, ballot) }
+  pattern = pattern_of([first]) + pattern_of(others)
+  ballots_of([(@size, pattern)]).filter(ballot => not ballot.is_empty())
 }
 
 test "the only dispute is a division if each side has the riders that a camp needs" (
@@ -427,13 +378,12 @@ test "a lone dispute gets a camp just if its side is a twentieth of the voters, 
 
 test "a dispute that gets no camp leaves its place to the next, however many there are" {
   count: Size = each(1, 31)
-  var blocs: List<(Size, Text)> = [(400, "+".repeat(80)), (10, "+".repeat(79) + "-")]
+  var blocs: List<Bloc> = [(400, "+".repeat(80)), (10, "+".repeat(79) + "-")]
   for at in 0..count {
     blocs.push((12, ("+".repeat(at) + "-").pad_end(35, '+').pad_end(80, '.')))
   }
 
-  expect camps_among(blocs.map(bloc => (bloc.0, bloc.1[..]))).map(camp => camp.size)
-    == [400 + 12 * count, 10]
+  expect camps_among(blocs).map(camp => camp.size) == [400 + 12 * count, 10]
 }
 
 test "a small camp with a pattern of its own stands, however little it has judged" {
@@ -442,8 +392,8 @@ test "a small camp with a pattern of its own stands, however little it has judge
 
 // README.md gives this as a limit.
 test "a faint pattern can be missed among very many statements that everyone agrees with" {
-  blocs = stops_along_route(List.filled(3, Size(10)), agreed: 74)
-  camps = camps_among(blocs.map(bloc => (bloc.0, bloc.1[..])))
+  blocs = long_route(List.filled(3, Size(10)), agreed: 74)
+  camps = camps_among(blocs)
   expect camps.map(camp => camp.size) == [20, 10]
   for statement in 0..6 { expect not is_common_ground(camps, statement) }
 }

@@ -1,10 +1,8 @@
 // Whole consultations, from their stored votes to the front page and the report. Hundreds of riders
 // would take too long to sign up, so these put the votes straight into a State.
-import server/saved_state
 import ./census { Census }
 import ./results { EntryView, Report }
-import ./samples { ballot_of }
-import ./scenes { Bloc, the_hundred }
+import ./samples { Bloc, long_route, store_votes, the_hundred }
 import ./state { Consultation, State, Statement }
 import ./tally { Tally }
 
@@ -17,13 +15,7 @@ fn state_with(blocs: [Bloc]) -> State {
     state.statements.insert(("route", id), Statement { author: "author", text: "S{at + 1}" })
   }
 
-  for rider, pattern in blocs.flat_map(((size, pattern)) => List.filled(size, pattern)) {
-    tx = saved_state.fake_tx("rider{rider}", Moment.epoch())
-    for mark in ballot_of(pattern) {
-      state.ballot_box.cast(tx, "route", ids[mark.statement], mark.vote)
-    }
-  }
-
+  store_votes(edit state.ballot_box, "route", ids, blocs)
   state
 }
 
@@ -132,14 +124,9 @@ fn numbered(first: Int, last: Int) -> List<Text> {
   List.filled_by(last - first + 1, at => "S{first + at}")
 }
 
-// Each stop's riders oppose its own two statements, and agree with all the rest.
-fn long_route(stops: Size, riders: Size, statements: Size) -> List<Bloc> {
-  List.filled_by(stops, stop => (riders, ("++".repeat(stop) + "--").pad_end(statements, '+')))
-}
-
 test "twenty stops of thirty riders are twenty camps, with no common ground" {
   set_time_limit(120s)
-  report = report_on(long_route(stops: 20, riders: 30, statements: 40))
+  report = report_on(long_route(List.filled(20, Size(30)), agreed: 0))
   expect camp_sizes(report) == List.filled(20, 30)
   expect report.divisions.size == 40
   expect report.common_ground.is_empty()
@@ -147,7 +134,7 @@ test "twenty stops of thirty riders are twenty camps, with no common ground" {
 
 test "twenty-five stops of forty riders have just the common ground that none of them opposes" {
   set_time_limit(120s)
-  report = report_on(long_route(stops: 25, riders: 40, statements: 54))
+  report = report_on(long_route(List.filled(25, Size(40)), agreed: 4))
   expect camp_sizes(report) == List.filled(25, 40)
   expect report.divisions.size == 50
   expect texts(report.common_ground) == numbered(51, 54)

@@ -1,15 +1,11 @@
-import ./samples { ballot_of, pattern_of }
+import ./samples { ballots_of, Bloc, pattern_of }
 import ./tally { Tally, Vote }
 
 // Each bloc starts as a group of its own.
-fn merged(blocs: [(Size, Str)], regular_votes: Size = 2) -> List<Group> {
-  var ballots = List<Ballot>(), camp_of = List<Size>()
-  for at, (size, pattern) in blocs {
-    ballots.grow_by(size, ballot_of(pattern))
-    camp_of.grow_by(size, at)
-  }
-
-  var groups = tally_groups(ballots, camp_of, blocs.size, blocs[0].1.size)
+fn merged(blocs: [Bloc], regular_votes: Size = 2) -> List<Group> {
+  var camp_of = List<Size>()
+  for at, (size, _) in blocs { camp_of.grow_by(size, at) }
+  var groups = tally_groups(ballots_of(blocs), camp_of, blocs.size, blocs[0].1.size)
   merge_those_that_fall_short(edit groups, regular_votes, dispute: none)
   groups
 }
@@ -44,8 +40,8 @@ fn alike_by(first: Votes, second: Votes) -> Int {
 // The hosts are camps of 30, 20 and 10, and the guests are passers-by.
 fn expect_to_join_the_most_alike(hosts: [Votes; 3], guests: Size, votes: Votes) {
   patterns = hosts.map(host => pattern_of(host) + "+++++")
-  blocs = [(30, patterns[0]), (20, patterns[1]), (10, patterns[2]), (guests, pattern_of(votes))]
-  groups = merged(blocs.map(bloc => (Size(bloc.0), bloc.1[..])), regular_votes: 5)
+  camps: List<Bloc> = [(30, patterns[0]), (20, patterns[1]), (10, patterns[2])]
+  groups = merged(camps + [(guests, pattern_of(votes))], regular_votes: 5)
 
   var expected: List<Int> = [30, 20, 10], closest = 0
   for at in 1..3 {

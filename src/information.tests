@@ -1,4 +1,4 @@
-import ./samples { camp_of }
+import ./samples { camp_of_blocs, long_route }
 
 type Count = Int where 0 <= it <= 200
 
@@ -19,16 +19,6 @@ test "the gamma function is the same whether or not it's worked out in advance" 
   expect ln_gamma_of_half(number) == (F64(number) / 2.0).ln_gamma()
 }
 
-// A camp of the stops from `first` up to `end`. Each of the route's opposes its own two statements.
-fn camp_of_stops(first: Size, end: Size, stops: Size, riders: Size) -> Camp {
-  var camp = Camp.empty(2 * stops)
-  for stop in first..end {
-    camp.absorb(camp_of(riders, ("++".repeat(stop) + "--").pad_end(2 * stops, '+')))
-  }
-
-  camp
-}
-
 type StopCount = Int where 2 <= it <= 40
 type StopSize = Int where 10 <= it <= 100
 
@@ -38,7 +28,8 @@ test "splitting a stop from a lump of them always costs less, however many have 
   riders: StopSize,
 ) {
   (lumped, stops) = (min(counts[0], counts[1]), max(counts[0], counts[1]))
-  alone = List.filled_by(stops, at => camp_of_stops(at, at + 1, stops, riders))
-  expect of_camps(alone[lumped..] + [alone[0], camp_of_stops(1, lumped, stops, riders)])
-    < of_camps(alone[lumped..] + [camp_of_stops(0, lumped, stops, riders)])
+  route = long_route(List.filled(stops, Size(riders)), agreed: 0)
+  alone = route.map(stop => camp_of_blocs([stop]))
+  expect of_camps(alone[lumped..] + [alone[0], camp_of_blocs(route[1..lumped])])
+    < of_camps(alone[lumped..] + [camp_of_blocs(route[..lumped])])
 }

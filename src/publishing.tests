@@ -1,8 +1,9 @@
 import tasks
 import server/scenarios { anonymous, move_clock, power_loss, Reply, start, wait }
+import ./samples { the_hundred }
 import ./scenes {
   camps_in, close, log_in, mark_duplicate, open_consultation, refusal, published_replies, Sample,
-  send_vote, set_closing, sign_up, texts_at, the_hundred, voted_on, wait_for_recount, with_server,
+  send_vote, set_closing, sign_up, texts_at, voted_on, wait_for_recount, with_server,
 }
 
 with scenarios

@@ -2,7 +2,7 @@
 import json
 import server/scenarios { Reply, TestClient, anonymous, as_user, becomes_true }
 import ./main
-import ./samples { ballot_of }
+import ./samples { ballot_of, Bloc, patterns_of }
 
 pub const lead_planner: List<Text> = ["PLANNER_NAME=lead", "PLANNER_PASSWORD=lead password"]
 
@@ -103,20 +103,11 @@ pub fn send_ballot(rider: TestClient, sample: Sample, pattern: Str) {
   }
 }
 
-// A number of riders who vote alike, and their pattern.
-pub type Bloc = (Size, Text)
-
-pub const the_hundred: List<Bloc> = [(60, "+++---++++"), (40, "---+++++++")]
-
 // Opens a consultation whose statements are S1, S2 and so on, and has the blocs vote on them.
 pub fn voted_on(blocs: [Bloc]) -> Sample {
   (path, author) = (open_consultation(log_in("lead")), sign_up("author"))
   ids = List.filled_by(blocs[0].1.size, at => post_statement(author, path, "S{at + 1}"))
   cast_ballots(Sample { path, ids, riders: [] }, patterns_of(blocs))
-}
-
-fn patterns_of(blocs: [Bloc]) -> List<Text> {
-  blocs.flat_map(((size, pattern)) => List.filled(size, pattern))
 }
 
 // Twelve riders want speed, and ten want their stop. None of the ten has seen "Benches".

@@ -1,10 +1,11 @@
 import json
 import tasks
 import server/scenarios { anonymous, power_loss, Reply, start }
+import ./samples { the_hundred }
 import ./scenes {
   camps_in, close, log_in, mark_duplicate, open_consultation, post_statement, published_replies,
-  put_back, refusal, Sample, send_vote, sign_up, take_down, texts_at, the_hundred, voted_on,
-  wait_for_recount, with_server,
+  put_back, refusal, Sample, send_vote, sign_up, take_down, texts_at, voted_on, wait_for_recount,
+  with_server,
 }
 
 with scenarios

@@ -11,10 +11,10 @@ import ./main
 import ./publishing { PublicResult }
 import ./recount { Revision }
 import ./results { CampView, EntryView, FrontPage }
-import ./samples { ballot_of }
+import ./samples { Bloc, store_votes, the_hundred }
 import ./scenes {
   camps_in, close, lead_planner, log_in, mark_duplicate, published_replies, sample_consultation,
-  send_ballot, send_vote, sign_up, texts_at, the_hundred, voted_on, wait_for_recount,
+  send_ballot, send_vote, sign_up, texts_at, voted_on, wait_for_recount,
 }
 import ./state { database, Statement, StatementIndexes }
 
@@ -86,7 +86,6 @@ fn old_publication(title: Text) -> OldPublication {
 }
 
 fn save_old_data() {
-  riders = List.filled_by(10, number => saved_state.fake_tx("rider{number}", Moment.epoch()))
   with saved_state.Store = old_database.open() {
     old_database.change(rules.no_caller(), (state, _) => {
       state.consultations.insert("route", OldConsultation { title: "\u{200b}" })
@@ -105,7 +104,7 @@ fn save_old_data() {
       // This one has nothing to mend, and the last release had counted all its votes.
       state.consultations.insert("quiet", OldConsultation { title: "Route 7" })
       state.statements.insert(("quiet", "c"), Statement { author: "ann", text: "Shelters" })
-      for rider in riders { state.ballot_box.cast(rider, "quiet", "c", :agree) }
+      store_votes(edit state.ballot_box, "quiet", ["c"], [(10, "+")])
       state.revisions.put("quiet", Revision { latest: 7, counted: 7, search: 1 })
 
       state.consultations.insert("done", OldConsultation { title: "Route 3" })
@@ -224,9 +223,7 @@ test "a release whose search has changed recounts all but what's published" {
 
 // The second search put the passers-by with the ten. One consultation was published like that.
 fn save_misplaced_riders() {
-  patterns = List.filled(200, "+++++++++++..")
-    + List.filled(10, "-++++++++++++")
-    + List.filled(61, "+00........++")
+  blocs: List<Bloc> = [(200, "+++++++++++.."), (10, "-++++++++++++"), (61, "+00........++")]
   var publication = old_publication("Route 12")
   publication.report.camps = [(200, 20), (71, 8)].map(((riders, quorum)) => CampView {
     riders,
@@ -237,7 +234,6 @@ fn save_misplaced_riders() {
 
   publication.result.camps = publication.report.camps
 
-  riders = List.filled_by(patterns.size, at => saved_state.fake_tx("rider{at}", Moment.epoch()))
   ids = List.filled_by(13, at => at.zero_pad(2))
   with saved_state.Store = old_database.open() {
     old_database.change(rules.no_caller(), (state, _) => {
@@ -247,12 +243,7 @@ fn save_misplaced_riders() {
           state.statements.insert((route, id), Statement { author: "ann", text: "S{at + 1}" })
         }
 
-        for at, pattern in patterns {
-          for mark in ballot_of(pattern) {
-            state.ballot_box.cast(riders[at], route, ids[mark.statement], mark.vote)
-          }
-        }
-
+        store_votes(edit state.ballot_box, route, ids, blocs)
         state.revisions.put(route, Revision { latest: 7, counted: 7, search: 2 })
       }
 
