@@ -1,10 +1,8 @@
 import ./camp { Mark }
+import ./outcomes { camps_among, is_common_ground, is_division }
 import ./samples {
-  ballot_of, ballots_of, Bloc, camp_of, long_route, pattern_of, route_change, with_noise,
+  ballot_of, ballots_of, Bloc, camp_of, long_route, pattern_of, route_change, StopSize, with_noise,
 }
-import ./verdict
-
-fn camps_among(blocs: [Bloc]) -> List<Camp> { find_camps(ballots_of(blocs), blocs[0].1.size) }
 
 test "nine riders make no camp, and ten make one" {
   expect find_camps([], 0).is_empty()
@@ -49,8 +47,7 @@ test "planted camps and their common ground are found among noisy, partial ballo
   expect camps.size == 3
   for at, size in [300, 150, 40] { expect (camps[at].size - size).abs() <= 8 }
   for statement in 0..40 {
-    opinions = camps.map(camp => camp.opinion(statement))
-    expect verdict.is_common_ground(opinions) == (statement % 8 == 7)
+    expect is_common_ground(camps, statement) == (statement % 8 == 7)
   }
 }
 
@@ -101,7 +98,6 @@ fn expect_a_camp_each(blocs: [Bloc]) {
   for (size, pattern) in blocs { expect camps.has(camp_of(size, pattern)) }
 }
 
-type StopSize = Int where 10 <= it <= 60
 type AgreedCount = Int where 0 <= it <= 120
 
 test "each stop's riders are a camp, however much everyone agrees on" (
@@ -115,9 +111,7 @@ test "each stop's riders are a camp, however much everyone agrees on" (
 fn expect_stops_divide(sizes: [Size], toss_ups: Size, seed: u64) {
   blocs = route_change(sizes, "?".repeat(toss_ups) + "+".repeat(120))
   camps = find_camps(with_noise(blocs, seed), blocs[0].1.size)
-  for statement in 0..4 * sizes.size {
-    expect verdict.division(camps.map(camp => camp.opinion(statement))) is not none
-  }
+  for statement in 0..4 * sizes.size { expect is_division(camps, statement) }
 }
 
 test "chance votes on other statements don't hide the riders who would lose a stop" {
@@ -127,10 +121,6 @@ test "chance votes on other statements don't hide the riders who would lose a st
 // A search of this size takes a second, so these are chosen and not generated.
 test "each stop's riders are found among noise and toss-ups" {
   expect_stops_divide([each(30, 80), each(30, 50)], toss_ups: each(0, 8, 20), seed: each(2, 3))
-}
-
-fn is_common_ground(camps: [Camp], statement: Size) -> Bool {
-  verdict.is_common_ground(camps.map(camp => camp.opinion(statement)))
 }
 
 test "ten riders who pass on something else don't make a dispute common ground" {
@@ -153,7 +143,7 @@ test "the largest dispute is a division, whatever fewer riders do about another 
   (against, others) = (Size(max(sizes[0], sizes[1]) + 1), Size(min(sizes[0], sizes[1])))
   pattern = ["+", "-", "0"][Int(quirk)] + if have_left { ".." } else { "++" }
   camps = camps_among([(150, "+++"), (against, "+-+"), (others, pattern)])
-  expect verdict.division(camps.map(camp => camp.opinion(1))) is not none
+  expect is_division(camps, 1)
 }
 
 test "on a route that loses twenty stops, no stop's riders are outvoted" {
@@ -201,12 +191,12 @@ test "passers-by don't cost the other riders' main dispute its camp" (
     (against, "+++++++++-"),
     (crowd.size, "{crowd.pattern()}......"),
   ])
-  expect verdict.division(camps.map(camp => camp.opinion(9))) is not none
+  expect is_division(camps, 9)
 }
 
 test "passers-by who side with a stop's riders don't cost them their camp" {
   camps = camps_among([(200, "++++++++++"), (12, "-+++++++++"), (each(10, 30), "-00.......")])
-  expect verdict.division(camps.map(camp => camp.opinion(0))) is not none
+  expect is_division(camps, 0)
   expect is_common_ground(camps, 9)
 }
 
@@ -279,9 +269,7 @@ test "chance votes don't hide the last stops on a long route" {
   set_time_limit(240s)
   blocs = long_route(List.filled(24, Size(15)), agreed: 20)
   camps = find_camps(with_noise(blocs, seed: each(1, 2, 3), one_in: 20), 68)
-  for statement in 0..48 {
-    expect verdict.division(camps.map(camp => camp.opinion(statement))) is not none
-  }
+  for statement in 0..48 { expect is_division(camps, statement) }
 }
 
 type FewRiders = Int where 1 <= it <= 9
@@ -328,9 +316,7 @@ test "the only dispute is a division if each side has the riders that a camp nee
 
   // Without a camp of their own, too many passes leave no room for two majorities.
   has_room = can_stand[2] or passing.size <= agreeing.size + opposed.size - 2
-  if can_stand[0] and can_stand[1] and has_room {
-    expect verdict.division(find_camps(ballots, 6).map(camp => camp.opinion(0))) is not none
-  }
+  if can_stand[0] and can_stand[1] and has_room { expect is_division(find_camps(ballots, 6), 0) }
 }
 
 test "a side's new camp doesn't break up a small one, if it has enough riders without it" {

@@ -1,43 +1,7 @@
-// Whole consultations, from their stored votes to the front page and the report. Hundreds of riders
-// would take too long to sign up, so these put the votes straight into a State.
-import ./census { Census }
-import ./results { EntryView, Report }
-import ./samples { Bloc, long_route, store_votes, the_hundred }
-import ./state { Consultation, State, Statement }
+// Whole consultations, from their stored votes to the front page and the report.
+import ./outcomes { camp_sizes, numbered, recounted_report, report_on, state_with, texts }
+import ./samples { Bloc, long_route, the_hundred }
 import ./tally { Tally }
-
-// Returns a State with one consultation, "route", whose statements are S1, S2 and so on.
-fn state_with(blocs: [Bloc]) -> State {
-  var state = State()
-  state.consultations.insert("route", Consultation { title: "Route 12" })
-  ids = List.filled_by(blocs[0].1.size, at => at.zero_pad(3))
-  for at, id in ids {
-    state.statements.insert(("route", id), Statement { author: "author", text: "S{at + 1}" })
-  }
-
-  store_votes(edit state.ballot_box, "route", ids, blocs)
-  state
-}
-
-// Recounts the votes. The front page has to have the report's common ground.
-fn recounted_report(edit state: State) -> Report {
-  ids = state.live_ids("route")
-  state.censuses.put("route", Census(ids, state.ballot_box.anonymous_ballots("route", ids)))
-  report = results.report(state, "route")
-  expect results.front_page(state, "route", Moment.epoch()).common_ground
-      .map(headline => headline.text)
-    == texts(report.common_ground)
-  report
-}
-
-fn report_on(blocs: [Bloc]) -> Report {
-  var state = state_with(blocs)
-  recounted_report(edit state)
-}
-
-fn texts(section: [EntryView]) -> List<Text> { section.map(entry => entry.text) }
-
-fn camp_sizes(report: Report) -> List<Int> { report.camps.map(camp => camp.riders) }
 
 const two_camps: List<Bloc> = [(240, "+++---++++"), (160, "---+++++++")]
 
@@ -117,11 +81,6 @@ test "each camp stands for and against the three divisions that most set it apar
     == ["S2 S6 S7", "S3 S8 S1", "S4"]
   expect report.camps.map(camp => camp.stands_against.map(stand => stand.text).join(" "))
     == ["S3 S4 S8", "S7 S2 S4", "S1 S2 S3"]
-}
-
-// Returns the statements' texts from S`first` to S`last`.
-fn numbered(first: Int, last: Int) -> List<Text> {
-  List.filled_by(last - first + 1, at => "S{first + at}")
 }
 
 test "twenty stops of thirty riders are twenty camps, with no common ground" {

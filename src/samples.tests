@@ -76,6 +76,9 @@ pub fn store_votes(edit box: BallotBox, consultation: Str, ids: [Text], blocs: [
 
 pub const the_hundred: List<Bloc> = [(60, "+++---++++"), (40, "---+++++++")]
 
+// How many riders a drawn stop has.
+pub type StopSize = Int where 10 <= it <= 60
+
 // Returns 150 riders who want speed, and a bloc of each size that would lose a stop. Each stop has
 // four statements, on which its bloc opposes everyone else. All the patterns end with `rest`.
 pub fn route_change(sizes: [Size], rest: Str) -> List<Bloc> {
