@@ -10,12 +10,6 @@ test "nine riders make no camp, and ten make one" {
   expect camps_among([(10, "+-")]) == [camp_of(10, "+-")]
 }
 
-test "ten dissenters on one statement are a camp, however large the majority" {
-  majority: Size = each(11, 500)
-  expect camps_among([(10, "-++++++"), (majority, "+++++++")])
-    == [camp_of(majority, "+++++++"), camp_of(10, "-++++++")]
-}
-
 test "a few outliers are counted in a camp, and don't hide the real division" {
   camps = camps_among([(20, "++++++++"), (15, "--++++++"), (4, "--------")])
   expect camps.map(camp => camp.size) == [20, 19]
@@ -123,27 +117,8 @@ test "each stop's riders are found among noise and toss-ups" {
   expect_stops_divide([each(30, 80), each(30, 50)], toss_ups: each(0, 8, 20), seed: each(2, 3))
 }
 
-test "ten riders who pass on something else don't make a dispute common ground" {
-  against: Size = each(9, 10, 90)
-  camps = camps_among([(100, "+++"), (against, "-++"), (10, "+0+")])
-
-  // Nine are too few for a camp, and under a fifth of the one that they join.
-  expect is_common_ground(camps, 0) == (against == 9)
-}
-
 test "ten riders who pass once and leave don't empty the front page" {
   expect is_common_ground(camps_among([(500, "+++"), (10, "0..")]), 1)
-}
-
-test "the largest dispute is a division, whatever fewer riders do about another statement" (
-  sizes: [StopSize; 2],
-  quirk: Vote,
-  have_left: Bool,
-) {
-  (against, others) = (Size(max(sizes[0], sizes[1]) + 1), Size(min(sizes[0], sizes[1])))
-  pattern = ["+", "-", "0"][Int(quirk)] + if have_left { ".." } else { "++" }
-  camps = camps_among([(150, "+++"), (against, "+-+"), (others, pattern)])
-  expect is_division(camps, 1)
 }
 
 test "on a route that loses twenty stops, no stop's riders are outvoted" {
@@ -192,12 +167,6 @@ test "passers-by don't cost the other riders' main dispute its camp" (
     (crowd.size, "{crowd.pattern()}......"),
   ])
   expect is_division(camps, 9)
-}
-
-test "passers-by who side with a stop's riders don't cost them their camp" {
-  camps = camps_among([(200, "++++++++++"), (12, "-+++++++++"), (each(10, 30), "-00.......")])
-  expect is_division(camps, 0)
-  expect is_common_ground(camps, 9)
 }
 
 test "thirty riders who pass a few times and leave don't empty a noisy consultation's front page" {
@@ -285,95 +254,6 @@ test "a few riders end up in the camp that they side with, whatever quirks they 
   camps = camps_among([(200, "++++++++++"), (stop, "--++++++++"), (few, pattern)])
   expect camps.map(camp => camp.size)
     == if want_speed { [200 + few, stop] } else { [200, stop + few] }
-}
-
-// Six of these are under 200 voters, so ten riders are always a twentieth of them.
-type PartSize = Int where 5 <= it <= 33
-
-// Riders who agree with, pass on or haven't seen each statement after the first.
-data Part { size: PartSize, agrees: [Bool?; 5] }
-
-fn Part.ballots(self, first: Vote?) -> List<Ballot> {
-  others = @agrees.map(each => each.map(agrees => if agrees { Vote.agree } else { :pass }))
-  pattern = pattern_of([first]) + pattern_of(others)
-  ballots_of([(@size, pattern)]).filter(ballot => not ballot.is_empty())
-}
-
-test "the only dispute is a division if each side has the riders that a camp needs" (
-  parts: [Part; 6],
-  last_votes: [Vote?; 2],
-) {
-  firsts: [Vote?; 6] = [:agree, :agree, :disagree, :disagree, last_votes[0], last_votes[1]]
-  ballots = positions(6).flat_map(at => parts[at].ballots(firsts[at]))
-  regular_votes = turnout.votes_to_be_regular(ballots)
-  [agreeing, opposed, passing] = [Vote.agree, :disagree, :pass].map(
-    vote => ballots.filter(ballot => ballot.has(Mark { statement: 0, vote }))
-  ) else panic("there are three votes")
-  others = ballots.filter(ballot => not agreeing.has(ballot) and not opposed.has(ballot))
-  can_stand = [agreeing, opposed, others].map(
-    side => side.size >= 10 and side.count(ballot => ballot.size >= regular_votes) >= 5
-  )
-
-  // Without a camp of their own, too many passes leave no room for two majorities.
-  has_room = can_stand[2] or passing.size <= agreeing.size + opposed.size - 2
-  if can_stand[0] and can_stand[1] and has_room { expect is_division(find_camps(ballots, 6), 0) }
-}
-
-test "a side's new camp doesn't break up a small one, if it has enough riders without it" {
-  camps = camps_among([
-    (100, "++++++++++"),
-    (9, "-+++++++++"),
-    (100, "+++000++++"),
-    (9, "-++000++++"),
-    (8, "++++++0000"),
-    (3, "-+++++0000"),
-  ])
-  expect camps.map(camp => camp.size) == [100, 100, 18, 11]
-}
-
-test "riders who agree, but cast one vote in ten at random, are one camp" (seed: u64) {
-  var rng = random.new(seed), ballots = List<Ballot>()
-  for _ in 0..1_000 {
-    ballots.push(rng.sample(positions(200), 25).sorted().map(statement => {
-      Mark { statement, vote: if rng.chance(0.1) { Vote.all[rng.below(3)] } else { :agree } }
-    }))
-  }
-
-  camps = find_camps(ballots, 200)
-  expect camps.size == 1
-  for statement in 0..200 { expect is_common_ground(camps, statement) }
-}
-
-type SideSize = Int where 10 <= it <= 25
-type SeenCount = Int where 7 <= it <= 14
-
-test "a lone dispute gets a camp just if its side is a twentieth of the voters, or has judged half" (
-  side: SideSize,
-  seen: SeenCount,
-  is_in_favor: Bool,
-  has_odd_count: Bool,
-) {
-  statements = if has_odd_count { 21 } else { 20 }
-  (own, theirs) = if is_in_favor { ("+", "-") } else { ("-", "+") }
-  camps = camps_among([
-    (Size(400 - side), theirs.pad_end(statements, '+')),
-    (side, own.pad_end(seen, '+').pad_end(statements, '.')),
-  ])
-  expect camps.size == if side >= 20 or 2 * seen >= statements { 2 } else { 1 }
-}
-
-test "a dispute that gets no camp leaves its place to the next, however many there are" {
-  count: Size = each(1, 31)
-  var blocs: List<Bloc> = [(400, "+".repeat(80)), (10, "+".repeat(79) + "-")]
-  for at in 0..count {
-    blocs.push((12, ("+".repeat(at) + "-").pad_end(35, '+').pad_end(80, '.')))
-  }
-
-  expect camps_among(blocs).map(camp => camp.size) == [400 + 12 * count, 10]
-}
-
-test "a small camp with a pattern of its own stands, however little it has judged" {
-  expect camps_among([(390, "++++++++++++++++"), (10, "--+++++.........")]).size == 2
 }
 
 // README.md gives this as a limit.

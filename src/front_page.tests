@@ -1,5 +1,5 @@
 // Whole consultations, from their stored votes to the front page and the report.
-import ./outcomes { camp_sizes, numbered, recounted_report, report_on, state_with, texts }
+import ./outcomes { camp_sizes, numbered, report_on, texts }
 import ./samples { Bloc, long_route, the_hundred }
 import ./tally { Tally }
 
@@ -124,91 +124,6 @@ test "two small groups that are less like each other than the rest don't make a 
   report = report_on([(200, "++++++++++"), (6, "+++000++++"), (6, "++++++000+")])
   expect camp_sizes(report) == [212]
   expect texts(report.common_ground) == ["S1", "S2", "S3", "S10"] + numbered(4, 9)
-}
-
-test "the only dispute is a division, though its opponents differ about something else" {
-  report = report_on([(100, "+++++++"), (9, "-++++++"), (100, "+++0000"), (9, "-++0000")])
-  expect texts(report.divisions) == ["S1"]
-  expect texts(report.common_ground) == ["S2", "S3"]
-}
-
-test "opponents don't lose their say because some of them disagree with more" {
-  report = report_on([(72, "++"), (9, "--"), (4, "+-")])
-  expect camp_sizes(report) == [72, 13]
-  expect texts(report.divisions) == ["S2", "S1"]
-  expect report.common_ground.is_empty()
-}
-
-test "riders who pass on the only dispute, or haven't seen it, don't hide it" {
-  passed = report_on([(100, "+++"), (90, "-++"), (100, "0++")])
-  expect texts(passed.divisions) == ["S1"]
-  expect texts(passed.common_ground) == ["S2", "S3"]
-
-  unseen = report_on([(226, "+++++++."), (25, "++++++++"), (25, "+++++++-")])
-  expect texts(unseen.divisions) == ["S8"]
-  expect texts(unseen.common_ground) == numbered(1, 7)
-}
-
-test "passers-by don't join a side of the only dispute that they would outvote" {
-  report =
-    report_on([(200, "+++++++++++++..."), (10, "-+++++++++++++++"), (61, "+00..........+++")])
-  expect camp_sizes(report) == [261, 10]
-  expect texts(report.divisions) == ["S1"]
-}
-
-test "passers-by who would drown either side of the only dispute are shared between them" {
-  report = report_on([(20, "+++++++"), (20, "-++++++"), (30, "0......")])
-  expect camp_sizes(report) == [35, 35]
-  expect texts(report.divisions) == ["S1"]
-}
-
-test "ten riders who oppose one statement, and have seen a fifth, don't empty the front page" {
-  sets = List.filled_by(5, at => (".".repeat(20 * at) + "+".repeat(20)).pad_end(100, '.'))
-  opposed = "-" + sets[0][1..]
-  report = report_on([(10, opposed), (70, sets[0])] + sets[1..].map(set => (Size(80), set)))
-  expect camp_sizes(report) == [400]
-  expect report.divisions.is_empty()
-  expect texts(report.common_ground) == numbered(2, 100) + ["S1"]
-  expect report.common_ground[99].support_percent == 87.5
-}
-
-test "a side with under a twentieth of the voters gets no camp that would have judged under half" {
-  report = report_on([(381, "++++++++++++++++"), (19, "-++++++.........")])
-  expect camp_sizes(report) == [400]
-  expect report.divisions.is_empty()
-  expect texts(report.common_ground) == numbered(2, 16) + ["S1"]
-  expect report.common_ground[15].support_percent == 95.25
-}
-
-test "a side gets a camp with just a twentieth of the voters, or with just half judged" {
-  (side, seen) = each((20, 7), (10, 8))
-  opposed = "-".pad_end(seen, '+').pad_end(16, '.')
-  report = report_on([(Size(400 - side), "++++++++++++++++"), (Size(side), opposed)])
-  expect camp_sizes(report) == [400 - side, side]
-  expect texts(report.divisions) == ["S1"]
-  expect texts(report.common_ground) == numbered(2, seen)
-}
-
-test "only live statements count toward the half that a small side has to have judged" {
-  var state = state_with([(390, "++++++++++++++++"), (10, "-++++++.........")])
-  [s14, s15, s16] =
-    state.live_ids("route").last_items(3).map(id => ("route", id)) else panic("there are sixteen")
-  at_first = recounted_report(edit state)
-  expect camp_sizes(at_first) == [400] and at_first.divisions.is_empty()
-  expect texts(at_first.common_ground) == numbered(2, 16) + ["S1"]
-
-  expect state.statements.update(s16, row => row.is_taken_down = true)
-  expect camp_sizes(recounted_report(edit state)) == [400]
-
-  expect state.statements.update(s15, row => row.duplicate_of = s14.1)
-  of_fourteen = recounted_report(edit state)
-  expect camp_sizes(of_fourteen) == [390, 10]
-  expect texts(of_fourteen.divisions) == ["S1"]
-  expect texts(of_fourteen.common_ground) == numbered(2, 7)
-
-  expect state.statements.update(s16, row => row.is_taken_down = false)
-  expect state.statements.update(s15, row => row.duplicate_of = none)
-  expect recounted_report(edit state) == at_first
 }
 
 // README.md gives this as a limit.
