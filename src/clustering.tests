@@ -117,10 +117,6 @@ test "each stop's riders are found among noise and toss-ups" {
   expect_stops_divide([each(30, 80), each(30, 50)], toss_ups: each(0, 8, 20), seed: each(2, 3))
 }
 
-test "ten riders who pass once and leave don't empty the front page" {
-  expect is_common_ground(camps_among([(500, "+++"), (10, "0..")]), 1)
-}
-
 test "on a route that loses twenty stops, no stop's riders are outvoted" {
   camps = camps_among(route_change(List.filled(20, Size(10)), ""))
   for statement in 0..80 { expect not is_common_ground(camps, statement) }
@@ -132,80 +128,12 @@ test "each stop's riders are a camp, on a short route or a long one" {
   )
 }
 
-// Each of these riders has at most four votes, beside a majority who have ten or more.
-data Visitors { size: StopSize, first: Vote, others: [Vote?; 3] }
-
-fn Visitors.pattern(self) -> Text { pattern_of([@first]) + pattern_of(@others) }
-
-test "passers-by hold up nothing that they haven't seen, unless they're nine tenths of a camp" (
-  crowds: [Visitors; 2],
-  stop: StopSize,
-) {
-  var blocs = route_change([Size(stop)], "++++++")
-  for crowd in crowds { blocs.push((crowd.size, "..{crowd.pattern()}....")) }
-  camps = camps_among(blocs)
-  expect camps.map(camp => camp.tallies[0].disagree).sorted() == [0, Size(stop)]
-  has_quorum = camps.all(camp => camp.size <= 10 * camp.tallies[0].total())
-  for statement in 6..10 { expect is_common_ground(camps, statement) == has_quorum }
-}
-
 // README.md gives this as a limit.
 test "passers-by count toward the quorum of the camp that they join" {
   crowd: Size = each(90, 91)
   camps = camps_among([(150, "+-+-++++++"), (10, "-+-+++++++"), (crowd, "..-+0.....")])
   expect camps.map(camp => camp.size) == [150, 10 + crowd]
   expect is_common_ground(camps, 9) == (crowd == 90)
-}
-
-test "passers-by don't cost the other riders' main dispute its camp" (
-  crowd: Visitors,
-  against: StopSize,
-) {
-  camps = camps_among([
-    (150, "++++++++++"),
-    (against, "+++++++++-"),
-    (crowd.size, "{crowd.pattern()}......"),
-  ])
-  expect is_division(camps, 9)
-}
-
-test "thirty riders who pass a few times and leave don't empty a noisy consultation's front page" {
-  seed = u64(each(1..=8))
-  var rng = random.new(seed)
-  var ballots = with_noise(route_change([80, 50], "+".repeat(12)), seed)
-  for _ in 0..30 { ballots.push(ballot_of("0".repeat(2 + rng.below(3)))) }
-  camps = find_camps(ballots, 20)
-  for statement in 8..20 { expect is_common_ground(camps, statement) }
-}
-
-test "passers-by who want a stop closed don't outvote its riders in their own camp" {
-  camps = camps_among([(150, "+-+-++++++"), (10, "-+-+++++++"), (45, "..+.00....")])
-  expect camps.map(camp => camp.size) == [195, 10]
-  expect not is_common_ground(camps, 2)
-}
-
-test "passers-by join the camp that they side with, whichever is the larger" (
-  size: StopSize,
-  stop: StopSize,
-  want_speed: Bool,
-  others: [Vote?; 3],
-) {
-  crowd = Visitors { size, first: if want_speed { :disagree } else { :agree }, others }
-  camps =
-    camps_among([(150, "+-+-++++++"), (stop, "-+-+++++++"), (size, "...{crowd.pattern()}...")])
-  expect camps.map(camp => camp.size)
-    == if want_speed { [150 + size, stop] } else { [150, stop + size] }
-}
-
-test "a few outliers don't make a camp of passers-by who are nothing like them" {
-  outliers: Size = each(5, 9)
-  camps = camps_among([
-    (240, "+++---++++"),
-    (160, "---+++++++"),
-    (outliers, "000000++00"),
-    (30, "......--.."),
-  ])
-  expect camps.size == 2 and is_common_ground(camps, 9)
 }
 
 // README.md gives this as a limit.

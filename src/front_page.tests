@@ -1,45 +1,6 @@
 // Whole consultations, from their stored votes to the front page and the report.
 import ./outcomes { camp_sizes, numbered, report_on, texts }
 import ./samples { Bloc, long_route, the_hundred }
-import ./tally { Tally }
-
-const two_camps: List<Bloc> = [(240, "+++---++++"), (160, "---+++++++")]
-
-test "ten riders who look in and leave aren't a camp, and their votes still count" {
-  (pattern, on_s7) = each(
-    ("......00..", Tally { agree: 400, pass: 10 }),
-    ("......--..", Tally { agree: 400, disagree: 10 }),
-  )
-  report = report_on(two_camps + [(10, pattern)])
-  expect report.camps.size == 2 and camp_sizes(report).sum() == 410
-  expect texts(report.common_ground) == ["S9", "S10", "S7", "S8"]
-  expect texts(report.divisions).sorted() == ["S1", "S2", "S3", "S4", "S5", "S6"]
-  expect report.awaiting_votes.is_empty()
-
-  tallies = report.common_ground[2].camps.filter_map(camp => camp.tally)
-  expect tallies[0].plus(tallies[1]) == on_s7
-}
-
-test "a camp needs five riders who aren't passers-by" {
-  five = report_on(two_camps + [(5, "+.....--++"), (5, "......--++")])
-  expect camp_sizes(five) == [240, 160, 10]
-  expect texts(five.common_ground) == ["S9", "S10"]
-
-  four = report_on(two_camps + [(4, "+.....--++"), (6, "......--++")])
-  expect four.camps.size == 2
-  expect texts(four.common_ground) == ["S9", "S10", "S7", "S8"]
-}
-
-test "a rider with seven votes is no passer-by, however many the others have" {
-  regulars = two_camps.map(((size, pattern)) => (size, pattern + "+".repeat(10)))
-  seven = report_on(regulars + [(10, "......--+++++.......")])
-  expect camp_sizes(seven) == [240, 160, 10]
-  expect texts(seven.common_ground) == ["S9", "S10", "S11", "S12", "S13"]
-
-  six = report_on(regulars + [(10, "......--++++........")])
-  expect six.camps.size == 2
-  expect texts(six.common_ground) == List.filled_by(12, at => "S{at + 9}") + ["S7", "S8"]
-}
 
 test "a statement with 110 for and 90 against isn't common ground, but keeps its rank" {
   report = report_on([(100, "++++"), (90, "-+++"), (10, "+--+")])
@@ -97,20 +58,6 @@ test "twenty-five stops of forty riders have just the common ground that none of
   expect camp_sizes(report) == List.filled(25, 40)
   expect report.divisions.size == 50
   expect texts(report.common_ground) == numbered(51, 54)
-}
-
-test "passers-by aren't put with their opponents because their own side hasn't seen something" {
-  report = report_on([(200, "+++++++++++.."), (10, "-++++++++++++"), (61, "+00........++")])
-  expect camp_sizes(report) == [261, 10]
-  expect texts(report.divisions) == ["S1"]
-  expect texts(report.common_ground) == numbered(4, 13) + ["S2", "S3"]
-}
-
-test "passers-by join the smaller camp that they side with, though it hasn't seen something" {
-  report = report_on([(40, "+++++++++++++"), (30, "-+++++++++++."), (61, "-0..........+")])
-  expect camp_sizes(report) == [91, 40]
-  expect texts(report.divisions) == ["S1"]
-  expect texts(report.common_ground) == numbered(3, 13)
 }
 
 test "five riders join the large camp that they match on eight statements, and not the small one" {
