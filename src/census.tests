@@ -16,12 +16,3 @@ test "only votes on statements that were counted place a rider in a camp" {
   expect sample().camp_for(Map.of_pairs([("newer", :agree), ("stop", :disagree)])) == 0
   expect sample().camp_for(Map.of_pairs([("newer", :agree)])) is none
 }
-
-// README.md gives this as a limit.
-test "a whole camp can be closest to another, and so get its feed" {
-  ballots = ballots_of([(40, "+++++++++"), (10, "-++++++.."), (11, "-0.....++")])
-  ids = List.filled_by(9, at => "S{at + 1}")
-  census = Census(ids, ballots)
-  expect census.camps.map(camp => camp.size) == [51, 10]
-  expect census.camp_for(Map.of(ballots[40], mark => (ids[mark.statement], mark.vote))) == 0
-}

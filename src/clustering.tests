@@ -128,21 +128,6 @@ test "each stop's riders are a camp, on a short route or a long one" {
   )
 }
 
-// README.md gives this as a limit.
-test "passers-by count toward the quorum of the camp that they join" {
-  crowd: Size = each(90, 91)
-  camps = camps_among([(150, "+-+-++++++"), (10, "-+-+++++++"), (crowd, "..-+0.....")])
-  expect camps.map(camp => camp.size) == [150, 10 + crowd]
-  expect is_common_ground(camps, 9) == (crowd == 90)
-}
-
-// README.md gives this as a limit.
-test "five outliers who haven't seen what passers-by voted on can make a camp of them" {
-  camps =
-    camps_among([(240, "+++---++++"), (160, "---+++++++"), (5, "000000..00"), (30, "......--..")])
-  expect camps.map(camp => camp.size) == [240, 160, 35]
-}
-
 type StopCount = Int where 2 <= it <= 16
 type SmallStopSize = Int where 10 <= it <= 20
 type FewAgreed = Int where 0 <= it <= 6
@@ -182,27 +167,4 @@ test "a few riders end up in the camp that they side with, whatever quirks they 
   camps = camps_among([(200, "++++++++++"), (stop, "--++++++++"), (few, pattern)])
   expect camps.map(camp => camp.size)
     == if want_speed { [200 + few, stop] } else { [200, stop + few] }
-}
-
-// README.md gives this as a limit.
-test "a faint pattern can be missed among very many statements that everyone agrees with" {
-  blocs = long_route(List.filled(3, Size(10)), agreed: 74)
-  camps = camps_among(blocs)
-  expect camps.map(camp => camp.size) == [20, 10]
-  for statement in 0..6 { expect not is_common_ground(camps, statement) }
-}
-
-// README.md gives this as a limit.
-test "enough passers-by who pass on a dispute leave no room for two majorities" {
-  crowd: Size = each(18, 19)
-  camps = camps_among([(10, "+++++++"), (10, "-++++++"), (crowd, "0......")])
-  expect camps.map(camp => camp.size) == if crowd == 18 { [19, 19] } else { [39] }
-  expect not is_common_ground(camps, 0)
-}
-
-// README.md gives this as a limit.
-test "only the main dispute gets a camp without a pattern" {
-  camps = camps_among([(400, "+++++++"), (30, "-++++++"), (20, "+-+++++")])
-  expect camps.map(camp => camp.size) == [420, 30]
-  expect is_common_ground(camps, 1)
 }

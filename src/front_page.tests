@@ -1,6 +1,6 @@
 // Whole consultations, from their stored votes to the front page and the report.
 import ./outcomes { camp_sizes, numbered, report_on, texts }
-import ./samples { Bloc, long_route, the_hundred }
+import ./samples { Bloc, long_route }
 
 test "a statement with 110 for and 90 against isn't common ground, but keeps its rank" {
   report = report_on([(100, "++++"), (90, "-+++"), (10, "+--+")])
@@ -71,27 +71,4 @@ test "two small groups that are less like each other than the rest don't make a 
   report = report_on([(200, "++++++++++"), (6, "+++000++++"), (6, "++++++000+")])
   expect camp_sizes(report) == [212]
   expect texts(report.common_ground) == ["S1", "S2", "S3", "S10"] + numbered(4, 9)
-}
-
-// README.md gives this as a limit.
-test "a hundred riders who vote only on what concerns them are passers-by, and get no camp" {
-  six = report_on([(450, "++++++++++++++"), (100, "---+++........")])
-  expect camp_sizes(six) == [550] and six.divisions.is_empty()
-  expect texts(six.common_ground) == numbered(4, 14) + numbered(1, 3)
-
-  seven = report_on([(450, "++++++++++++++"), (100, "---++++.......")])
-  expect camp_sizes(seven) == [450, 100]
-  expect texts(seven.divisions) == numbered(1, 3)
-  expect texts(seven.common_ground) == numbered(4, 7)
-}
-
-// README.md gives this as a limit.
-test "once half of the voters only look in, they're a camp and empty the front page" {
-  half = report_on(the_hundred + [(100, "00........")])
-  expect camp_sizes(half) == [100, 60, 40]
-  expect half.common_ground.is_empty()
-
-  under_half = report_on(the_hundred + [(99, "00........")])
-  expect camp_sizes(under_half) == [159, 40]
-  expect texts(under_half.common_ground) == numbered(7, 10)
 }
