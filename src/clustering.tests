@@ -1,23 +1,22 @@
+// The search for camps that have a pattern of their own. The rest of `find_camps` is tested in
+// dispute.tests, group.tests, passers_by.tests and limits.tests.
 import ./camp { Mark }
-import ./outcomes { camps_among, is_common_ground, is_division }
+import ./outcomes {
+  camp_sizes, camps_among, is_common_ground, is_division, numbered, report_on, texts,
+}
 import ./samples {
-  ballot_of, ballots_of, Bloc, camp_of, long_route, pattern_of, route_change, StopSize, with_noise,
+  ballots_of, Bloc, camp_of, long_route, pattern_of, route_change, StopSize, with_noise,
 }
 
-test "nine riders make no camp, and ten make one" {
-  expect find_camps([], 0).is_empty()
-  expect camps_among([(9, "+-")]).is_empty()
-  expect camps_among([(10, "+-")]) == [camp_of(10, "+-")]
-}
+type BlocSize = Int where 1 <= it <= 12
+type DrawnBlocs = [(BlocSize, [Vote?; 4]); 6]
+type AgreedCount = Int where 0 <= it <= 120
+type StopCount = Int where 2 <= it <= 16
+type SmallStopSize = Int where 10 <= it <= 20
+type FewAgreed = Int where 0 <= it <= 6
 
-test "a few outliers are counted in a camp, and don't hide the real division" {
-  camps = camps_among([(20, "++++++++"), (15, "--++++++"), (4, "--------")])
-  expect camps.map(camp => camp.size) == [20, 19]
-  expect camps[1].tallies[7] == Tally { agree: 15, disagree: 4 }
-}
-
-test "riders who saw different statements aren't different camps" {
-  expect camps_among([(30, "+++...."), (30, "+..++++")]).size == 1
+fn ballots_in(drawn: DrawnBlocs) -> List<Ballot> {
+  ballots_of(drawn.map(((size, votes)) => (Size(size), pattern_of(votes))))
 }
 
 // Three camps, who each see half of 40 statements, and vote at random on a fifth of those. The
@@ -36,20 +35,25 @@ fn noisy_ballots(seed: u64) -> List<Ballot> {
   ballots
 }
 
-test "planted camps and their common ground are found among noisy, partial ballots" {
-  camps = find_camps(noisy_ballots(each(1, 2, 3)), 40)
-  expect camps.size == 3
-  for at, size in [300, 150, 40] { expect (camps[at].size - size).abs() <= 8 }
-  for statement in 0..40 {
-    expect is_common_ground(camps, statement) == (statement % 8 == 7)
-  }
+fn expect_a_camp_each(blocs: [Bloc]) {
+  camps = camps_among(blocs)
+  expect camps.size == blocs.size
+  for (size, pattern) in blocs { expect camps.has(camp_of(size, pattern)) }
 }
 
-type BlocSize = Int where 1 <= it <= 12
-type DrawnBlocs = [(BlocSize, [Vote?; 4]); 6]
+// Every statement about a stop has to be reported as divisions.
+fn expect_stops_divide(sizes: [Size], toss_ups: Size, seed: u64) {
+  blocs = route_change(sizes, "?".repeat(toss_ups) + "+".repeat(120))
+  camps = find_camps(with_noise(blocs, seed), blocs[0].1.size)
+  for statement in 0..4 * sizes.size { expect is_division(camps, statement) }
+}
 
-fn ballots_in(drawn: DrawnBlocs) -> List<Ballot> {
-  ballots_of(drawn.map(((size, votes)) => (Size(size), pattern_of(votes))))
+// What holds of any votes.
+
+test "nine riders make no camp, and ten make one" {
+  expect find_camps([], 0).is_empty()
+  expect camps_among([(9, "+-")]).is_empty()
+  expect camps_among([(10, "+-")]) == [camp_of(10, "+-")]
 }
 
 test "the order of the ballots doesn't change the camps" (blocs: DrawnBlocs, seed: u64) {
@@ -80,32 +84,32 @@ test "every rider and every vote is counted once, and no camp is tiny" (blocs: D
   }
 }
 
+// A few camps.
+
+test "riders who saw different statements aren't different camps" {
+  expect camps_among([(30, "+++...."), (30, "+..++++")]).size == 1
+}
+
+test "planted camps and their common ground are found among noisy, partial ballots" {
+  camps = find_camps(noisy_ballots(each(1, 2, 3)), 40)
+  expect camps.size == 3
+  for at, size in [300, 150, 40] { expect (camps[at].size - size).abs() <= 8 }
+  for statement in 0..40 {
+    expect is_common_ground(camps, statement) == (statement % 8 == 7)
+  }
+}
+
 test "a camp isn't outvoted because there are many statements that everyone agrees on" {
   agreed = "+".repeat(each(2, 30, 100))
   camps = camps_among([(100, "+-+-{agreed}"), (60, "-++-{agreed}"), (20, "+--+{agreed}")])
   expect camps.map(camp => camp.size) == [100, 60, 20]
 }
 
-fn expect_a_camp_each(blocs: [Bloc]) {
-  camps = camps_among(blocs)
-  expect camps.size == blocs.size
-  for (size, pattern) in blocs { expect camps.has(camp_of(size, pattern)) }
-}
-
-type AgreedCount = Int where 0 <= it <= 120
-
 test "each stop's riders are a camp, however much everyone agrees on" (
   sizes: [StopSize; 3],
   agreed: AgreedCount,
 ) {
   expect_a_camp_each(route_change(sizes.map(size => Size(size)), "+".repeat(agreed)))
-}
-
-// Every statement about a stop has to be reported as divisions.
-fn expect_stops_divide(sizes: [Size], toss_ups: Size, seed: u64) {
-  blocs = route_change(sizes, "?".repeat(toss_ups) + "+".repeat(120))
-  camps = find_camps(with_noise(blocs, seed), blocs[0].1.size)
-  for statement in 0..4 * sizes.size { expect is_division(camps, statement) }
 }
 
 test "chance votes on other statements don't hide the riders who would lose a stop" {
@@ -116,6 +120,8 @@ test "chance votes on other statements don't hide the riders who would lose a st
 test "each stop's riders are found among noise and toss-ups" {
   expect_stops_divide([each(30, 80), each(30, 50)], toss_ups: each(0, 8, 20), seed: each(2, 3))
 }
+
+// Many camps.
 
 test "on a route that loses twenty stops, no stop's riders are outvoted" {
   camps = camps_among(route_change(List.filled(20, Size(10)), ""))
@@ -128,10 +134,6 @@ test "each stop's riders are a camp, on a short route or a long one" {
   )
 }
 
-type StopCount = Int where 2 <= it <= 16
-type SmallStopSize = Int where 10 <= it <= 20
-type FewAgreed = Int where 0 <= it <= 6
-
 test "a stop isn't missed because there are others like it" (
   stops: StopCount,
   sizes: [SmallStopSize; 2],
@@ -139,6 +141,22 @@ test "a stop isn't missed because there are others like it" (
 ) {
   set_time_limit(120s)
   expect_a_camp_each(long_route(List.filled_by(stops, at => Size(sizes[at % 2])), agreed))
+}
+
+test "twenty stops of thirty riders are twenty camps, with no common ground" {
+  set_time_limit(120s)
+  report = report_on(long_route(List.filled(20, Size(30)), agreed: 0))
+  expect camp_sizes(report) == List.filled(20, 30)
+  expect report.divisions.size == 40
+  expect report.common_ground.is_empty()
+}
+
+test "twenty-five stops of forty riders have just the common ground that none of them opposes" {
+  set_time_limit(120s)
+  report = report_on(long_route(List.filled(25, Size(40)), agreed: 4))
+  expect camp_sizes(report) == List.filled(25, 40)
+  expect report.divisions.size == 50
+  expect texts(report.common_ground) == numbered(51, 54)
 }
 
 test "forty stops of ten riders are forty camps" {
@@ -152,19 +170,4 @@ test "chance votes don't hide the last stops on a long route" {
   blocs = long_route(List.filled(24, Size(15)), agreed: 20)
   camps = find_camps(with_noise(blocs, seed: each(1, 2, 3), one_in: 20), 68)
   for statement in 0..48 { expect is_division(camps, statement) }
-}
-
-type FewRiders = Int where 1 <= it <= 9
-
-test "a few riders end up in the camp that they side with, whatever quirks they have" (
-  stop: StopSize,
-  few: FewRiders,
-  want_speed: Bool,
-  quirks: [Vote; 4],
-) {
-  side = if want_speed { "++" } else { "--" }
-  pattern = side + pattern_of(quirks.map(vote => some(vote))) + "++++"
-  camps = camps_among([(200, "++++++++++"), (stop, "--++++++++"), (few, pattern)])
-  expect camps.map(camp => camp.size)
-    == if want_speed { [200 + few, stop] } else { [200, stop + few] }
 }

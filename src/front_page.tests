@@ -1,6 +1,6 @@
 // Whole consultations, from their stored votes to the front page and the report.
-import ./outcomes { camp_sizes, numbered, report_on, texts }
-import ./samples { Bloc, long_route }
+import ./outcomes { camp_sizes, report_on, texts }
+import ./samples { Bloc }
 
 test "a statement with 110 for and 90 against isn't common ground, but keeps its rank" {
   report = report_on([(100, "++++"), (90, "-+++"), (10, "+--+")])
@@ -42,33 +42,4 @@ test "each camp stands for and against the three divisions that most set it apar
     == ["S2 S6 S7", "S3 S8 S1", "S4"]
   expect report.camps.map(camp => camp.stands_against.map(stand => stand.text).join(" "))
     == ["S3 S4 S8", "S7 S2 S4", "S1 S2 S3"]
-}
-
-test "twenty stops of thirty riders are twenty camps, with no common ground" {
-  set_time_limit(120s)
-  report = report_on(long_route(List.filled(20, Size(30)), agreed: 0))
-  expect camp_sizes(report) == List.filled(20, 30)
-  expect report.divisions.size == 40
-  expect report.common_ground.is_empty()
-}
-
-test "twenty-five stops of forty riders have just the common ground that none of them opposes" {
-  set_time_limit(120s)
-  report = report_on(long_route(List.filled(25, Size(40)), agreed: 4))
-  expect camp_sizes(report) == List.filled(25, 40)
-  expect report.divisions.size == 50
-  expect texts(report.common_ground) == numbered(51, 54)
-}
-
-test "five riders join the large camp that they match on eight statements, and not the small one" {
-  report = report_on([(200, "++++++++++"), (5, "--++++++++"), (5, "--0+++++++"), (5, "+++--+++++")])
-  expect camp_sizes(report) == [205, 10]
-  expect texts(report.divisions) == ["S1", "S2"]
-  expect texts(report.common_ground) == numbered(6, 10) + ["S4", "S5"]
-}
-
-test "two small groups that are less like each other than the rest don't make a camp" {
-  report = report_on([(200, "++++++++++"), (6, "+++000++++"), (6, "++++++000+")])
-  expect camp_sizes(report) == [212]
-  expect texts(report.common_ground) == ["S1", "S2", "S3", "S10"] + numbered(4, 9)
 }
