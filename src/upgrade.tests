@@ -1,5 +1,5 @@
 // Starts the server on data that an earlier release could have saved, some of which today's rules
-// would refuse.
+// would refuse. A search is known by its `clustering.version`.
 import server/rules
 import server/saved_state
 import server/scenarios { anonymous, start, stored_rows }
@@ -85,7 +85,8 @@ fn old_publication(title: Text) -> OldPublication {
   }
 }
 
-fn save_old_data() {
+// These are from before blanks and chains of duplicates were refused, and before takedowns.
+fn save_assorted_data() {
   with saved_state.Store = old_database.open() {
     old_database.change(rules.no_caller(), (state, _) => {
       state.consultations.insert("route", OldConsultation { title: "\u{200b}" })
@@ -101,7 +102,7 @@ fn save_old_data() {
         })
       }
 
-      // This one has nothing to mend, and the last release had counted all its votes.
+      // This one has nothing to mend, and search 1 had counted all its votes.
       state.consultations.insert("quiet", OldConsultation { title: "Route 7" })
       state.statements.insert(("quiet", "c"), Statement { author: "ann", text: "Shelters" })
       store_votes(edit state.ballot_box, "quiet", ["c"], [(10, "+")])
@@ -113,115 +114,7 @@ fn save_old_data() {
   }
 }
 
-fn main_on_old_data() -> u8 {
-  save_old_data() catch e { panic("the old data wasn't saved: {e}") }
-  main.main()
-}
-
-fn with_old_data(scene: fn()) {
-  scenarios.run(main_on_old_data, settings: lead_planner, scene)
-}
-
-const path = "/consultations/route"
-
-test "an old blank statement is listed, and a planner can screen it out and restore it" {
-  with_old_data(() => {
-    expect anonymous().get(path).text_at("title") == "\u{200b}"
-    expect texts_at(anonymous().get("{path}/statements"), "statements").has("\u{200b}")
-    planner = log_in("lead")
-    expect mark_duplicate(planner, path, "blank", "c").status() == 204
-    expect planner.delete("{path}/statements/blank/duplicate").status() == 204
-  })
-}
-
-test "as it starts, the server points an old duplicate at the end of its chain" {
-  with_old_data(() => {
-    expect anonymous().get("{path}/statements").json_at("statements.0")
-      == `{"id":"a","text":"Roofs","duplicate_of":"c"}`
-  })
-}
-
-test "the last release's results are recounted, with no new vote" {
-  with_old_data(() => {
-    wait_for_recount("/consultations/quiet")
-    expect texts_at(anonymous().get("/consultations/quiet"), "common_ground") == ["Shelters"]
-  })
-}
-
-test "an old consultation is open, and its result counts the votes from both releases" {
-  with_old_data(() => {
-    (quiet, planner) = ("/consultations/quiet", log_in("lead"))
-    expect anonymous().get("/consultations").json_at("consultations.1")
-      == `{"id":"quiet","title":"Route 7","stage":"open"}`
-    expect send_vote(sign_up("bo"), quiet, "c", "disagree").status() == 204
-
-    close(planner, quiet)
-    wait_for_recount(quiet)
-    expect planner.post("{quiet}/publish", "").status() == 204
-    result = anonymous().get("{quiet}/result")
-    expect result.int_at("voters") == 11
-    expect result.json_at("common_ground.0.camps.0.tally") == `{"agree":10,"disagree":1,"pass":0}`
-  })
-}
-
-test "an old consultation with a blank title can be closed" {
-  with_old_data(() => close(log_in("lead"), path))
-}
-
-test "a report that was published before there were takedowns stays as it was" {
-  with_old_data(() => {
-    planner = log_in("lead")
-    expect planner.get("/consultations/done/report").body
-      == `{"is_up_to_date":true,"camps":[],`
-        + `"common_ground":[],"divisions":[],"ranking":[],"awaiting_votes":[]}`
-    expect planner.get("{path}/report").json_at("taken_down") == "[]"
-  })
-}
-
-// To a later release, every saved census is another search's. Emptying them stands for its drawing
-// other verdicts from them, and shows which ones get a recount.
-fn outdate_censuses() {
-  with saved_state.Store = database.open() {
-    database.change(rules.no_caller(), (state, _) => {
-      for consultation in state.revisions.all().keys() {
-        _ = state.revisions.update(consultation, row => row.search = clustering.version - 1)
-        state.censuses.put(consultation, Census.empty())
-      }
-    })
-  }
-}
-
-fn main_of_either_release() -> u8 {
-  if Env.get("RELEASE") == "later" {
-    outdate_censuses() catch e { panic("the censuses weren't changed: {e}") }
-  }
-
-  main.main()
-}
-
-test "a release whose search has changed recounts all but what's published" {
-  scenarios.run(main_of_either_release, settings: lead_planner, () => {
-    (sample, planner) = (voted_on(the_hundred), log_in("lead"))
-    beside = sample_consultation(log_in("author"))
-    for rider in sample.riders[..10] { send_ballot(rider, beside, "+") }
-    close(planner, sample.path)
-    wait_for_recount(beside.path)
-    expect planner.post("{sample.path}/publish", "").status() == 204
-    published = published_replies(sample.path)
-
-    start(["RELEASE=later"])
-    expect anonymous().get(beside.path).json_at("is_up_to_date") == "false"
-    expect published_replies(sample.path) == published
-
-    wait_for_recount(beside.path)
-    expect texts_at(anonymous().get(beside.path), "common_ground") == ["Run express"]
-    expect stored_rows("censuses").count(row => row.value.contains("tallies")) == 1
-    expect planner.post("{sample.path}/publish", "").status() == 204
-    expect published_replies(sample.path) == published
-  })
-}
-
-// The second search put the passers-by with the ten. One consultation was published like that.
+// Search 2 put the passers-by with the ten. One consultation was published like that.
 fn save_misplaced_riders() {
   blocs: List<Bloc> = [(200, "+++++++++++.."), (10, "-++++++++++++"), (61, "+00........++")]
   var publication = old_publication("Route 12")
@@ -252,13 +145,108 @@ fn save_misplaced_riders() {
   }
 }
 
-fn main_on_misplaced_riders() -> u8 {
-  save_misplaced_riders() catch e { panic("the old data wasn't saved: {e}") }
+// To a later release, every saved census is another search's. Emptying them stands for its drawing
+// other verdicts from them, and shows which ones get a recount.
+fn outdate_censuses() {
+  with saved_state.Store = database.open() {
+    database.change(rules.no_caller(), (state, _) => {
+      for consultation in state.revisions.all().keys() {
+        _ = state.revisions.update(consultation, row => row.search = clustering.version - 1)
+        state.censuses.put(consultation, Census.empty())
+      }
+    })
+  }
+}
+
+type OldData = assorted | misplaced_riders | outdated_censuses
+
+// Saves the old data that OLD_DATA names, if any, and then starts today's server.
+fn main_on_old_data() -> u8 {
+  if OldData.from_name(Env.get("OLD_DATA") else "") is some(wanted) {
+    save(wanted) catch e { panic("the old data wasn't saved: {e}") }
+  }
+
   main.main()
 }
 
-test "riders whom the last search misplaced are recounted, unless their result is published" {
-  scenarios.run(main_on_misplaced_riders, settings: lead_planner, () => {
+fn save(wanted: OldData) {
+  match wanted {
+    :assorted => save_assorted_data()
+    :misplaced_riders => save_misplaced_riders()
+    :outdated_censuses => outdate_censuses()
+  }
+}
+
+fn setting_for(wanted: OldData) -> Text { "OLD_DATA={wanted.name}" }
+
+// With none, the server starts on an empty disk.
+fn with_old_data(wanted: OldData?, scene: fn()) {
+  settings = lead_planner + if wanted is some(named) { [setting_for(named)] } else { [] }
+  scenarios.run(main_on_old_data, settings: settings, scene)
+}
+
+const path = "/consultations/route"
+
+// Rows that today's server wouldn't save.
+
+test "an old blank statement is listed, and a planner can screen it out and restore it" {
+  with_old_data(:assorted, () => {
+    expect anonymous().get(path).text_at("title") == "\u{200b}"
+    expect texts_at(anonymous().get("{path}/statements"), "statements").has("\u{200b}")
+    planner = log_in("lead")
+    expect mark_duplicate(planner, path, "blank", "c").status() == 204
+    expect planner.delete("{path}/statements/blank/duplicate").status() == 204
+  })
+}
+
+test "an old consultation with a blank title can be closed" {
+  with_old_data(:assorted, () => close(log_in("lead"), path))
+}
+
+test "as it starts, the server points an old duplicate at the end of its chain" {
+  with_old_data(:assorted, () => {
+    expect anonymous().get("{path}/statements").json_at("statements.0")
+      == `{"id":"a","text":"Roofs","duplicate_of":"c"}`
+  })
+}
+
+test "an old consultation is open, and its result counts the votes from both releases" {
+  with_old_data(:assorted, () => {
+    (quiet, planner) = ("/consultations/quiet", log_in("lead"))
+    expect anonymous().get("/consultations").json_at("consultations.1")
+      == `{"id":"quiet","title":"Route 7","stage":"open"}`
+    expect send_vote(sign_up("bo"), quiet, "c", "disagree").status() == 204
+
+    close(planner, quiet)
+    wait_for_recount(quiet)
+    expect planner.post("{quiet}/publish", "").status() == 204
+    result = anonymous().get("{quiet}/result")
+    expect result.int_at("voters") == 11
+    expect result.json_at("common_ground.0.camps.0.tally") == `{"agree":10,"disagree":1,"pass":0}`
+  })
+}
+
+test "a report that was published before there were takedowns stays as it was" {
+  with_old_data(:assorted, () => {
+    planner = log_in("lead")
+    expect planner.get("/consultations/done/report").body
+      == `{"is_up_to_date":true,"camps":[],`
+        + `"common_ground":[],"divisions":[],"ranking":[],"awaiting_votes":[]}`
+    expect planner.get("{path}/report").json_at("taken_down") == "[]"
+  })
+}
+
+// Camps that another search found.
+
+test "the results of search 1 are recounted, with no new vote" {
+  with_old_data(:assorted, () => {
+    wait_for_recount("/consultations/quiet")
+    expect texts_at(anonymous().get("/consultations/quiet"), "common_ground") == ["Shelters"]
+  })
+}
+
+test "riders whom search 2 misplaced are recounted, unless their result is published" {
+  with_old_data(:misplaced_riders, () => {
     (planner, published) = (log_in("lead"), published_replies("/consultations/done"))
     wait_for_recount(path)
     expect camps_in(planner.get("{path}/report"))
@@ -266,5 +254,27 @@ test "riders whom the last search misplaced are recounted, unless their result i
     expect camps_in(planner.get("/consultations/done/report"))
       == ["200/20 for [] against []", "71/8 for [] against []"]
     expect published_replies("/consultations/done") == published
+  })
+}
+
+test "a release whose search has changed recounts all but what's published" {
+  with_old_data(none, () => {
+    (sample, planner) = (voted_on(the_hundred), log_in("lead"))
+    beside = sample_consultation(log_in("author"))
+    for rider in sample.riders[..10] { send_ballot(rider, beside, "+") }
+    close(planner, sample.path)
+    wait_for_recount(beside.path)
+    expect planner.post("{sample.path}/publish", "").status() == 204
+    published = published_replies(sample.path)
+
+    start([setting_for(:outdated_censuses)])
+    expect anonymous().get(beside.path).json_at("is_up_to_date") == "false"
+    expect published_replies(sample.path) == published
+
+    wait_for_recount(beside.path)
+    expect texts_at(anonymous().get(beside.path), "common_ground") == ["Run express"]
+    expect stored_rows("censuses").count(row => row.value.contains("tallies")) == 1
+    expect planner.post("{sample.path}/publish", "").status() == 204
+    expect published_replies(sample.path) == published
   })
 }
