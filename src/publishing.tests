@@ -1,9 +1,9 @@
-import tasks
 import server/scenarios { anonymous, move_clock, power_loss, Reply, start, wait }
 import ./samples { the_hundred }
 import ./scenes {
-  camps_in, close, log_in, mark_duplicate, open_consultation, refusal, published_replies, Sample,
-  send_vote, set_closing, sign_up, texts_at, voted_on, wait_for_recount, with_server,
+  camps_in, close, log_in, mark_duplicate, open_consultation, published_replies, race_late_votes,
+  refusal, Sample, send_vote, set_closing, sign_up, texts_at, voted_on, wait_for_recount,
+  with_server,
 }
 
 with scenarios
@@ -185,28 +185,19 @@ test "whatever fails as votes race closing and publishing, the result has each k
   with_server(() => {
     (sample, planner) = (voted_on([(10, "+")]), log_in("lead"))
     (path, id) = (sample.path, sample.ids[0])
-    late = [sign_up("ann"), sign_up("bo"), sign_up("cy")]
-    replies = simulate(() => tasks.map_index(4, at => {
-      if at < 3 { return send_vote(late[at], path, id, "pass") }
+    (published, kept) = race_late_votes(path, id, () => {
       _ = set_closing(planner, path, "2020-01-01T00:00:00Z")
       planner.post("{path}/publish", "")
-    }))
-
-    is_kept = late.map(rider => rider.get("{path}/my-votes").contains(id))
-    for at, was_kept in is_kept {
-      if replies[at].end is :status(204) { expect was_kept }
-      if replies[at].end is :status(409) { expect not was_kept }
-    }
+    })
 
     if anonymous().get(path).text_at("stage") != "published" {
-      expect replies[3].end is not :status(204)
+      expect published.end is not :status(204)
       close(planner, path)
       wait_for_recount(path)
       expect planner.post("{path}/publish", "").status() == 204
     }
 
     result = anonymous().get("{path}/result")
-    kept = is_kept.count(was_kept => was_kept)
     expect result.int_at("voters") == 10 + kept
     expect result.int_at("common_ground.0.camps.0.tally.pass") == kept
   })

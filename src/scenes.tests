@@ -1,5 +1,6 @@
 // Helpers for the tests that run the real server on a simulated network, disk and clock.
 import json
+import tasks
 import server/scenarios { Reply, TestClient, anonymous, as_user, becomes_true }
 import ./main
 import ./samples { ballot_of, Bloc, patterns_of }
@@ -129,4 +130,22 @@ fn cast_ballots(take sample: Sample, patterns: [Text]) -> Sample {
 
   wait_for_recount(sample.path)
   sample
+}
+
+// Three new riders pass on a statement as a planner acts, with any faults. Each vote that's
+// accepted has to be kept, and none that's refused. Returns the planner's reply, and the number of
+// votes that were kept.
+pub fn race_late_votes(path: Str, id: Str, planner_acts: fn() -> Reply) -> (Reply, Size) {
+  late = [sign_up("ann"), sign_up("bo"), sign_up("cy")]
+  replies = simulate(() => tasks.map_index(4, at => {
+    if at < 3 { send_vote(late[at], path, id, "pass") } else { planner_acts() }
+  }))
+
+  is_kept = late.map(rider => rider.get("{path}/my-votes").contains(id))
+  for at, was_kept in is_kept {
+    if replies[at].end is :status(204) { expect was_kept }
+    if replies[at].end is :status(409) { expect not was_kept }
+  }
+
+  (replies[3], is_kept.count(was_kept => was_kept))
 }

@@ -4,8 +4,8 @@ import server/scenarios { anonymous, power_loss, Reply, start }
 import ./samples { the_hundred }
 import ./scenes {
   camps_in, close, log_in, mark_duplicate, open_consultation, post_statement, published_replies,
-  put_back, refusal, Sample, send_vote, sign_up, take_down, texts_at, voted_on, wait_for_recount,
-  with_server,
+  put_back, race_late_votes, refusal, Sample, send_vote, sign_up, take_down, texts_at, voted_on,
+  wait_for_recount, with_server,
 }
 
 with scenarios
@@ -240,22 +240,12 @@ test "whatever fails as votes race a takedown, the statement comes back with eac
   with_server(() => {
     (sample, planner) = (voted_on([(10, "+")]), log_in("lead"))
     (path, id) = (sample.path, sample.ids[0])
-    late = [sign_up("ann"), sign_up("bo"), sign_up("cy")]
-    replies = simulate(() => tasks.map_index(4, at => {
-      if at < 3 { send_vote(late[at], path, id, "pass") } else { take_down(planner, path, id) }
-    }))
-
-    if replies[3].end is :status(204) { expect listed(sample) == [`{"id":"#1","taken_down":true}`] }
-
-    is_kept = late.map(rider => rider.get("{path}/my-votes").contains(id))
-    for at, was_kept in is_kept {
-      if replies[at].end is :status(204) { expect was_kept }
-      if replies[at].end is :status(409) { expect not was_kept }
-    }
+    (taken_down, kept) = race_late_votes(path, id, () => take_down(planner, path, id))
+    if taken_down.end is :status(204) { expect listed(sample) == [`{"id":"#1","taken_down":true}`] }
 
     expect put_back(planner, path, id).status() == 204
     wait_for_recount(path)
-    tally = json.object().put("agree", 10).put("disagree", 0).put("pass", is_kept.count(it => it))
+    tally = json.object().put("agree", 10).put("disagree", 0).put("pass", kept)
     expect planner.get("{path}/report").json_at("common_ground.0.camps.0.tally") == tally.finish()
   })
 }
