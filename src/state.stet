@@ -1,10 +1,12 @@
-// The stored data, and the rules that every change to it has to pass.
+// The stored data. state/rules.stet has the rules that every change to it has to pass.
+part state/rules, state/mending
+
 import error
 import unicode
 import server/saved_state { Tx }
 import server/store
 import ./access
-import ./ballot_box { BallotBox }
+import ./ballot_box { BallotBox, VoteChange }
 import ./census { Census }
 import ./findings { Entry }
 import ./publishing { Publication }
@@ -116,24 +118,6 @@ pub fn State.move_duplicates(edit self, consultation: Str, from_id: Str, to_id: 
   prove if from_id != to_id { left.size() == 0 }
 }
 
-// An earlier release left a duplicate behind when its original was screened out. This gives each of
-// those the live statement at the end of its chain.
-pub fn State.mend_old_duplicates(edit self) {
-  for (consultation, id) in @statements.all().keys() {
-    var original = @statements.get((consultation, id))?.duplicate_of else continue
-    if @is_live(consultation, original) { continue }
-
-    // No release has allowed a circle, so this ends.
-    while not @is_live(consultation, original) {
-      original = @statements.get((consultation, original))?.duplicate_of
-        else panic("no statement is ever deleted")
-    }
-
-    _ = @statements.update((consultation, id), row => row.duplicate_of = original)
-    @duplicates_mended += 1
-  }
-}
-
 pub fn State.census(self, consultation: Str) -> Census {
   claim if @censuses.row(consultation) is some(saved) {
     identical(result, saved)
@@ -178,194 +162,6 @@ pub fn State.live_entries(self, consultation: Str, census: Census) -> List<Entry
 }
 
 pub const database = saved_state.Database<State>.new()
-
-pub State is saved_state.Stored {
-  keeps_members = true
-  keeps_jobs = true
-
-  // Asks for recounts here, so that no route can forget to.
-  fn add_to_change(before: State, edit after: State, edit tx: Tx) {
-    var changed = Set<Text>()
-    _ = after.statements.all_changes(before.statements, ((consultation, _), _, _) => {
-      changed.add(consultation)
-      true
-    })
-
-    _ = after.ballot_box.all_changes(before.ballot_box, vote => {
-      changed.add(vote.consultation)
-      true
-    })
-
-    for consultation in changed { recount.request(edit after, edit tx, consultation) }
-  }
-
-  fn rules(before: State, after: State, edit tx: Tx) {
-    // A new table won't compile until it's listed here.
-    State {
-      consultations,
-      statements,
-      ballot_box,
-      censuses: _,
-      revisions: _,
-      publications,
-      duplicates_mended,
-    } = after
-
-    by_planner = access.is_planner(tx.role)
-    by_mending = tx.user_id == "" and duplicates_mended > before.duplicates_mended
-
-    run_by_planners = consultations.all_changes(before.consultations, (_, _, _) => by_planner)
-    kept_run_by_planners = tx.keeps_rule("only a planner changes a consultation", run_by_planners)
-    proved require kept_run_by_planners
-
-    not_backdated = consultations.all_changes(before.consultations, (_, earlier, later) => {
-      closes_at = later?.closes_at else return true
-      closes_at >= tx.now or earlier?.closes_at == closes_at
-    })
-
-    kept_not_backdated = tx.keeps_rule("closing isn't backdated", not_backdated)
-    proved require kept_not_backdated
-
-    words_stand = statements.all_changes(
-      before.statements,
-      ((consultation, _), earlier, later) => match (earlier, later) {
-        (none, some(posted)) => posted.author == tx.user_id and posted.is_live()
-        (some(was), some(now)) => {
-          is_mended = by_mending
-            and now.duplicate_of is not none
-            and was.duplicate_of is some(original)
-            and not before.is_live(consultation, original)
-          (by_planner or is_mended) and now.text == was.text and now.author == was.author
-        }
-        (_, none) => false
-      },
-    )
-    kept_words_stand = tx.keeps_rule(
-      "a statement keeps its author's words, and only a planner screens it out",
-      words_stand,
-    )
-    proved require kept_words_stand
-
-    planners_take_down = statements.all_changes(before.statements, (_, earlier, later) => {
-      by_planner or earlier is none or earlier?.is_taken_down == later?.is_taken_down
-    })
-
-    kept_planners_take_down =
-      tx.keeps_rule("only a planner takes a statement down or puts it back", planners_take_down)
-    proved require kept_planners_take_down
-
-    // The stored types can't require this, since an earlier release saved some blanks.
-    new_words_show = consultations.all_changes(before.consultations, (_, earlier, later) => {
-      earlier is not none or (later is some(opened) and shows_something(opened.title))
-    })
-      and statements.all_changes(before.statements, (_, earlier, later) => {
-        earlier is not none or (later is some(posted) and shows_something(posted.text))
-      })
-
-    kept_words_show = tx.keeps_rule("a new statement or title shows something", new_words_show)
-    proved require kept_words_show
-
-    // A link can be broken from either end, so it takes two rules.
-    originals_are_live = statements.all_changes(
-      before.statements,
-      ((consultation, _), was, now) => {
-        original = now?.duplicate_of else return true
-
-        // A full disk can put off the mending of an old link, and a takedown can't wait for that.
-        awaits_mending =
-          was?.duplicate_of == original and not before.is_live(consultation, original)
-        after.is_live(consultation, original) or awaits_mending
-      },
-    )
-
-    kept_originals_live = tx.keeps_rule("a duplicate names a live original", originals_are_live)
-    proved require kept_originals_live
-
-    none_left_behind = statements.all_changes(before.statements, ((consultation, id), _, _) => {
-      stops_being_live = before.is_live(consultation, id) and not after.is_live(consultation, id)
-      not stops_being_live or statements.count_by(it => it.original, (consultation, id)) == 0
-    })
-
-    kept_none_behind = tx.keeps_rule("a statement with duplicates stays live", none_left_behind)
-    proved require kept_none_behind
-
-    own_votes_only = ballot_box.all_changes(before.ballot_box, vote => vote.rider == tx.user_id)
-    kept_own_votes_only = tx.keeps_rule("only its rider changes a vote", own_votes_only)
-    proved require kept_own_votes_only
-
-    votes_stay = ballot_box.all_changes(before.ballot_box, vote => not vote.is_removed)
-    kept_votes_stay = tx.keeps_rule("no vote is removed", votes_stay)
-    proved require kept_votes_stay
-
-    votes_are_fair = ballot_box.all_changes(before.ballot_box, vote => {
-      statement = statements.get((vote.consultation, vote.statement)) else return false
-      statement.is_live() and statement.author != vote.rider
-    })
-
-    kept_votes_fair = tx.keeps_rule("a vote is on someone else's live statement", votes_are_fair)
-    proved require kept_votes_fair
-
-    only_riders_speak = not by_planner
-      or (ballot_box.all_changes(before.ballot_box, _ => false)
-        and statements.all_changes(before.statements, (_, earlier, _) => earlier is not none))
-    kept_only_riders_speak = tx.keeps_rule("a planner doesn't post or vote", only_riders_speak)
-    proved require kept_only_riders_speak
-
-    only_while_open = ballot_box.all_changes(before.ballot_box, vote => {
-      before.stage(vote.consultation, tx.now) is :open
-    })
-      and statements.all_changes(before.statements, ((consultation, _), earlier, _) => {
-        earlier is not none or before.stage(consultation, tx.now) is :open
-      })
-
-    kept_only_while_open = tx.keeps_rule("nobody posts or votes once it's closed", only_while_open)
-    proved require kept_only_while_open
-
-    published_when_ready = publications.all_changes(before.publications, (consultation, _, _) => {
-      by_planner
-        and before.stage(consultation, tx.now) is :closed
-        and recount.is_up_to_date(before, consultation)
-    })
-
-    kept_published_when_ready = tx.keeps_rule(
-      "a planner publishes a result once, when it's closed and counted",
-      published_when_ready,
-    )
-    proved require kept_published_when_ready
-
-    // The server's mending only gives a duplicate another original, which no result shows.
-    published_is_final = consultations.all_changes(before.consultations, (id, earlier, _) => {
-      earlier is none or not publications.has(id)
-    })
-      and statements.all_changes(before.statements, ((consultation, _), _, _) => {
-        by_mending or not publications.has(consultation)
-      })
-
-    kept_published_final = tx.keeps_rule("a published consultation is final", published_is_final)
-    proved require kept_published_final
-
-    // An honest request can break a quota, so these have messages, which are sent with a 409.
-    author_has_room = statements.all_changes(before.statements, ((consultation, _), _, _) => {
-      statements.count_by(it => it.author, (consultation, tx.user_id)) <= 20
-    })
-
-    tx.guard_rule(
-      "a rider's quota of statements",
-      author_has_room,
-      message: "You can post at most 20 statements in a consultation.",
-    )
-
-    consultation_has_room = statements.all_changes(before.statements, ((consultation, _), _, _) => {
-      statements.count_by(it => it.live, consultation) <= 2_000
-    })
-
-    tx.guard_rule(
-      "a consultation's quota of statements",
-      consultation_has_room,
-      message: "A consultation can have at most 2,000 statements, apart from duplicates and takedowns.",
-    )
-  }
-}
 
 // The terms of the claims.
 
