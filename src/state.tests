@@ -21,6 +21,41 @@ fn link(edit state: State, id: Str, original: Str) {
   expect state.statements.update(("route", id), row => row.duplicate_of = original)
 }
 
+fn set_closing(edit state: State, closes_at: Moment?) {
+  expect state.consultations.update("route", row => row.closes_at = closes_at)
+}
+
+fn set_taken_down(edit state: State, id: Str, is_taken_down: Bool) {
+  expect state.statements.update(("route", id), row => row.is_taken_down = is_taken_down)
+}
+
+// An earlier release could leave a duplicate naming another.
+fn state_with_chain() -> State {
+  var state = sample_state()
+  add_statement(edit state, "stray", "ann")
+  link(edit state, "stray", "repeat")
+  state
+}
+
+fn closed_state() -> State {
+  var state = sample_state()
+  set_closing(edit state, Moment.epoch())
+  state
+}
+
+fn published_state() -> State {
+  var state = closed_state()
+  publishing.publish_once(edit state, "route", Moment.epoch())
+  state
+}
+
+fn add_publication(edit state: State) {
+  state.publications.put(
+    "route",
+    published_state().publications.get("route") else panic("it's there"),
+  )
+}
+
 // Returns whether the rules let `user_id` make this edit to the sample. Pat is a planner.
 fn is_allowed(user_id: Str, make_edit: fn(edit State)) -> Bool {
   is_allowed_in(sample_state(), user_id, make_edit)
@@ -34,14 +69,18 @@ fn is_allowed_in(before: State, user_id: Str, make_edit: fn(edit State)) -> Bool
   tx.broken_rule is none
 }
 
+// Returns whether the rules let `user_id` vote on a statement in the sample.
+fn may_vote(user_id: Str, consultation: Str, id: Str) -> Bool {
+  as_user = saved_state.fake_tx(user_id, Moment.epoch())
+  is_allowed(user_id, state => state.ballot_box.cast(as_user, consultation, id, :agree))
+}
+
+// Consultations.
+
 test "only a planner changes a consultation" {
   user = each("pat", "ann")
   added = Consultation { title: "Route 7" }
   expect is_allowed(user, state => state.consultations.insert("new", added)) == (user == "pat")
-}
-
-fn set_closing(edit state: State, closes_at: Moment?) {
-  expect state.consultations.update("route", row => row.closes_at = closes_at)
 }
 
 test "only a planner sets a closing time, and never one in the past" {
@@ -50,13 +89,15 @@ test "only a planner sets a closing time, and never one in the past" {
     == (user == "pat" and delay >= 0s)
 }
 
-test "a statement keeps its author's words" {
+// Posting.
+
+test "a new statement is live, and is its poster's" {
   expect is_allowed("bo", state => add_statement(edit state, "second", "bo"))
   expect not is_allowed("bo", state => add_statement(edit state, "second", "ann"))
-  user = each("pat", "ann")
-  expect not is_allowed(user, state => edit_statement(edit state, row => row.text = "No shelters"))
-  expect not is_allowed(user, state => edit_statement(edit state, row => row.author = "bo"))
-  expect not is_allowed(user, state => state.statements.remove(("route", "first")))
+  expect not is_allowed("bo", state => {
+    add_statement(edit state, "second", "bo")
+    link(edit state, "second", "original")
+  })
 }
 
 test "a new statement or title shows something" {
@@ -68,13 +109,26 @@ test "a new statement or title shows something" {
   }) == (text == "?")
 }
 
+test "a statement keeps its author's words" {
+  user = each("pat", "ann")
+  expect not is_allowed(user, state => edit_statement(edit state, row => row.text = "No shelters"))
+  expect not is_allowed(user, state => edit_statement(edit state, row => row.author = "bo"))
+  expect not is_allowed(user, state => state.statements.remove(("route", "first")))
+}
+
+// Screening out and taking down.
+
 test "only a planner screens out a statement" {
   user = each("pat", "ann")
   expect is_allowed(user, state => link(edit state, "first", "original")) == (user == "pat")
 }
 
-fn set_taken_down(edit state: State, id: Str, is_taken_down: Bool) {
-  expect state.statements.update(("route", id), row => row.is_taken_down = is_taken_down)
+test "only a planner moves or restores a duplicate whose original is live" {
+  user = each("pat", "ann", "")
+  expect is_allowed(user, state => link(edit state, "repeat", "first")) == (user == "pat")
+  expect is_allowed(user, state => {
+    expect state.statements.update(("route", "repeat"), row => row.duplicate_of = none)
+  }) == (user == "pat")
 }
 
 test "only a planner takes a statement down or puts it back" {
@@ -83,6 +137,17 @@ test "only a planner takes a statement down or puts it back" {
   set_taken_down(edit before, id, was_down)
   expect is_allowed_in(before, user, state => set_taken_down(edit state, id, not was_down))
     == (user == "pat")
+}
+
+test "a duplicate names a live original" {
+  for original in ["first", "repeat", "missing"] {
+    expect not is_allowed("pat", state => link(edit state, "first", original))
+  }
+
+  expect not is_allowed("pat", state => link(edit state, "original", "first"))
+  expect is_allowed("pat", state => {
+    for id in ["original", "repeat"] { link(edit state, id, "first") }
+  })
 }
 
 test "nobody votes on a statement that's taken down, and no duplicate names one" {
@@ -97,32 +162,105 @@ test "nobody votes on a statement that's taken down, and no duplicate names one"
   })
 }
 
-test "a duplicate names a live original" {
-  for original in ["first", "repeat", "missing"] {
-    expect not is_allowed("pat", state => link(edit state, "first", original))
+// Voting.
+
+test "only its rider changes a vote" {
+  (user, as_bo) = (each("bo", "ann", "pat"), saved_state.fake_tx("bo", Moment.epoch()))
+  expect is_allowed(user, state => state.ballot_box.cast(as_bo, "route", "first", :agree))
+    == (user == "bo")
+}
+
+test "a vote is on someone else's live statement" {
+  expect may_vote("bo", "route", "first")
+  expect not may_vote("ann", "route", "first")
+  expect not may_vote("bo", "route", "repeat")
+  expect not may_vote("bo", "route", "missing")
+  expect not may_vote("bo", "other route", "first")
+}
+
+test "a planner doesn't post or vote" {
+  expect not may_vote("pat", "route", "first")
+  expect not is_allowed("pat", state => add_statement(edit state, "second", "pat"))
+}
+
+// Closing and publishing.
+
+test "nobody posts or votes once it's closed" {
+  (delay, as_bo) = (each(-1h, 0s, 1ms), saved_state.fake_tx("bo", Moment.epoch()))
+  var before = sample_state()
+  before.ballot_box.cast(as_bo, "route", "first", :agree)
+  set_closing(edit before, Moment.epoch() + delay)
+
+  is_open = delay > 0s
+  expect is_allowed_in(before, "bo", state => add_statement(edit state, "second", "bo")) == is_open
+  for id in ["first", "original"] {
+    expect is_allowed_in(before, "bo", state => state.ballot_box.cast(as_bo, "route", id, :pass))
+      == is_open
   }
 
-  expect not is_allowed("pat", state => link(edit state, "original", "first"))
-  expect is_allowed("pat", state => {
-    for id in ["original", "repeat"] { link(edit state, id, "first") }
+  expect is_allowed_in(before, "pat", state => link(edit state, "first", "original"))
+}
+
+test "only a planner publishes a result, and only when it's closed and counted" {
+  user = each("pat", "ann", "")
+  expect is_allowed_in(closed_state(), user, state => add_publication(edit state))
+    == (user == "pat")
+  expect not is_allowed("pat", state => add_publication(edit state))
+
+  var counting = closed_state(), tx = saved_state.fake_tx("", Moment.epoch())
+  recount.request(edit counting, edit tx, "route")
+  expect not is_allowed_in(counting, "pat", state => add_publication(edit state))
+
+  // Nor can the same change screen out a statement.
+  expect not is_allowed_in(closed_state(), "pat", state => {
+    add_publication(edit state)
+    link(edit state, "first", "original")
   })
 }
 
-test "only a planner moves or restores a duplicate whose original is live" {
+test "nobody changes or removes a published result" {
   user = each("pat", "ann", "")
-  expect is_allowed(user, state => link(edit state, "repeat", "first")) == (user == "pat")
-  expect is_allowed(user, state => {
-    expect state.statements.update(("route", "repeat"), row => row.duplicate_of = none)
-  }) == (user == "pat")
+  expect not is_allowed_in(published_state(), user, state => state.publications.remove("route"))
+  expect not is_allowed_in(published_state(), user, state => {
+    expect state.publications.update("route", row => row.result.unranked = 0)
+  })
 }
 
-// An earlier release could leave a duplicate naming another.
-fn state_with_chain() -> State {
-  var state = sample_state()
-  add_statement(edit state, "stray", "ann")
-  link(edit state, "stray", "repeat")
-  state
+test "a published consultation isn't reopened, and nothing in it is screened out or restored" {
+  before = published_state()
+  expect not is_allowed_in(before, "pat", state => set_closing(edit state, none))
+  expect not is_allowed_in(before, "pat", state => link(edit state, "first", "original"))
+  expect not is_allowed_in(before, "pat", state => link(edit state, "repeat", "first"))
+  expect not is_allowed_in(before, "pat", state => {
+    expect state.statements.update(("route", "repeat"), row => row.duplicate_of = none)
+  })
 }
+
+test "nothing in a published consultation is taken down or put back" {
+  was_down = each(false, true)
+  var before = closed_state()
+  set_taken_down(edit before, "first", was_down)
+  publishing.publish_once(edit before, "route", Moment.epoch())
+  expect not is_allowed_in(
+    before,
+    "pat",
+    state => set_taken_down(edit state, "first", not was_down),
+  )
+}
+
+// Quotas.
+
+test "a consultation has at most 2,000 live statements" {
+  total = each(2_000, 2_001)
+  var before = sample_state(), tx = saved_state.fake_tx("bo", Moment.epoch())
+  for number in 3..total { add_statement(edit before, "{number}", "rider {number}") }
+  var after = copy before
+  add_statement(edit after, "last", "bo")
+  saved_state.run_rules(before, after, edit tx)
+  expect (tx.broken_rule is none) == (total == 2_000)
+}
+
+// Old duplicates.
 
 test "a planner can move a duplicate whose original isn't live, and a rider can't" {
   (user, target) = (each("pat", "bo"), each("original", "first"))
@@ -176,123 +314,6 @@ test "a duplicate can be taken down before it's mended, and stays down" {
   state.mend_old_duplicates()
   mended = state.statement("route", "stray")
   expect mended.duplicate_of == "original" and mended.is_taken_down
-}
-
-test "a consultation has at most 2,000 live statements" {
-  total = each(2_000, 2_001)
-  var before = sample_state(), tx = saved_state.fake_tx("bo", Moment.epoch())
-  for number in 3..total { add_statement(edit before, "{number}", "rider {number}") }
-  var after = copy before
-  add_statement(edit after, "last", "bo")
-  saved_state.run_rules(before, after, edit tx)
-  expect (tx.broken_rule is none) == (total == 2_000)
-}
-
-test "only its rider changes a vote" {
-  (user, as_bo) = (each("bo", "ann", "pat"), saved_state.fake_tx("bo", Moment.epoch()))
-  expect is_allowed(user, state => state.ballot_box.cast(as_bo, "route", "first", :agree))
-    == (user == "bo")
-}
-
-// Returns whether the rules let `user_id` vote on a statement in the sample.
-fn may_vote(user_id: Str, consultation: Str, id: Str) -> Bool {
-  as_user = saved_state.fake_tx(user_id, Moment.epoch())
-  is_allowed(user_id, state => state.ballot_box.cast(as_user, consultation, id, :agree))
-}
-
-test "a vote is on someone else's live statement" {
-  expect may_vote("bo", "route", "first")
-  expect not may_vote("ann", "route", "first")
-  expect not may_vote("bo", "route", "repeat")
-  expect not may_vote("bo", "route", "missing")
-  expect not may_vote("bo", "other route", "first")
-}
-
-test "a planner doesn't post or vote" {
-  expect not may_vote("pat", "route", "first")
-  expect not is_allowed("pat", state => add_statement(edit state, "second", "pat"))
-}
-
-test "nobody posts or votes once it's closed" {
-  (delay, as_bo) = (each(-1h, 0s, 1ms), saved_state.fake_tx("bo", Moment.epoch()))
-  var before = sample_state()
-  before.ballot_box.cast(as_bo, "route", "first", :agree)
-  set_closing(edit before, Moment.epoch() + delay)
-
-  is_open = delay > 0s
-  expect is_allowed_in(before, "bo", state => add_statement(edit state, "second", "bo")) == is_open
-  for id in ["first", "original"] {
-    expect is_allowed_in(before, "bo", state => state.ballot_box.cast(as_bo, "route", id, :pass))
-      == is_open
-  }
-
-  expect is_allowed_in(before, "pat", state => link(edit state, "first", "original"))
-}
-
-fn closed_state() -> State {
-  var state = sample_state()
-  set_closing(edit state, Moment.epoch())
-  state
-}
-
-fn published_state() -> State {
-  var state = closed_state()
-  publishing.publish_once(edit state, "route", Moment.epoch())
-  state
-}
-
-fn add_publication(edit state: State) {
-  state.publications.put(
-    "route",
-    published_state().publications.get("route") else panic("it's there"),
-  )
-}
-
-test "only a planner publishes a result, and only when it's closed and counted" {
-  user = each("pat", "ann", "")
-  expect is_allowed_in(closed_state(), user, state => add_publication(edit state))
-    == (user == "pat")
-  expect not is_allowed("pat", state => add_publication(edit state))
-
-  var counting = closed_state(), tx = saved_state.fake_tx("", Moment.epoch())
-  recount.request(edit counting, edit tx, "route")
-  expect not is_allowed_in(counting, "pat", state => add_publication(edit state))
-
-  // Nor can the same change screen out a statement.
-  expect not is_allowed_in(closed_state(), "pat", state => {
-    add_publication(edit state)
-    link(edit state, "first", "original")
-  })
-}
-
-test "nobody changes or removes a published result" {
-  user = each("pat", "ann", "")
-  expect not is_allowed_in(published_state(), user, state => state.publications.remove("route"))
-  expect not is_allowed_in(published_state(), user, state => {
-    expect state.publications.update("route", row => row.result.unranked = 0)
-  })
-}
-
-test "a published consultation isn't reopened, and nothing in it is screened out or restored" {
-  before = published_state()
-  expect not is_allowed_in(before, "pat", state => set_closing(edit state, none))
-  expect not is_allowed_in(before, "pat", state => link(edit state, "first", "original"))
-  expect not is_allowed_in(before, "pat", state => link(edit state, "repeat", "first"))
-  expect not is_allowed_in(before, "pat", state => {
-    expect state.statements.update(("route", "repeat"), row => row.duplicate_of = none)
-  })
-}
-
-test "nothing in a published consultation is taken down or put back" {
-  was_down = each(false, true)
-  var before = closed_state()
-  set_taken_down(edit before, "first", was_down)
-  publishing.publish_once(edit before, "route", Moment.epoch())
-  expect not is_allowed_in(
-    before,
-    "pat",
-    state => set_taken_down(edit state, "first", not was_down),
-  )
 }
 
 // A full disk can put the mending off until after the result is published.
