@@ -13,7 +13,7 @@ import server/saved_state
 import ./access
 import ./accounts
 import ./consultations
-import ./privacy
+import ./proofs/privacy
 import ./publishing
 import ./recount
 import ./results

@@ -1,15 +1,15 @@
 // Proves that a GET shows other riders' votes only through the last recount, which doesn't depend
-// on who cast them (proofs/anonymity.stet). Nothing calls this code.
+// on who cast them (anonymity.stet). Nothing calls this code.
 import error
 import server/http { SignedIn }
-import ./ballot_box { BallotBox }
-import ./consultations
-import ./paging { WantedPage }
-import ./publishing
-import ./results
-import ./state { State }
-import ./statements
-import ./voting
+import ../ballot_box { BallotBox }
+import ../consultations
+import ../paging { WantedPage }
+import ../publishing
+import ../results
+import ../state { State }
+import ../statements
+import ../voting
 
 // Every GET route that reads the stored data. Add a case for each new one.
 pub type Get = consultations | statements | front_page | report | result | my_votes | next
