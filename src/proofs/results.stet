@@ -1,4 +1,4 @@
-// The steps from a list of entries to what a reply lists.
+// The steps from a list of entries to what a reply lists. Their terms are in results/terms.stet.
 part of results
 
 proof fn lists_entries(
@@ -48,21 +48,6 @@ proof fn keeps_rank_order(list: [Ranked]) {
   }
 }
 
-spec fn is_listing(listed: [Entry], entries: [Entry], section: Section) -> Bool {
-  is_permutation(listed, entries.filter(entry => belongs_in(section, entry.opinions)))
-    and every at in 1..listed.size {
-      may_precede(section, listed[at - 1].opinions, listed[at].opinions)
-    }
-}
-
-spec fn describes_all(views: [EntryView], listed: [Entry]) -> Bool {
-  views.size == listed.size and every at, entry in listed {
-    views[at].id == entry.id
-      and views[at].text == entry.text
-      and shows_opinions(views[at], entry.opinions)
-  }
-}
-
 proof fn section_is_right(
   state: State,
   consultation: Str,
@@ -70,12 +55,7 @@ proof fn section_is_right(
   views: [EntryView],
   section: Section,
 ) {
-  require state.are_live_ids(consultation, entries.map(entry => entry.id))
-  require every entry in entries {
-    state.text_of(consultation, entry.id) == entry.text
-      and entry.opinions == saved_opinions(state, consultation, entry.id)
-  }
-
+  require are_saved_entries(state, consultation, entries)
   require any listed: List<Entry> {
     describes_all(views, listed) and is_listing(listed, entries, section)
   }
@@ -88,19 +68,6 @@ proof fn section_is_right(
     }
   } by {
     lists_entries(state, consultation, entries, listed, section)
-  }
-}
-
-spec fn shows_first_three(views: [StandView], found: [Stand]) -> Bool {
-  views.size == min(found.size, 3) and every at, view in views {
-    view.id == found[at].entry.id and view.text == found[at].entry.text
-  }
-}
-
-spec fn are_saved_entries(state: State, consultation: Str, entries: [Entry]) -> Bool {
-  state.are_live_ids(consultation, entries.map(entry => entry.id)) and every entry in entries {
-    state.text_of(consultation, entry.id) == entry.text
-      and entry.opinions == saved_opinions(state, consultation, entry.id)
   }
 }
 
@@ -127,31 +94,6 @@ proof fn stands_are_right(
     stands_are_saved(state, consultation, entries, found, camp, stance)
     first_three_are_right(state, consultation, found, views, camp, stance)
   }
-}
-
-spec fn are_saved_stands(
-  state: State,
-  consultation: Str,
-  found: [Stand],
-  camp: Int,
-  stance: Stance,
-) -> Bool {
-  found.all_distinct(stand => stand.entry.id)
-    and (every stand in found {
-      is_stand(state, consultation, stand.entry.id, camp, stance)
-        and state.text_of(consultation, stand.entry.id) == stand.entry.text
-        and verdict.is_margin(
-          stand.margin,
-          saved_opinions(state, consultation, stand.entry.id),
-          camp,
-          stance,
-        )
-    })
-    and every id: Text {
-      if is_stand(state, consultation, id, camp, stance) {
-        any stand in found { stand.entry.id == id }
-      }
-    }
 }
 
 proof fn stands_are_saved(
